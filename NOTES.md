@@ -1,0 +1,19 @@
+# Notes
+
+## Open questions about the spec
+- **How wide is "differs widely"?** Taken as: in each group of eight spots, any two copies differ at
+  two or more, and typically at four. So the differences are spread through the whole book.
+- **How exactly must an excerpt fit?** Taken as: word for word, but however its lines are broken or
+  spaced. A looser match would be a guess, and a guess could point at the wrong judge.
+- **How are judges told?** Taken as: a judge has to accept a notice to be given each copy.
+- **Who appoints whom?** Taken as: anyone may sign up and start a prize, and is then its secretary,
+  who appoints its publishers and judges.
+
+## Rules that must always hold
+1. A judge gets the same bytes on every download.
+2. No two judges share a combination, and any two differ widely.
+3. Copies differ only at the spots that the publisher approved.
+4. An excerpt that fits several copies is reported as inconclusive, with all of them listed.
+5. The copy that an excerpt came from is always listed, so nobody is blamed in another's place.
+6. A copy stays traceable, even after its judge has left or its book has been withdrawn.
+7. Only a prize's judges read its books, each in their own copy, and only its secretary traces.
