@@ -1,7 +1,8 @@
 // These tests run the real server on a simulated network, disk and clock.
+import json
 import server/access_test { Customer }
 import server/request_search
-import server/scenarios { TestClient, anonymous, as_user, kill, start }
+import server/scenarios { Reply, TestClient, anonymous, as_user, kill, start }
 
 fn with_server(scenario: fn()) { scenarios.run(main, scenario) }
 
@@ -30,15 +31,78 @@ test "a prize needs a name, and a member to start it" with scenarios {
   })
 }
 
+// `path` is the prize's address.
+data Jury { path: Text, secretary: TestClient }
+
+fn start_prize(name: Str) -> Jury {
+  secretary = sign_up(name)
+  id = secretary.post("/prizes", json.object().put("name", "{name} prize").finish()).text_at("id")
+  Jury { path: "/prizes/{id}", secretary }
+}
+
+fn Jury.appoint(self, name: Str, role: Str) -> Reply {
+  @secretary.post("{@path}/seats", json.object().put("name", name).put("role", role).finish())
+}
+
+fn Jury.add(self, name: Str, role: Str) -> TestClient {
+  member = sign_up(name)
+  expect @appoint(name, role).status() == 201
+  member
+}
+
+fn Jury.seat_path(self, name: Str) -> Text {
+  page = @secretary.get("{@path}/seats")
+  for i in 0..page.int_at("seats.size") {
+    id = page.text_at("seats.{i}.id")
+    if page.text_at("seats.{i}.name") == name { return "{@path}/seats/{id}" }
+  }
+
+  panic("they have no seat")
+}
+
+test "a member sees a prize from their appointment until their dismissal" with scenarios {
+  with_server(() => {
+    (jury, ann) = (start_prize("sam"), sign_up("ann"))
+    expect ann.get("/prizes").int_at("prizes.size") == 0
+    expect jury.appoint("ann", "judge").status() == 201
+    expect ann.get("/prizes").text_at("prizes.0.role") == "judge"
+    expect jury.secretary.delete(jury.seat_path("ann")).status() == 204
+    expect ann.get("/prizes").int_at("prizes.size") == 0
+  })
+}
+
+test "a prize keeps its one secretary, and nobody has two roles in it" with scenarios {
+  with_server(() => {
+    jury = start_prize("sam")
+    _ = sign_up("ann")
+    expect jury.appoint("ann", "secretary").status() == 400
+    expect jury.appoint("nobody", "judge").status() == 422
+    expect jury.appoint("ann", "publisher").status() == 201
+    expect jury.appoint("Ann", "judge").status() == 409
+    expect jury.appoint("sam", "judge").status() == 409
+    expect jury.secretary.delete(jury.seat_path("sam")).status() == 409
+  })
+}
+
 // The next tests find each route by themselves, starting from the requests that this makes.
 fn set_up_customer(name: Str) -> Customer {
-  (secretary, spare) = (sign_up(name), enter("/login", name))
-  Customer { people: [secretary], leavers: [(spare, spare.new_request("POST", "/logout", ""))] }
+  jury = start_prize(name)
+  publisher = jury.add("{name}_publisher", "publisher")
+  (judge, spare) = (jury.add("{name}_judge", "judge"), jury.add("{name}_spare", "judge"))
+  Customer {
+    people: [jury.secretary, publisher, judge],
+    leavers: [(spare, jury.secretary.new_request("DELETE", jury.seat_path(spare.name), ""))],
+    refused: [(publisher, "/prizes/:prize/seats/*"), (judge, "/prizes/:prize/seats/*")],
+  }
 }
 
 test "each route keeps prizes apart" with scenarios {
   set_time_limit(5m)
-  access_test.run(with_server, set_up_customer)
+
+  // People serve several prizes, so a secretary may appoint any member.
+  access_test.run(with_server, set_up_customer, [
+    :shared_input("POST /prizes/:prize/seats", "name"),
+  ])
 }
 
 test "no sequence of requests breaks a rule" (seed: request_search.Seed) with scenarios {

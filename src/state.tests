@@ -1,10 +1,13 @@
 // These tests break each rule in `State.rules` on purpose. The routes never do, so nothing else
 // would notice if a rule were weakened or removed.
 
-// Sam is the secretary of the prize "p".
+// In the prize "p", Sam is the secretary, Pia is a publisher, and Ann and Bo are judges.
 fn sample_state() -> State {
   var state = State {}
   add_prize(edit state, "p", "sam")
+  add_seat(edit state, "sam", :secretary)
+  add_seat(edit state, "pia", :publisher)
+  for judge in ["ann", "bo"] { add_seat(edit state, judge, :judge) }
   state
 }
 
@@ -30,4 +33,19 @@ test "a prize's secretary is always the member who started it" {
 test "a secretary has at most 100 prizes" {
   expect is_allowed("sam", state => for i in 1..100 { add_prize(edit state, "{i}", "sam") })
   expect not is_allowed("sam", state => for i in 1..101 { add_prize(edit state, "{i}", "sam") })
+}
+
+fn add_seat(edit state: State, member: Str, role: Role) {
+  state.seats.put(("p", member), Seat { name: member, role })
+}
+
+test "only a prize's secretary changes its seats" {
+  user = each("sam", "pia", "ann", "eve")
+  expect is_allowed(user, state => add_seat(edit state, "eve", :judge)) == (user == "sam")
+  expect is_allowed(user, state => state.seats.remove(("p", "ann"))) == (user == "sam")
+}
+
+test "a prize has at most 1,000 seats" {
+  expect is_allowed("sam", state => for i in 4..1_000 { add_seat(edit state, "{i}", :judge) })
+  expect not is_allowed("sam", state => for i in 4..1_001 { add_seat(edit state, "{i}", :judge) })
 }
