@@ -1,0 +1,54 @@
+// Chooses which variant a copy has at each spot.
+//
+// Spots are taken in groups of eight, and a copy's choices in one group are the bits of a byte, its
+// pattern. A new copy draws each pattern at random from those that are far from every earlier
+// copy's. So copies differ in every part of the book, and one copy doesn't give another away.
+
+pub const group_size = 8
+
+// Only the bytes with an even number of ones are used. Any two differ in at least two bits, so no
+// draw rules out more than the one pattern, and there's always room for 128 copies.
+const patterns: List<u8> = List.filled_by(256, n => u8(n)).filter(n => n.count_ones() % 2 == 0)
+
+// In each group, two copies always differ at `min_distance` spots, and at `preferred_distance`
+// while there's room.
+const min_distance = 2
+const preferred_distance = 4
+
+// The last pattern's high bits are unused if the spots don't fill its group.
+pub data Combination { patterns: List<u8> }
+
+pub type Choice = Int where 0 <= it <= 1
+
+pub fn Combination.choice(self, spot: Size) -> Choice {
+  Int((@patterns[spot / group_size] >> (spot % group_size)) & 1)
+}
+
+pub fn Combination.is_far_from(self, other: Combination) -> Bool {
+  @patterns.size == other.patterns.size and every group, pattern in @patterns {
+    distance(pattern, other.patterns[group]) >= min_distance
+  }
+}
+
+// Returns a combination that's far from all those already issued, or none if there's no room.
+pub fn draw(spot_count: Size, issued: [Combination]) -> Combination? {
+  var drawn = List<u8>()
+  for group in 0..spot_count.ceil_div(group_size) {
+    drawn.push(try draw_pattern(issued.map(other => other.patterns[group])))
+  }
+
+  Combination { patterns: drawn }
+}
+
+fn draw_pattern(taken: [u8]) -> u8? {
+  var free = patterns_away_from(taken, preferred_distance)
+  if free.is_empty() { free = patterns_away_from(taken, min_distance) }
+  if free.is_empty() { return none }
+  free[Random.below(free.size)]
+}
+
+fn patterns_away_from(taken: [u8], least: Int) -> List<u8> {
+  patterns.filter(pattern => taken.all(other => distance(pattern, other) >= least))
+}
+
+fn distance(a: u8, b: u8) -> Int { (a ^ b).count_ones() }
