@@ -1,0 +1,36 @@
+// A book's text as its publisher approved it, from which each copy is assembled.
+import ./combinations { Combination }
+import ./spacing
+
+// A place where either variant may stand. `then` is the fixed text up to the next spot, or the end.
+pub data Spot { variants: [Text; 2], then: Text }
+
+pub data Template { opening: Text, spots: List<Spot> }
+
+pub fn Template.assemble(self, combination: Combination) -> List<u8> {
+  var text = copy @opening.bytes
+  for index, spot in @spots {
+    text.extend(spot.variants[combination.choice(index)])
+    text.extend(spot.then)
+  }
+
+  text
+}
+
+// Counts both variants of each spot.
+pub fn Template.byte_count(self) -> Int {
+  @opening.size + @spots.sum(spot => spot.variants[0].size + spot.variants[1].size + spot.then.size)
+}
+
+// Finds a spot where a reader couldn't tell which variant was chosen by the time that the next spot
+// begins. With such a spot, different combinations could give copies that read the same.
+pub fn Template.find_unclear_spot(self) -> Size? {
+  for index, spot in @spots {
+    before = if index == 0 { @opening[..] } else { @spots[index - 1].then[..] }
+    first = spacing.collapse("{before}{spot.variants[0]}{spot.then}")
+    second = spacing.collapse("{before}{spot.variants[1]}{spot.then}")
+    if first.starts_with(second) or second.starts_with(first) { return index }
+  }
+
+  none
+}

@@ -1,0 +1,42 @@
+import ./samples { template }
+
+fn copy_of(book: Template, pattern: u8) -> List<u8> {
+  book.assemble(Combination { patterns: [pattern] })
+}
+
+test "a copy has the fixed text, and the chosen variant of each spot" {
+  book = template("A [grey|gray] café[,|] and rain.\n")
+  expect copy_of(book, 0b00) == "A grey café, and rain.\n".bytes
+  expect copy_of(book, 0b01) == "A gray café, and rain.\n".bytes
+  expect copy_of(book, 0b10) == "A grey café and rain.\n".bytes
+}
+
+expect template("é[a|bc]d").byte_count() == 6
+
+test "ordinary variants are clear" {
+  marked = each("[grey|gray][ sky|, sky]", "red[,|] and", "[toward|towards] [a|the]", "per[ |]cent")
+  expect template(marked).find_unclear_spot() is none
+}
+
+test "variants that could read the same are unclear" {
+  marked = each("[same|same] x", "end.[ |  ]Next", "end.[ |\n]Next", "a [ b|b]", "[a|ab][bc|c]")
+  expect template("[x|y] {marked}").find_unclear_spot() == 1
+}
+
+type Letter = Int where 0 <= it <= 4
+
+fn letter(index: Letter) -> Text { ["", "a", "b", " ", "\n"][index] }
+
+test "without an unclear spot, different combinations never read the same" (
+  letters: [[Letter; 5]],
+) {
+  var book = Template { opening: "", spots: [] }
+  for row in letters {
+    variants = [letter(row[0]) + letter(row[1]), letter(row[2]) + letter(row[3])]
+    book.spots.push(Spot { variants, then: letter(row[4]) })
+    if book.spots.size > 5 or book.find_unclear_spot() is not none { _ = book.spots.pop() }
+  }
+
+  readings = List.filled_by(1 << book.spots.size, n => spacing.collapse(copy_of(book, u8(n))))
+  expect Set.of(readings).size == readings.size
+}
