@@ -10,12 +10,14 @@ import server/http
 import server/members
 import server/saved_state
 import ./accounts
+import ./manuscripts
 import ./prizes
 import ./state { database }
 
 fn add_routes(edit router: http.Router<Text>) {
   accounts.add_routes(edit router)
   prizes.add_routes(edit router)
+  manuscripts.add_routes(edit router)
   router.health("/healthz", () => true)
 }
 

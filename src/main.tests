@@ -3,6 +3,8 @@ import json
 import server/access_test { Customer }
 import server/request_search
 import server/scenarios { Reply, TestClient, anonymous, as_user, kill, start }
+import ./samples
+import ./templates { Spot }
 
 fn with_server(scenario: fn()) { scenarios.run(main, scenario) }
 
@@ -84,15 +86,54 @@ test "a prize keeps its one secretary, and nobody has two roles in it" with scen
   })
 }
 
+data Upload is json.Json { title: Text, opening: Text, spots: List<Spot> }
+
+fn Jury.upload(self, publisher: TestClient, marked: Str = samples.story) -> Reply {
+  book = samples.template(marked)
+  upload = Upload { title: "{publisher.name}'s book", opening: book.opening, spots: book.spots }
+  publisher.post("{@path}/manuscripts", json.encode(upload))
+}
+
+test "a manuscript is listed for its publisher and the jury, but not for a rival" with scenarios {
+  with_server(() => {
+    jury = start_prize("sam")
+    (pia, rival) = (jury.add("pia", "publisher"), jury.add("rex", "publisher"))
+    expect jury.upload(pia).status() == 201
+    for member in [pia, jury.secretary, jury.add("ann", "judge")] {
+      expect member.get("{jury.path}/manuscripts").text_at("manuscripts.0.title") == "pia's book"
+    }
+
+    expect rival.get("{jury.path}/manuscripts").int_at("manuscripts.size") == 0
+  })
+}
+
+test "a manuscript whose copies couldn't be told apart is refused" with scenarios {
+  with_server(() => {
+    jury = start_prize("sam")
+    (pia, seven_spots) = (jury.add("pia", "publisher"), "[a|b] ".repeat(7))
+    expect jury.upload(pia, seven_spots).text_at("field") == "spots"
+    unclear = jury.upload(pia, "{seven_spots}Stop.[ |  ]Go.")
+    expect unclear.status() == 400 and unclear.text_at("field") == "spots[7].variants"
+    expect pia.get("{jury.path}/manuscripts").int_at("manuscripts.size") == 0
+    expect jury.upload(pia, "{seven_spots}[a|b]").status() == 201
+  })
+}
+
 // The next tests find each route by themselves, starting from the requests that this makes.
 fn set_up_customer(name: Str) -> Customer {
   jury = start_prize(name)
   publisher = jury.add("{name}_publisher", "publisher")
   (judge, spare) = (jury.add("{name}_judge", "judge"), jury.add("{name}_spare", "judge"))
+  _ = jury.upload(publisher, "{name} wrote this. {samples.story}")
   Customer {
     people: [jury.secretary, publisher, judge],
     leavers: [(spare, jury.secretary.new_request("DELETE", jury.seat_path(spare.name), ""))],
-    refused: [(publisher, "/prizes/:prize/seats/*"), (judge, "/prizes/:prize/seats/*")],
+    refused: [
+      (publisher, "/prizes/:prize/seats/*"),
+      (judge, "/prizes/:prize/seats/*"),
+      (judge, "POST /prizes/:prize/manuscripts"),
+      (jury.secretary, "POST /prizes/:prize/manuscripts"),
+    ],
   }
 }
 

@@ -1,6 +1,17 @@
 // Books for the tests.
 import ./templates { Spot, Template }
 
+// It has 18 spots, which are two full groups and part of a third.
+pub const story = """
+  Nobody on the island had expected the ferry.
+  It came out of a [grey|gray] dawn, [toward|towards] the [harbour|harbor] wall,
+  [among|amongst] boats that were patched, tarred[,|] and [all right|alright] for one more year.
+  Zoë had [dreamed|dreamt] of it [while|whilst] the café was shut.
+  Her [neighbour|neighbor] [leaned|leant] on the rail [until|till] the ropes were fast,
+  and [afterward|afterwards] said that it [smelled|smelt] of [burned|burnt] sugar.
+  [Someone|Somebody] rang a bell, [though|although] [no one|nobody] turned [round|around].
+  """
+
 // Reads a text such as "a [grey|gray] day".
 pub fn template(marked: Str) -> Template {
   pieces = marked.split('[').list()

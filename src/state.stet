@@ -1,9 +1,13 @@
 // The stored data, and the rules that every change to it has to pass.
+import server/private_rows { Private }
 import server/saved_state { Tx }
 import server/store
+import ./combinations
+import ./templates { Template }
 
 const max_prizes_per_secretary = 100
 const max_seats_per_prize = 1_000
+const max_manuscripts_per_publisher = 200
 
 pub type Title = Text where not it.is_blank() and it.size <= 500, "must have 1 to 500 bytes of text"
 
@@ -26,11 +30,32 @@ pub SeatIndexes is store.Indexes<(Text, Text), Seat> {
   fn add_keys(edit self, key: (Text, Text), _seat: Seat) { @member.add(key.1) }
 }
 
+// It takes one full group of spots to keep the copies apart.
+pub type SpotCount = Int where combinations.group_size <= it <= 50_000
+
+pub data Manuscript { title: Title, publisher: Text, spot_count: SpotCount, uploaded_at: Moment }
+
+pub data ManuscriptIndexes { publisher: store.Index<Text> }
+
+pub ManuscriptIndexes is store.Indexes<(Text, Text), Private<Manuscript>> {
+  fn add_keys(edit self, _key: (Text, Text), stored: Private<Manuscript>) {
+    @publisher.add(stored.read_for_index(@publisher).publisher)
+  }
+}
+
+// A private row's owner is its prize.
 pub type State {
   pub prizes: store.Table<Text, Prize, store.InMemory, PrizeIndexes> = store.Table(),
 
   // By prize and member.
   pub seats: store.Table<(Text, Text), Seat, store.InMemory, SeatIndexes> = store.Table(),
+
+  // Both by prize and manuscript.
+  pub manuscripts: store.Table<(
+    Text,
+    Text,
+  ), Private<Manuscript>, store.InMemory, ManuscriptIndexes> = store.Table(),
+  pub templates: store.Table<(Text, Text), Private<Frozen<Template>>> = store.Table(),
 }
 
 pub State is store.Tables
@@ -44,10 +69,11 @@ pub State is saved_state.Stored {
 
   fn rules(before: State, after: State, edit tx: Tx) {
     // A new table won't compile until it's listed here. Give it a rule too.
-    State { prizes: _, seats: _ } = after
+    State { prizes: _, seats: _, manuscripts: _, templates: _ } = after
 
     prize_rules(before, after, edit tx)
     seat_rules(before, after, edit tx)
+    manuscript_rules(before, after, edit tx)
   }
 }
 
@@ -77,4 +103,21 @@ fn seat_rules(before: State, after: State, edit tx: Tx) {
   })
 
   tx.guard_rule("a prize's seats are within the quota", within_quota, message: "The prize is full.")
+}
+
+fn manuscript_rules(before: State, after: State, edit tx: Tx) {
+  by_publisher = after.manuscripts.all_changes(before.manuscripts, ((prize, _), _, new_row) => {
+    new_row is not none and before.role(prize, tx.user_id) == :publisher
+  })
+
+  tx.guard_rule("only a prize's publishers save manuscripts, and nobody removes one", by_publisher)
+
+  text_is_fixed = after.templates.all_old_rows(before.templates, _ => false)
+  tx.guard_rule("a manuscript's text is never changed or removed", text_is_fixed)
+
+  tx.guard_rule(
+    "a publisher's manuscripts are within the quota",
+    after.manuscripts.count_by(it => it.publisher, tx.user_id) <= max_manuscripts_per_publisher,
+    message: "You have too many manuscripts.",
+  )
 }

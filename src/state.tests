@@ -8,6 +8,7 @@ fn sample_state() -> State {
   add_seat(edit state, "sam", :secretary)
   add_seat(edit state, "pia", :publisher)
   for judge in ["ann", "bo"] { add_seat(edit state, judge, :judge) }
+  add_manuscript(edit state, "m")
   state
 }
 
@@ -48,4 +49,36 @@ test "only a prize's secretary changes its seats" {
 test "a prize has at most 1,000 seats" {
   expect is_allowed("sam", state => for i in 4..1_000 { add_seat(edit state, "{i}", :judge) })
   expect not is_allowed("sam", state => for i in 4..1_001 { add_seat(edit state, "{i}", :judge) })
+}
+
+fn add_manuscript(edit state: State, id: Str) {
+  manuscript = Manuscript {
+    title: "Salt",
+    publisher: "pia",
+    spot_count: 8,
+    uploaded_at: Moment.epoch(),
+  }
+
+  state.manuscripts.put(("p", id), Private("p", manuscript))
+  set_text(edit state, id, "Once")
+}
+
+fn set_text(edit state: State, id: Str, opening: Str) {
+  state.templates.put(("p", id), Private("p", Frozen.of(Template { opening, spots: [] })))
+}
+
+test "only a prize's publishers save manuscripts, and nobody removes one" {
+  user = each("sam", "pia", "ann", "eve")
+  expect is_allowed(user, state => add_manuscript(edit state, "n")) == (user == "pia")
+  expect not is_allowed(user, state => state.manuscripts.remove(("p", "m")))
+}
+
+test "a manuscript's text is never changed or removed" {
+  expect not is_allowed("pia", state => set_text(edit state, "m", "Twice"))
+  expect not is_allowed("pia", state => state.templates.remove(("p", "m")))
+}
+
+test "a publisher has at most 200 manuscripts" {
+  expect is_allowed("pia", state => for i in 1..200 { add_manuscript(edit state, "{i}") })
+  expect not is_allowed("pia", state => for i in 1..201 { add_manuscript(edit state, "{i}") })
 }

@@ -1,0 +1,77 @@
+// The routes for the manuscripts that publishers lend to a prize.
+import error
+import json { Json }
+import server/http { Created, Reply, Request, Response, SignedIn }
+import server/private_rows { Private }
+import server/verbs { Verbs }
+import ./access
+import ./paging { PageQuery }
+import ./state { database, Manuscript, SpotCount, Title }
+import ./templates { Spot, Template }
+
+const max_text_bytes = 4 << 20
+
+// For a request that may hold a whole book, with room for JSON's names and escapes.
+pub const book_sized = http.Options { max_body: 4 * max_text_bytes, cpu: 1s }
+
+pub fn add_routes(edit router: http.Router<Text>) {
+  router.with(book_sized, group => group.write("POST /prizes/:prize/manuscripts", upload))
+  router.read("GET /prizes/:prize/manuscripts", list)
+}
+
+data Upload is Json { title: Title, opening: Text, spots: List<Spot> }
+
+data ManuscriptView is Json { id: Text, title: Text, uploaded_at: Moment }
+data ManuscriptPage is Json { manuscripts: List<ManuscriptView>, next: Text? }
+
+fn view(id: Str, manuscript: Manuscript) -> ManuscriptView {
+  ManuscriptView { id, title: manuscript.title, uploaded_at: manuscript.uploaded_at }
+}
+
+fn upload(caller: SignedIn<Text>, request: Request, prize: Str, new: Upload) -> Response {
+  template = Frozen.of(Template { opening: new.opening, spots: new.spots })
+  spot_count =
+    error.check_field("spots", SpotCount.of(new.spots.size), "must have 8 to 50,000 items")
+  request.compute(() => check_template(template))
+
+  database.write(request, caller, (state, tx) => {
+    access.viewer_for(state, tx.user_id, prize).permit(:upload)
+    id = tx.new_id()
+    manuscript = Manuscript {
+      title: new.title,
+      publisher: tx.user_id,
+      spot_count,
+      uploaded_at: tx.now,
+    }
+
+    state.manuscripts.insert((prize, id), Private(prize, manuscript))
+    state.templates.insert((prize, id), Private(prize, template))
+    Created(view(id, manuscript)).respond()
+  })
+}
+
+fn check_template(template: Template) {
+  if template.byte_count() > max_text_bytes {
+    fail error.new(413, "the text and its variants are over 4 MiB", code: "too_large")
+  }
+
+  if template.find_unclear_spot() is some(index) {
+    unclear = error.bad_request(
+      "must read differently before the next spot, by more than spacing",
+      code: "unclear_spot",
+    )
+
+    fail error.with_field(unclear, "spots[{index}].variants")
+  }
+}
+
+fn list(caller: SignedIn<Text>, request: Request, prize: Str, query: PageQuery) -> ManuscriptPage {
+  database.read(request, state => {
+    viewer = access.viewer_for(state, caller.id, prize)
+    page = state.manuscripts.all().under(prize).page(query.from, query.limit, ((_, id), stored) => {
+      view(id, try viewer.read_manuscript(stored))
+    })
+
+    ManuscriptPage { manuscripts: page.items, next: page.next }
+  })
+}
