@@ -1,23 +1,26 @@
 // Who may do what. Handlers ask here, and don't test the caller or open a private row themselves.
 import error
 import server/private_rows { Private, Reader }
-import ./state { Manuscript, Role, State }
+import ./combinations { Combination }
+import ./state { Loan, Manuscript, Role, State }
+import ./templates { Template }
 
-pub type Action = manage_seats | upload
+pub type Action = manage_seats | upload | borrow
 
 table may(role: Role, action: Action) -> Bool {
   :secretary | :manage_seats => true
   :publisher | :upload       => true
+  :judge     | :borrow       => true
   _          | _             => false
 }
 
 // A member who has a seat in a prize at this moment. `reader` opens that prize's private rows.
-pub check Viewer { reader: Reader, member: Text, role: Role }
+pub check Viewer { reader: Reader, member: Text, role: Role, pub readonly name: Text }
 
 // A prize in which the member has no seat gets 404, as if it didn't exist.
 pub fn viewer_for(state: State, member: Str, prize: Str) -> Viewer {
-  role = error.found(state.role(prize, member))
-  Viewer { reader: private_rows.read_as(prize), member, role }
+  seat = error.found(state.seats.get((prize, member)))
+  Viewer { reader: private_rows.read_as(prize), member, role: seat.role, name: seat.name }
 }
 
 pub fn Viewer.permit(self, action: Action) {
@@ -31,4 +34,43 @@ pub fn Viewer.read_manuscript(self, stored: Private<Manuscript>) -> Manuscript? 
   manuscript = try stored.read(@reader)
   if @role is :publisher and manuscript.publisher != @member { return none }
   manuscript
+}
+
+// Returns the manuscript, if the viewer may do this with it.
+pub fn Viewer.manuscript(self, state: State, id: Str, action: Action) -> Manuscript {
+  @permit(action)
+  error.found(@read_manuscript(error.found(state.manuscripts.get((@prize(), id)))))
+}
+
+pub fn Viewer.own_loan(self, state: State, id: Str) -> Loan? {
+  @open(try state.loans.get((@prize(), id, @member)))
+}
+
+// The only way to a book's text.
+pub fn Viewer.own_copy(self, state: State, id: Str) -> List<u8> {
+  _ = @manuscript(state, id, :borrow)
+  loan = @own_loan(state, id)
+    else fail error.conflict("first accept that your copy is traceable", code: "not_borrowed")
+
+  @template(state, id).assemble(loan.combination)
+}
+
+// The combinations that a new copy has to differ from. They must never be sent to anyone.
+pub fn Viewer.issued_combinations(self, state: State, id: Str) -> List<Combination> {
+  @permit(:borrow)
+  @loans(state, id).map(loan => loan.combination)
+}
+
+fn Viewer.loans(self, state: State, id: Str) -> List<Loan> {
+  state.loans.all().under((@prize(), id)).values().map(stored => @open(stored))
+}
+
+fn Viewer.template(self, state: State, id: Str) -> Frozen<Template> {
+  @open(state.templates.get((@prize(), id)) else panic("a manuscript is saved with its text"))
+}
+
+fn Viewer.prize(self) -> Str { @reader.owner }
+
+fn Viewer.open<T: Copy + Owned>(self, stored: Private<T>) -> T {
+  stored.read(@reader) else panic("a row belongs to the prize in its key")
 }

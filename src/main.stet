@@ -8,16 +8,23 @@ import server/auth
 import server/config
 import server/http
 import server/members
+import server/private_rows
 import server/saved_state
+import ./access
 import ./accounts
+import ./copies
 import ./manuscripts
 import ./prizes
 import ./state { database }
+
+// A prize's private rows are only opened for someone who has a seat in it, or to check a change.
+claim never uses private_rows.read_as except [access.viewer_for, state.State.rules]
 
 fn add_routes(edit router: http.Router<Text>) {
   accounts.add_routes(edit router)
   prizes.add_routes(edit router)
   manuscripts.add_routes(edit router)
+  copies.add_routes(edit router)
   router.health("/healthz", () => true)
 }
 

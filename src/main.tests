@@ -1,8 +1,9 @@
 // These tests run the real server on a simulated network, disk and clock.
 import json
+import tasks
 import server/access_test { Customer }
 import server/request_search
-import server/scenarios { Reply, TestClient, anonymous, as_user, kill, start }
+import server/scenarios { Reply, TestClient, anonymous, as_user, kill, power_loss, start }
 import ./samples
 import ./templates { Spot }
 
@@ -119,12 +120,115 @@ test "a manuscript whose copies couldn't be told apart is refused" with scenario
   })
 }
 
-// The next tests find each route by themselves, starting from the requests that this makes.
-fn set_up_customer(name: Str) -> Customer {
+// `path` is a manuscript's address.
+data Book { jury: Jury, publisher: TestClient, path: Text }
+
+fn lend_book(name: Str = "sam") -> Book {
   jury = start_prize(name)
   publisher = jury.add("{name}_publisher", "publisher")
-  (judge, spare) = (jury.add("{name}_judge", "judge"), jury.add("{name}_spare", "judge"))
-  _ = jury.upload(publisher, "{name} wrote this. {samples.story}")
+  id = jury.upload(publisher, "By {name}. {samples.story}").text_at("id")
+  Book { jury, publisher, path: "{jury.path}/manuscripts/{id}" }
+}
+
+fn Book.borrow(self, judge: TestClient) -> Reply {
+  judge.post("{@path}/copy", `{"accept_tracing":true}`)
+}
+
+fn Book.download(self, judge: TestClient) -> Reply { judge.get("{@path}/copy") }
+
+fn Book.text_for(self, judge: TestClient) -> Text {
+  reply = @download(judge)
+  expect reply.status() == 200
+  reply.body
+}
+
+fn Book.add_reader(self, name: Str) -> TestClient {
+  judge = @jury.add(name, "judge")
+  expect @borrow(judge).status() == 201
+  judge
+}
+
+test "a judge is told about tracing, and gets no copy without accepting it" with scenarios {
+  with_server(() => {
+    book = lend_book()
+    ann = book.jury.add("ann", "judge")
+    expect ann.get("{book.jury.path}/manuscripts").text_at("notice").contains("traced")
+    expect ann.post("{book.path}/copy", `{"accept_tracing":false}`).status() == 400
+    expect book.download(ann).status() == 409
+    expect book.borrow(ann).text_at("notice").contains("traced")
+    expect book.download(ann).header("tracing-notice").contains("traced")
+  })
+}
+
+test "a judge's copy stays the same through new judges, a dismissal and a power loss"
+    with scenarios {
+  with_server(() => {
+    book = lend_book()
+    ann = book.add_reader("ann")
+    first = book.text_for(ann)
+    expect book.text_for(book.add_reader("bo")) != first
+
+    expect book.jury.secretary.delete(book.jury.seat_path("ann")).status() == 204
+    expect book.download(ann).status() == 404
+    power_loss()
+    start([])
+
+    expect book.jury.appoint("ann", "judge").status() == 201
+    expect book.borrow(ann).status() == 200
+    expect book.text_for(ann) == first
+  })
+}
+
+test "a copy's ranges add up to the whole of it" with scenarios {
+  with_server(() => {
+    book = lend_book()
+    ann = book.add_reader("ann")
+    whole = book.download(ann)
+    size = whole.bytes().size
+    expect whole.header("cache-control").contains("no-store")
+
+    var joined = List<u8>()
+    for from in 0..size by 37 {
+      part = book.download(ann.with_header("range", "bytes={from}-{from + 36}"))
+      expect part.status() == 206
+      expect part.header("content-range") == "bytes {from}-{min(from + 36, size - 1)}/{size}"
+      joined.extend(part.bytes())
+    }
+
+    expect joined == whole.bytes()
+    resuming = ann.with_header("range", "bytes=-5").with_header("if-range", whole.header("etag"))
+    expect book.download(resuming).bytes() == joined[size - 5..]
+    expect book.download(ann.with_header("range", "bytes={size}-")).status() == 416
+  })
+}
+
+test "judges who borrow at once, through any fault, each end up with one distinct copy"
+    with scenarios {
+  with_server(() => {
+    book = lend_book()
+    (ann, bo) = (book.jury.add("ann", "judge"), book.jury.add("bo", "judge"))
+    judges = [ann, ann, bo]
+    downloads = simulate(() => tasks.map_index(3, i => {
+      _ = book.borrow(judges[i])
+      book.download(judges[i])
+    }))
+
+    for i, judge in judges {
+      retry = book.borrow(judge)
+      if downloads[i].end is :status(200) {
+        expect retry.status() == 200 and book.text_for(judge) == downloads[i].body
+      }
+    }
+
+    expect book.text_for(ann) != book.text_for(bo)
+  })
+}
+
+// The next tests find each route by themselves, starting from the requests that this makes.
+fn set_up_customer(name: Str) -> Customer {
+  book = lend_book(name)
+  Book { jury, publisher, .. } = book
+  (judge, spare) = (book.add_reader("{name}_judge"), book.add_reader("{name}_spare"))
   Customer {
     people: [jury.secretary, publisher, judge],
     leavers: [(spare, jury.secretary.new_request("DELETE", jury.seat_path(spare.name), ""))],
@@ -133,6 +237,8 @@ fn set_up_customer(name: Str) -> Customer {
       (judge, "/prizes/:prize/seats/*"),
       (judge, "POST /prizes/:prize/manuscripts"),
       (jury.secretary, "POST /prizes/:prize/manuscripts"),
+      (jury.secretary, "/prizes/:prize/manuscripts/:id/copy"),
+      (publisher, "/prizes/:prize/manuscripts/:id/copy"),
     ],
   }
 }

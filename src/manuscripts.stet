@@ -5,6 +5,7 @@ import server/http { Created, Reply, Request, Response, SignedIn }
 import server/private_rows { Private }
 import server/verbs { Verbs }
 import ./access
+import ./copies { tracing_notice }
 import ./paging { PageQuery }
 import ./state { database, Manuscript, SpotCount, Title }
 import ./templates { Spot, Template }
@@ -22,7 +23,7 @@ pub fn add_routes(edit router: http.Router<Text>) {
 data Upload is Json { title: Title, opening: Text, spots: List<Spot> }
 
 data ManuscriptView is Json { id: Text, title: Text, uploaded_at: Moment }
-data ManuscriptPage is Json { manuscripts: List<ManuscriptView>, next: Text? }
+data ManuscriptPage is Json { notice: Text, manuscripts: List<ManuscriptView>, next: Text? }
 
 fn view(id: Str, manuscript: Manuscript) -> ManuscriptView {
   ManuscriptView { id, title: manuscript.title, uploaded_at: manuscript.uploaded_at }
@@ -72,6 +73,6 @@ fn list(caller: SignedIn<Text>, request: Request, prize: Str, query: PageQuery) 
       view(id, try viewer.read_manuscript(stored))
     })
 
-    ManuscriptPage { manuscripts: page.items, next: page.next }
+    ManuscriptPage { notice: tracing_notice, manuscripts: page.items, next: page.next }
   })
 }

@@ -2,7 +2,7 @@
 import server/private_rows { Private }
 import server/saved_state { Tx }
 import server/store
-import ./combinations
+import ./combinations { Combination }
 import ./templates { Template }
 
 const max_prizes_per_secretary = 100
@@ -43,6 +43,9 @@ pub ManuscriptIndexes is store.Indexes<(Text, Text), Private<Manuscript>> {
   }
 }
 
+// The record of a judge's copy. It has their name, so that it's traceable after they've left.
+pub data Loan { judge_name: Text, combination: Combination, issued_at: Moment }
+
 // A private row's owner is its prize.
 pub type State {
   pub prizes: store.Table<Text, Prize, store.InMemory, PrizeIndexes> = store.Table(),
@@ -56,6 +59,9 @@ pub type State {
     Text,
   ), Private<Manuscript>, store.InMemory, ManuscriptIndexes> = store.Table(),
   pub templates: store.Table<(Text, Text), Private<Frozen<Template>>> = store.Table(),
+
+  // By prize, manuscript and judge.
+  pub loans: store.Table<(Text, Text, Text), Private<Loan>> = store.Table(),
 }
 
 pub State is store.Tables
@@ -69,11 +75,12 @@ pub State is saved_state.Stored {
 
   fn rules(before: State, after: State, edit tx: Tx) {
     // A new table won't compile until it's listed here. Give it a rule too.
-    State { prizes: _, seats: _, manuscripts: _, templates: _ } = after
+    State { prizes: _, seats: _, manuscripts: _, templates: _, loans: _ } = after
 
     prize_rules(before, after, edit tx)
     seat_rules(before, after, edit tx)
     manuscript_rules(before, after, edit tx)
+    loan_rules(before, after, edit tx)
   }
 }
 
@@ -120,4 +127,29 @@ fn manuscript_rules(before: State, after: State, edit tx: Tx) {
     after.manuscripts.count_by(it => it.publisher, tx.user_id) <= max_manuscripts_per_publisher,
     message: "You have too many manuscripts.",
   )
+}
+
+fn loan_rules(before: State, after: State, edit tx: Tx) {
+  loan_is_fixed = after.loans.all_old_rows(before.loans, _ => false)
+  tx.guard_rule("a loan is never changed or removed", loan_is_fixed)
+
+  by_its_judge = after.loans.all_changes(before.loans, ((prize, _, judge), _, _) => {
+    judge == tx.user_id and before.role(prize, judge) == :judge
+  })
+
+  tx.guard_rule("a copy is only issued to a judge who asks for it", by_its_judge)
+
+  stands_apart = after.loans.all_changes(before.loans, ((prize, id, _), _, new_row) => {
+    earlier = before.loans.all().under((prize, id)).values()
+    new_row is some(loan) and earlier.all(other => are_far_apart(loan, other))
+  })
+
+  tx.guard_rule("a new copy differs widely from each earlier one", stands_apart)
+}
+
+fn are_far_apart(a: Private<Loan>, b: Private<Loan>) -> Bool {
+  reader = private_rows.read_as(a.owner)
+  a.read(reader) is some(first)
+    and b.read(reader) is some(second)
+    and first.combination.is_far_from(second.combination)
 }

@@ -2,6 +2,7 @@
 // would notice if a rule were weakened or removed.
 
 // In the prize "p", Sam is the secretary, Pia is a publisher, and Ann and Bo are judges.
+// Ann has borrowed the manuscript "m".
 fn sample_state() -> State {
   var state = State {}
   add_prize(edit state, "p", "sam")
@@ -9,6 +10,7 @@ fn sample_state() -> State {
   add_seat(edit state, "pia", :publisher)
   for judge in ["ann", "bo"] { add_seat(edit state, judge, :judge) }
   add_manuscript(edit state, "m")
+  add_loan(edit state, "ann", 0b0000)
   state
 }
 
@@ -81,4 +83,27 @@ test "a manuscript's text is never changed or removed" {
 test "a publisher has at most 200 manuscripts" {
   expect is_allowed("pia", state => for i in 1..200 { add_manuscript(edit state, "{i}") })
   expect not is_allowed("pia", state => for i in 1..201 { add_manuscript(edit state, "{i}") })
+}
+
+fn add_loan(edit state: State, judge: Str, pattern: u8) {
+  combination = Combination { patterns: [pattern] }
+  loan = Loan { judge_name: judge, combination, issued_at: Moment.epoch() }
+  state.loans.put(("p", "m", judge), Private("p", loan))
+}
+
+test "a loan is never changed or removed" {
+  expect not is_allowed("ann", state => add_loan(edit state, "ann", 0b1111))
+  expect not is_allowed("ann", state => state.loans.remove(("p", "m", "ann")))
+}
+
+test "a copy is only issued to a judge who asks for it" {
+  expect is_allowed("bo", state => add_loan(edit state, "bo", 0b1111))
+  expect not is_allowed("ann", state => add_loan(edit state, "bo", 0b1111))
+  expect not is_allowed("sam", state => add_loan(edit state, "sam", 0b1111))
+}
+
+test "a new copy differs widely from each earlier one" {
+  expect not is_allowed("bo", state => add_loan(edit state, "bo", 0b0000))
+  expect not is_allowed("bo", state => add_loan(edit state, "bo", 0b0100))
+  expect is_allowed("bo", state => add_loan(edit state, "bo", 0b0101))
 }

@@ -1,0 +1,60 @@
+// The routes by which a judge borrows a manuscript and downloads their copy of it.
+import error
+import json { Json }
+import server/http { Created, Reply, Request, Response, SignedIn }
+import server/private_rows { Private }
+import server/verbs { Verbs }
+import ./access
+import ./combinations
+import ./state { database, Loan }
+
+pub const tracing_notice = "Each judge's copy is worded slightly differently, so a leaked excerpt can be traced to its judge."
+
+pub fn add_routes(edit router: http.Router<Text>) {
+  router.with(http.Options { cpu: 1s }, group => {
+    group.write("POST /prizes/:prize/manuscripts/:id/copy", borrow)
+  })
+
+  router.read("GET /prizes/:prize/manuscripts/:id/copy", download)
+}
+
+data Consent is Json { accept_tracing: Bool }
+data LoanView is Json { issued_at: Moment, notice: Text }
+
+// A judge who asks again keeps the copy that they have.
+fn borrow(
+  caller: SignedIn<Text>,
+  request: Request,
+  prize: Str,
+  id: Str,
+  consent: Consent,
+) -> Response {
+  database.write(request, caller, (state, tx) => {
+    viewer = access.viewer_for(state, tx.user_id, prize)
+    manuscript = viewer.manuscript(state, id, :borrow)
+    error.check(consent.accept_tracing, tracing_notice, code: "tracing_not_accepted")
+    if viewer.own_loan(state, id) is some(loan) {
+      return http.json_of(200, LoanView { issued_at: loan.issued_at, notice: tracing_notice })
+    }
+
+    combination = combinations.draw(manuscript.spot_count, viewer.issued_combinations(state, id))
+      else fail error.conflict("all 128 copies have been issued", code: "no_copies_left")
+
+    loan = Loan { judge_name: viewer.name, combination, issued_at: tx.now }
+    state.loans.insert((prize, id, tx.user_id), Private(prize, loan))
+    Created(LoanView { issued_at: tx.now, notice: tracing_notice }).respond()
+  })
+}
+
+fn download(caller: SignedIn<Text>, request: Request, prize: Str, id: Str) -> Response {
+  text =
+    database.read(request, state => access.viewer_for(state, caller.id, prize).own_copy(state, id))
+
+  // A copy never changes, so its name will do for a tag, which saves hashing it for each range.
+  var response = http.user_file("text/plain; charset=utf-8", text)
+    .header("etag", "\"{id}-{caller.id}\"")
+    .header("tracing-notice", tracing_notice)
+
+  response.apply_conditions(request)
+  response
+}
