@@ -24,6 +24,10 @@ pub fn Combination.choice(self, spot: Size) -> Choice {
   Int((@patterns[spot / group_size] >> (spot % group_size)) & 1)
 }
 
+pub fn Combination.opposite(self) -> Combination {
+  Combination { patterns: @patterns.map(pattern => ~pattern) }
+}
+
 pub fn Combination.is_far_from(self, other: Combination) -> Bool {
   @patterns.size == other.patterns.size and every group, pattern in @patterns {
     distance(pattern, other.patterns[group]) >= min_distance

@@ -17,3 +17,17 @@ pub fn collapse(text: [u8]) -> List<u8> {
 
 expect collapse("\n  a grey\r\n\tcafé  ") == "a grey café ".bytes
 expect collapse(" \n").is_empty()
+
+// Returns where the byte `collapsed[at]`, which isn't a space, is in the text that was collapsed.
+pub fn original_position(text: [u8], collapsed: [u8], at: Size) -> Size {
+  var to_skip = collapsed[..at].count(byte => byte != ' ')
+  for position, byte in text {
+    if byte.is_space() { continue }
+    if to_skip == 0 { return position }
+    to_skip -= 1
+  }
+
+  panic("collapsing only changes spaces")
+}
+
+expect original_position("\n a \r\n bc", "a bc", 3) == 8

@@ -17,6 +17,20 @@ pub fn Template.assemble(self, combination: Combination) -> List<u8> {
   text
 }
 
+// Counts the spots that are wholly within a copy's bytes from `start` up to `end`. An empty variant
+// only shows if the range has the text on both sides of it.
+pub fn Template.count_spots_within(self, combination: Combination, start: Size, end: Size) -> Int {
+  var count = 0, at = @opening.size
+  for index, spot in @spots {
+    size = spot.variants[combination.choice(index)].size
+    is_within = if size == 0 { start < at < end } else { start <= at and at + size <= end }
+    if is_within { count += 1 }
+    at += size + spot.then.size
+  }
+
+  count
+}
+
 // Counts both variants of each spot.
 pub fn Template.byte_count(self) -> Int {
   @opening.size + @spots.sum(spot => spot.variants[0].size + spot.variants[1].size + spot.then.size)

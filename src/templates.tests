@@ -11,6 +11,13 @@ test "a copy has the fixed text, and the chosen variant of each spot" {
   expect copy_of(book, 0b10) == "A grey café and rain.\n".bytes
 }
 
+test "a range counts only the spots that it shows in full" {
+  (book, first) = (template("a[bb|x]c[|y]d"), Combination { patterns: [0] })  // abbcd
+  expect book.count_spots_within(first, 0, 5) == 2
+  expect book.count_spots_within(first, 1, 3) == 1
+  expect book.count_spots_within(first, 2, 4) == 0
+}
+
 expect template("é[a|bc]d").byte_count() == 6
 
 test "ordinary variants are clear" {
