@@ -4,14 +4,15 @@ import server/private_rows { Private, Reader }
 import ./combinations { Combination }
 import ./state { Loan, Manuscript, Role, State }
 import ./templates { Template }
+import ./tracing { Excerpt, Report }
 
-pub type Action = manage_seats | upload | borrow
+pub type Action = manage_seats | upload | borrow | investigate
 
 table may(role: Role, action: Action) -> Bool {
-  :secretary | :manage_seats => true
-  :publisher | :upload       => true
-  :judge     | :borrow       => true
-  _          | _             => false
+  :secretary | :manage_seats or :investigate => true
+  :publisher | :upload                       => true
+  :judge     | :borrow                       => true
+  _          | _                             => false
 }
 
 // A member who has a seat in a prize at this moment. `reader` opens that prize's private rows.
@@ -53,6 +54,12 @@ pub fn Viewer.own_copy(self, state: State, id: Str) -> List<u8> {
     else fail error.conflict("first accept that your copy is traceable", code: "not_borrowed")
 
   @template(state, id).assemble(loan.combination)
+}
+
+// Covers every copy that was ever issued, including those of judges who have left.
+pub fn Viewer.investigate(self, state: State, id: Str, excerpt: Excerpt) -> Report {
+  _ = @manuscript(state, id, :investigate)
+  tracing.investigate(@template(state, id), @loans(state, id), excerpt)
 }
 
 // The combinations that a new copy has to differ from. They must never be sent to anyone.

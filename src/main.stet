@@ -13,6 +13,7 @@ import server/saved_state
 import ./access
 import ./accounts
 import ./copies
+import ./leaks
 import ./manuscripts
 import ./prizes
 import ./state { database }
@@ -25,6 +26,7 @@ fn add_routes(edit router: http.Router<Text>) {
   prizes.add_routes(edit router)
   manuscripts.add_routes(edit router)
   copies.add_routes(edit router)
+  leaks.add_routes(edit router)
   router.health("/healthz", () => true)
 }
 

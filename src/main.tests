@@ -224,21 +224,84 @@ test "judges who borrow at once, through any fault, each end up with one distinc
   })
 }
 
+fn Book.investigate(self, excerpt: Str) -> Reply {
+  @jury.secretary.post("{@path}/trace", json.object().put("excerpt", excerpt).finish())
+}
+
+// The verdict, and the judges whose copies fit.
+fn Book.outcome(self, excerpt: Str) -> Text {
+  reply = @investigate(excerpt)
+  judges = List.filled_by(reply.int_at("fits.size"), i => reply.text_at("fits.{i}.judge"))
+  "{reply.text_at("verdict")}: {judges.sorted().join(" ")}"
+}
+
+test "a leak is traced to its judge, or else to all whose copies fit" with scenarios {
+  with_server(() => {
+    book = lend_book()
+    for judge in ["ann", "bo", "cy"].map(name => book.add_reader(name)) {
+      first_group = book.text_for(judge).lines()[1..4].join("  ")
+      expect book.outcome(first_group) == "identified: {judge.name}"
+      expect book.investigate(first_group).int_at("fits.0.passage.spots") == 8
+    }
+
+    expect book.outcome("the ferry") == "inconclusive: ann bo cy"
+    expect book.investigate("the ferry").json_at("fits.0.passage")
+      == `{"start":42,"end":51,"line":1,"spots":0,"appears_again":false}`
+
+    expect book.outcome("Call me Ishmael.") == "no_match: "
+    expect book.investigate(" \n").status() == 400
+  })
+}
+
+test "a dismissed judge's copy is still traced" with scenarios {
+  with_server(() => {
+    book = lend_book()
+    leak = book.text_for(book.add_reader("ann"))
+    _ = book.add_reader("bo")
+    expect book.jury.secretary.delete(book.jury.seat_path("ann")).status() == 204
+    expect book.outcome(leak) == "identified: ann"
+    expect book.outcome("the ferry") == "inconclusive: ann bo"
+  })
+}
+
+test "a trace leaves out a judge who only borrowed another book" with scenarios {
+  with_server(() => {
+    book = lend_book()
+    id = book.jury.upload(book.publisher).text_at("id")
+    other = Book { ..book, path: "{book.jury.path}/manuscripts/{id}" }
+    _ = (book.add_reader("ann"), book.add_reader("bo"), other.add_reader("cy"))
+    expect book.outcome("the ferry") == "inconclusive: ann bo"
+  })
+}
+
+test "only the prize's own secretary can trace" with scenarios {
+  with_server(() => {
+    (book, other) = (lend_book(), start_prize("eve"))
+    (path, leak) = ("{book.path}/trace", `{"excerpt":"the ferry"}`)
+    expect book.add_reader("ann").post(path, leak).status() == 403
+    expect book.publisher.post(path, leak).status() == 403
+    expect other.secretary.post(path, leak).status() == 404
+    expect other.secretary.post(path.replace(book.jury.path, other.path), leak).status() == 404
+  })
+}
+
 // The next tests find each route by themselves, starting from the requests that this makes.
 fn set_up_customer(name: Str) -> Customer {
   book = lend_book(name)
   Book { jury, publisher, .. } = book
   (judge, spare) = (book.add_reader("{name}_judge"), book.add_reader("{name}_spare"))
+  _ = book.investigate("By {name}.")
+
+  books = "/prizes/:prize/manuscripts"
   Customer {
     people: [jury.secretary, publisher, judge],
     leavers: [(spare, jury.secretary.new_request("DELETE", jury.seat_path(spare.name), ""))],
     refused: [
-      (publisher, "/prizes/:prize/seats/*"),
-      (judge, "/prizes/:prize/seats/*"),
-      (judge, "POST /prizes/:prize/manuscripts"),
-      (jury.secretary, "POST /prizes/:prize/manuscripts"),
-      (jury.secretary, "/prizes/:prize/manuscripts/:id/copy"),
-      (publisher, "/prizes/:prize/manuscripts/:id/copy"),
+      (jury.secretary, "POST {books}"),
+      (jury.secretary, "{books}/:id/copy"),
+      (publisher, "/prizes/:prize/* except {books}"),
+      (judge, "/prizes/:prize/* except {books} {books}/:id/copy"),
+      (judge, "POST {books}"),
     ],
   }
 }
