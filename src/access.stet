@@ -6,11 +6,11 @@ import ./state { Loan, Manuscript, Role, State }
 import ./templates { Template }
 import ./tracing { Excerpt, Report }
 
-pub type Action = manage_seats | upload | borrow | investigate
+pub type Action = manage_seats | upload | withdraw | borrow | investigate
 
 table may(role: Role, action: Action) -> Bool {
   :secretary | :manage_seats or :investigate => true
-  :publisher | :upload                       => true
+  :publisher | :upload or :withdraw          => true
   :judge     | :borrow                       => true
   _          | _                             => false
 }
@@ -40,7 +40,13 @@ pub fn Viewer.read_manuscript(self, stored: Private<Manuscript>) -> Manuscript? 
 // Returns the manuscript, if the viewer may do this with it.
 pub fn Viewer.manuscript(self, state: State, id: Str, action: Action) -> Manuscript {
   @permit(action)
-  error.found(@read_manuscript(error.found(state.manuscripts.get((@prize(), id)))))
+  stored = error.found(state.manuscripts.get((@prize(), id)))
+  manuscript = error.found(@read_manuscript(stored))
+  if action is :borrow and manuscript.is_withdrawn {
+    fail error.new(410, "the publisher has withdrawn this manuscript", code: "withdrawn")
+  }
+
+  manuscript
 }
 
 pub fn Viewer.own_loan(self, state: State, id: Str) -> Loan? {

@@ -285,6 +285,21 @@ test "only the prize's own secretary can trace" with scenarios {
   })
 }
 
+test "a withdrawn book can't be read, but can still be traced" with scenarios {
+  with_server(() => {
+    book = lend_book()
+    (ann, _) = (book.add_reader("ann"), book.add_reader("bo"))
+    expect book.jury.add("rex", "publisher").post("{book.path}/withdraw", "").status() == 404
+    leak = book.text_for(ann)
+
+    expect book.publisher.post("{book.path}/withdraw", "").status() == 204
+    expect ann.get("{book.jury.path}/manuscripts").json_at("manuscripts.0.is_withdrawn") == "true"
+    expect book.download(ann).status() == 410
+    expect book.borrow(book.jury.add("cy", "judge")).status() == 410
+    expect book.outcome(leak) == "identified: ann"
+  })
+}
+
 // The next tests find each route by themselves, starting from the requests that this makes.
 fn set_up_customer(name: Str) -> Customer {
   book = lend_book(name)
@@ -299,7 +314,8 @@ fn set_up_customer(name: Str) -> Customer {
     refused: [
       (jury.secretary, "POST {books}"),
       (jury.secretary, "{books}/:id/copy"),
-      (publisher, "/prizes/:prize/* except {books}"),
+      (jury.secretary, "{books}/:id/withdraw"),
+      (publisher, "/prizes/:prize/* except {books} {books}/:id/withdraw"),
       (judge, "/prizes/:prize/* except {books} {books}/:id/copy"),
       (judge, "POST {books}"),
     ],

@@ -18,15 +18,17 @@ pub const book_sized = http.Options { max_body: 4 * max_text_bytes, cpu: 1s }
 pub fn add_routes(edit router: http.Router<Text>) {
   router.with(book_sized, group => group.write("POST /prizes/:prize/manuscripts", upload))
   router.read("GET /prizes/:prize/manuscripts", list)
+  router.write("POST /prizes/:prize/manuscripts/:id/withdraw", withdraw)
 }
 
 data Upload is Json { title: Title, opening: Text, spots: List<Spot> }
 
-data ManuscriptView is Json { id: Text, title: Text, uploaded_at: Moment }
+data ManuscriptView is Json { id: Text, title: Text, uploaded_at: Moment, is_withdrawn: Bool }
 data ManuscriptPage is Json { notice: Text, manuscripts: List<ManuscriptView>, next: Text? }
 
 fn view(id: Str, manuscript: Manuscript) -> ManuscriptView {
-  ManuscriptView { id, title: manuscript.title, uploaded_at: manuscript.uploaded_at }
+  Manuscript { title, uploaded_at, is_withdrawn, .. } = manuscript
+  ManuscriptView { id, title, uploaded_at, is_withdrawn }
 }
 
 fn upload(caller: SignedIn<Text>, request: Request, prize: Str, new: Upload) -> Response {
@@ -74,5 +76,15 @@ fn list(caller: SignedIn<Text>, request: Request, prize: Str, query: PageQuery) 
     })
 
     ManuscriptPage { notice: tracing_notice, manuscripts: page.items, next: page.next }
+  })
+}
+
+// Ends the judges' access. The text and the loans are kept, since a leak may surface later.
+fn withdraw(caller: SignedIn<Text>, request: Request, prize: Str, id: Str) -> Response {
+  database.write(request, caller, (state, tx) => {
+    var manuscript = access.viewer_for(state, tx.user_id, prize).manuscript(state, id, :withdraw)
+    manuscript.is_withdrawn = true
+    state.manuscripts.put((prize, id), Private(prize, manuscript))
+    http.empty(204)
   })
 }

@@ -33,7 +33,13 @@ pub SeatIndexes is store.Indexes<(Text, Text), Seat> {
 // It takes one full group of spots to keep the copies apart.
 pub type SpotCount = Int where combinations.group_size <= it <= 50_000
 
-pub data Manuscript { title: Title, publisher: Text, spot_count: SpotCount, uploaded_at: Moment }
+pub data Manuscript {
+  title: Title,
+  publisher: Text,
+  spot_count: SpotCount,
+  uploaded_at: Moment,
+  is_withdrawn: Bool = false,
+}
 
 pub data ManuscriptIndexes { publisher: store.Index<Text> }
 
