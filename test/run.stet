@@ -1,5 +1,5 @@
-// Runs the built server, on real sockets and files. It's given the program's path in PROGRAM, and
-// the address that it will listen on in URL.
+// Takes the largest manuscript and the most judges through the built server, on real sockets and
+// files. It's given the program's path in PROGRAM, and the address that it will listen on in URL.
 import exec
 import json { Json }
 import settings
@@ -9,6 +9,18 @@ import web
 data Login is Json { name: Text, password: Text }
 data Joined is Json { token: Text }
 data Made is Json { id: Text }
+data Appointment is Json { name: Text, role: Text }
+data Spot { variants: List<Text>, then: Text }
+data Upload is Json { title: Text, opening: Text, spots: List<Spot> }
+data Leak is Json { excerpt: Text }
+data Fit { judge: Text }
+data Report is Json { verdict: Text, fits: List<Fit> }
+
+const max_text_bytes = 4 << 20
+const max_spots = 50_000
+const max_copies = 128
+
+const consent = `{"accept_tracing":true}`
 
 // Starts the server, and waits until it says that it's ready.
 fn start() -> exec.Child {
@@ -28,9 +40,66 @@ fn sign_up(name: Str) -> web.Client {
   client
 }
 
+fn appoint(secretary: web.Client, prize: Str, name: Str, role: Str) -> web.Client {
+  member = sign_up(name)
+  _ = secretary.post_json<Made>("/prizes/{prize}/seats", json.encode(Appointment { name, role }))
+  member
+}
+
+fn book_of(byte_count: Size) -> Upload {
+  spots = List.filled_by(max_spots, n => Spot {
+    variants: ["grey", "gray"],
+    then: " was the sea on day {n.zero_pad(5)}, and nobody on the island saw the ferry come in.\n",
+  })
+
+  used = spots.sum(spot => "greygray".size + spot.then.size)
+  Upload { title: "Salt", opening: "-".repeat(byte_count - used), spots }
+}
+
+fn is_refused(status: u16, client: web.Client, path: Url, body: Str) -> Bool {
+  result = client.send(path, web.Request { method: "POST", body: :bytes("application/json", body) })
+  result is :response(response) and response.status == status
+}
+
 fn main() {
+  var server = start()
+  secretary = sign_up("sam")
+  prize = secretary.post_json<Made>("/prizes", `{"name":"The Quill"}`).id
+  publisher = appoint(secretary, prize, "pia", "publisher")
+
+  upload_path: Url = "/prizes/{prize}/manuscripts"
+  id = publisher.post_json<Made>(upload_path, json.encode(book_of(max_text_bytes))).id
+  if not is_refused(413, publisher, upload_path, json.encode(book_of(max_text_bytes + 1))) {
+    panic("a book that's over the limit wasn't refused")
+  }
+
+  copy_path: Url = "/prizes/{prize}/manuscripts/{id}/copy"
+  judges = List.filled_by(max_copies + 1, n => appoint(secretary, prize, "judge{n}", "judge"))
+  for judge in judges[..max_copies] { _ = judge.post(copy_path, :json(consent)) }
+  if not is_refused(409, judges[max_copies], copy_path, consent) {
+    panic("one judge too many wasn't refused")
+  }
+
+  whole = judges[77].get(copy_path)
+  _ = exec.stop(server, :kill, 0s)
   server = start()
-  _ = sign_up("sam").post_json<Made>("/prizes", `{"name":"The Quill"}`)
+  if judges[77].get(copy_path).body != whole.body { panic("a restart changed the copy") }
+
+  part = judges[77].request(copy_path, web.Request { headers: [("range", "bytes=-2000")] })
+  if part.body != whole.body.last_items(2000) { panic("the range isn't part of the copy") }
+
+  trace_path: Url = "/prizes/{prize}/manuscripts/{id}/trace"
+  for excerpt in [part.text(), whole.text()] {
+    report = secretary.post_json<Report>(trace_path, json.encode(Leak { excerpt }))
+    if report.verdict != "identified" or report.fits != [Fit { judge: "judge77" }] {
+      panic("the leak wasn't traced to its judge")
+    }
+  }
+
+  common = secretary.post_json<Report>(trace_path, `{"excerpt":"on day 49999"}`)
+  if common.verdict != "inconclusive" or common.fits.size != max_copies {
+    panic("words that every copy has weren't traced to them all")
+  }
 
   // On Windows, :term is a kill.
   stopped = exec.stop(server, :term, 10s)
