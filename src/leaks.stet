@@ -10,7 +10,7 @@ import ./tracing { Excerpt, Report }
 // It saves nothing, but is a POST because an excerpt may be a whole book, and mustn't be in a URL.
 pub fn add_routes(edit router: http.Router<Text>) {
   router.with(
-    book_sized,
+    http.Options { ..book_sized, slow: :finish },
     group => group.read("POST /prizes/:prize/manuscripts/:id/trace", investigate),
   )
 }

@@ -22,9 +22,8 @@ expect collapse(" \n").is_empty()
 pub fn original_position(text: [u8], collapsed: [u8], at: Size) -> Size {
   var to_skip = collapsed[..at].count(byte => byte != ' ')
   for position, byte in text {
-    if byte.is_space() { continue }
-    if to_skip == 0 { return position }
-    to_skip -= 1
+    to_skip -= Int(not byte.is_space())  // A branch here would be mispredicted at most words.
+    if to_skip < 0 { return position }
   }
 
   panic("collapsing only changes spaces")
