@@ -20,7 +20,13 @@ pub data Combination { patterns: List<u8> }
 
 pub type Choice = Int where 0 <= it <= 1
 
+pub spec fn Combination.picks_second(self, spot: Int) -> Bool {
+  spot >= 0 and @patterns.get(spot / 8) is some(pattern) and ((pattern >> (spot % 8)) & 1) == 1
+}
+
 pub fn Combination.choice(self, spot: Size) -> Choice {
+  claim (result == 1) == @picks_second(spot)
+
   Int((@patterns[spot / group_size] >> (spot % group_size)) & 1)
 }
 
@@ -34,10 +40,27 @@ pub fn Combination.is_far_from(self, other: Combination) -> Bool {
   }
 }
 
+// What being far apart means to a reader: two of the eight spots in each group read differently.
+pub proof fn far_copies_differ_in_each_group(a: Combination, b: Combination, group: Size) {
+  require a.is_far_from(b), group < a.patterns.size
+  claim [0, 1, 2, 3, 4, 5, 6, 7].count(i => a.choice(8 * group + i) != b.choice(8 * group + i)) >= 2
+}
+
 // Returns a combination that's far from all those already issued, or none if there's no room.
 pub fn draw(spot_count: Size, issued: [Combination]) -> Combination? {
+  require every other in issued { other.patterns.size == spot_count.ceil_div(group_size) }
+  claim if result is some(new) {
+    new.patterns.size == spot_count.ceil_div(group_size)
+      and every other in issued { new.is_far_from(other) }
+  }
+
   var drawn = List<u8>()
   for group in 0..spot_count.ceil_div(group_size) {
+    invariant drawn.size == group
+    invariant every other in issued {
+      every at, pattern in drawn { distance(pattern, other.patterns[at]) >= min_distance }
+    }
+
     drawn.push(try draw_pattern(issued.map(other => other.patterns[group])))
   }
 
@@ -45,6 +68,10 @@ pub fn draw(spot_count: Size, issued: [Combination]) -> Combination? {
 }
 
 fn draw_pattern(taken: [u8]) -> u8? {
+  claim if result is some(new) {
+    every other in taken { distance(new, other) >= min_distance }
+  }
+
   var free = patterns_away_from(taken, preferred_distance)
   if free.is_empty() { free = patterns_away_from(taken, min_distance) }
   if free.is_empty() { return none }

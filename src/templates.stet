@@ -7,9 +7,29 @@ pub data Spot { variants: [Text; 2], then: Text }
 
 pub data Template { opening: Text, spots: List<Spot> }
 
+// A copy is the fixed text, with one approved variant at each spot.
+pub spec fn Template.copy_text(self, combination: Combination) -> [u8] {
+  @text_before_spot(combination, @spots.size)
+}
+
+spec fn Template.text_before_spot(self, combination: Combination, index: Int) -> [u8] {
+  previous = @spots.get(index - 1) else return @opening.bytes
+  variant = if combination.picks_second(index - 1) {
+    previous.variants[1]
+  } else {
+    previous.variants[0]
+  }
+
+  @text_before_spot(combination, index - 1) + variant.bytes + previous.then.bytes
+}
+
 pub fn Template.assemble(self, combination: Combination) -> List<u8> {
+  claim result == @copy_text(combination)
+
   var text = copy @opening.bytes
   for index, spot in @spots {
+    invariant text == @text_before_spot(combination, index)
+
     text.extend(spot.variants[combination.choice(index)])
     text.extend(spot.then)
   }
