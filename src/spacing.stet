@@ -2,9 +2,13 @@
 
 // Turns each run of spaces, tabs and line breaks into one space, and drops any at the start.
 pub fn collapse(text: [u8]) -> List<u8> {
+  claim result == reading(text)
+
   var out = List<u8>()
   out.reserve(text.size)
-  for byte in text {
+  for at, byte in text {
+    invariant out == reading(text[..at])
+
     if not byte.is_space() {
       out.push(byte)
     } else if out.last() is some(last) and last != ' ' {
@@ -17,6 +21,48 @@ pub fn collapse(text: [u8]) -> List<u8> {
 
 expect collapse("\n  a grey\r\n\tcafé  ") == "a grey café ".bytes
 expect collapse(" \n").is_empty()
+
+// What `collapse` returns, for claims.
+pub spec fn reading(text: [u8]) -> [u8] {
+  byte = text.last() else return []
+  before = reading(text[..text.size - 1])
+  if not byte.is_space() { return before + [byte] }
+  if before.size == 0 or before[before.size - 1] == ' ' { before } else { before + [' '] }
+}
+
+// Whatever is in a text is still in it once both have been collapsed.
+pub proof fn pieces_survive(text: [u8], piece: [u8]) {
+  claim if text.contains(piece) { reading(text).contains(reading(piece)) }
+
+  if text.find_bytes(piece) is some(from) {
+    to = from + piece.size
+    prove text[from..to] == piece
+    ends_with_piece(text, from, to)
+    starts_with_piece(text, to)
+    prove appears_at(reading(text), reading(piece), reading(text[..to]).size - reading(piece).size)
+  }
+}
+
+proof fn ends_with_piece(text: [u8], from: Int, to: Int) {
+  require 0 <= from <= to <= text.size
+
+  spec whole = reading(text[..to])
+  spec piece = reading(text[from..to])
+  claim appears_at(whole, piece, whole.size - piece.size)
+
+  if from < to {
+    ends_with_piece(text, from, to - 1)
+    prove text[from..to][..to - from - 1] == text[from..to - 1]
+    prove text[..to][..to - 1] == text[..to - 1]
+  }
+}
+
+proof fn starts_with_piece(text: [u8], to: Int) {
+  require 0 <= to <= text.size
+  claim appears_at(reading(text), reading(text[..to]), 0)
+
+  if to < text.size { starts_with_piece(text[..text.size - 1], to) }
+}
 
 // Returns where the byte `collapsed[at]`, which isn't a space, is in the text that was collapsed.
 pub fn original_position(text: [u8], collapsed: [u8], at: Size) -> Size {

@@ -24,6 +24,7 @@ spec fn Template.text_before_spot(self, combination: Combination, index: Int) ->
 }
 
 pub fn Template.assemble(self, combination: Combination) -> List<u8> {
+  require combination.patterns.size * combinations.group_size >= @spots.size
   claim result == @copy_text(combination)
 
   var text = copy @opening.bytes

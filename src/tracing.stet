@@ -19,10 +19,45 @@ pub type Verdict = no_match | identified | inconclusive
 pub data Report { verdict: Verdict, copies_checked: Int, fits: List<Fit> }
 pub Report is Json
 
+// A copy explains an excerpt if it has the same words in a row, however they're spaced.
+spec fn explains(copy_text: [u8], excerpt: [u8]) -> Bool {
+  spacing.reading(copy_text).contains(spacing.reading(excerpt))
+}
+
 pub fn investigate(template: Template, loans: [Loan], excerpt: Excerpt) -> Report {
+  claim result.fits.map(fit => fit.judge)
+    == loans
+      .filter(loan => explains(template.copy_text(loan.combination), excerpt.trim().bytes))
+      .map(loan => loan.judge_name)
+
+  claim (result.verdict is :no_match) == result.fits.is_empty()
+  claim if result.fits.size > 1 { result.verdict is :inconclusive }
+  claim if result.fits.size == 1 and loans.size > 1 { result.verdict is :identified }
+
+  // If a judge leaks part of their copy, they're listed, and nobody else is singled out.
+  claim every leaker in loans {
+    if template.copy_text(leaker.combination).contains(excerpt.trim().bytes) {
+      result.fits.map(fit => fit.judge).has(leaker.judge_name)
+        and (result.verdict is :inconclusive or result.fits.size == 1)
+    }
+  }
+
+  prove every loan in loans {
+    if template.copy_text(loan.combination).contains(excerpt.trim().bytes) {
+      explains(template.copy_text(loan.combination), excerpt.trim().bytes)
+    }
+  } by {
+    spacing.pieces_survive(template.copy_text(loan.combination), excerpt.trim().bytes)
+  }
+
   wanted = spacing.collapse(excerpt.trim())
   var fits = List<Fit>()
-  for loan in loans {
+  for done, loan in loans {
+    invariant fits.map(fit => fit.judge)
+      == loans[..done]
+        .filter(each => explains(template.copy_text(each.combination), excerpt.trim().bytes))
+        .map(each => each.judge_name)
+
     if locate(template, loan.combination, wanted) is some(passage) {
       fits.push(Fit { judge: loan.judge_name, passage })
     }
@@ -44,6 +79,8 @@ fn is_marked(template: Template, combination: Combination, wanted: [u8]) -> Bool
 }
 
 fn locate(template: Template, combination: Combination, wanted: [u8]) -> Passage? {
+  claim (result is not none) == spacing.reading(template.copy_text(combination)).contains(wanted)
+
   text = template.assemble(combination)
   collapsed = spacing.collapse(text)
   at = try collapsed.find_bytes(wanted)
