@@ -20,6 +20,10 @@ pub check Viewer { reader: Reader, member: Text, role: Role, pub readonly name: 
 
 // A prize in which the member has no seat gets 404, as if it didn't exist.
 pub fn viewer_for(state: State, member: Str, prize: Str) -> Viewer {
+  claim if succeeds {
+    result.member == member and result.prize() == prize and state.role(prize, member) == result.role
+  }
+
   seat = error.found(state.seats.get((prize, member)))
   Viewer { reader: private_rows.read_as(prize), member, role: seat.role, name: seat.name }
 }
@@ -55,6 +59,13 @@ pub fn Viewer.own_loan(self, state: State, id: Str) -> Loan? {
 
 // The only way to a book's text.
 pub fn Viewer.own_copy(self, state: State, id: Str) -> List<u8> {
+  claim if succeeds { @role is :judge }
+  claim if succeeds {
+    state.loans.row((@prize(), id, @member)) is some(loan)
+      and state.templates.row((@prize(), id)) is some(template)
+      and result == @open(template).copy_text(@open(loan).combination)
+  }
+
   _ = @manuscript(state, id, :borrow)
   loan = @own_loan(state, id)
     else fail error.conflict("first accept that your copy is traceable", code: "not_borrowed")
@@ -64,6 +75,8 @@ pub fn Viewer.own_copy(self, state: State, id: Str) -> List<u8> {
 
 // Covers every copy that was ever issued, including those of judges who have left.
 pub fn Viewer.investigate(self, state: State, id: Str, excerpt: Excerpt) -> Report {
+  claim if succeeds { @role is :secretary }
+
   _ = @manuscript(state, id, :investigate)
   tracing.investigate(@template(state, id), @loans(state, id), excerpt)
 }

@@ -249,7 +249,7 @@ test "a leak is traced to its judge, or else to all whose copies fit" with scena
       == `{"start":42,"end":51,"line":1,"spots":0,"appears_again":false}`
 
     expect book.outcome("Call me Ishmael.") == "no_match: "
-    expect book.investigate(" \n").status() == 400
+    expect book.investigate(" \t\r\n\u{c}").status() == 400
   })
 }
 

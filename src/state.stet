@@ -79,78 +79,75 @@ pub fn State.role(self, prize: Str, member: Str) -> Role? { @seats.get((prize, m
 pub State is saved_state.Stored {
   keeps_members = true
 
+  // The rules that are proved have to be here, and not in a helper.
   fn rules(before: State, after: State, edit tx: Tx) {
     // A new table won't compile until it's listed here. Give it a rule too.
-    State { prizes: _, seats: _, manuscripts: _, templates: _, loans: _ } = after
+    State { prizes, seats, manuscripts, templates, loans } = after
 
-    prize_rules(before, after, edit tx)
-    seat_rules(before, after, edit tx)
-    manuscript_rules(before, after, edit tx)
-    loan_rules(before, after, edit tx)
+    own_new_prize = prizes.all_changes(before.prizes, (_, old_prize, new_prize) => {
+      old_prize is none and new_prize is some(prize) and prize.secretary == tx.user_id
+    })
+
+    tx.guard_rule("a prize's secretary is always the member who started it", own_new_prize)
+
+    by_secretary = seats.all_changes(before.seats, ((prize, _), _, _) => {
+      prizes.get(prize)?.secretary == tx.user_id
+    })
+
+    tx.guard_rule("only a prize's secretary changes its seats", by_secretary)
+
+    by_publisher = manuscripts.all_changes(before.manuscripts, ((prize, _), _, new_row) => {
+      new_row is not none and before.role(prize, tx.user_id) == :publisher
+    })
+
+    tx.guard_rule(
+      "only a prize's publishers save manuscripts, and nobody removes one",
+      by_publisher,
+    )
+
+    text_is_fixed = templates.all_old_rows(before.templates, _ => false)
+    kept_text = tx.keeps_rule("a manuscript's text is never changed or removed", text_is_fixed)
+    proved require kept_text
+
+    loan_is_fixed = loans.all_old_rows(before.loans, _ => false)
+    kept_loans = tx.keeps_rule("a loan is never changed or removed", loan_is_fixed)
+    proved require kept_loans
+
+    by_its_judge = loans.all_changes(before.loans, ((prize, _, judge), _, _) => {
+      judge == tx.user_id and before.role(prize, judge) == :judge
+    })
+
+    kept_judges = tx.keeps_rule("a copy is only issued to a judge who asks for it", by_its_judge)
+    proved require kept_judges
+
+    stands_apart = loans.all_changes(before.loans, ((prize, id, _), _, new_row) => {
+      earlier = before.loans.all().under((prize, id)).values()
+      new_row is some(loan) and earlier.all(other => are_far_apart(loan, other))
+    })
+
+    tx.guard_rule("a new copy differs widely from each earlier one", stands_apart)
+    guard_quotas(before, after, edit tx)
   }
 }
 
-fn prize_rules(before: State, after: State, edit tx: Tx) {
-  own_new_prize = after.prizes.all_changes(before.prizes, (_, old_prize, new_prize) => {
-    old_prize is none and new_prize is some(prize) and prize.secretary == tx.user_id
-  })
-
-  tx.guard_rule("a prize's secretary is always the member who started it", own_new_prize)
-
+fn guard_quotas(before: State, after: State, edit tx: Tx) {
   tx.guard_rule(
     "a secretary's prizes are within the quota",
     after.prizes.count_by(it => it.secretary, tx.user_id) <= max_prizes_per_secretary,
     message: "You have too many prizes.",
   )
-}
 
-fn seat_rules(before: State, after: State, edit tx: Tx) {
-  by_secretary = after.seats.all_changes(before.seats, ((prize, _), _, _) => {
-    after.prizes.get(prize)?.secretary == tx.user_id
-  })
-
-  tx.guard_rule("only a prize's secretary changes its seats", by_secretary)
-
-  within_quota = after.seats.all_changes(before.seats, ((prize, _), _, _) => {
+  has_room = after.seats.all_changes(before.seats, ((prize, _), _, _) => {
     after.seats.count_under(prize) <= max_seats_per_prize
   })
 
-  tx.guard_rule("a prize's seats are within the quota", within_quota, message: "The prize is full.")
-}
-
-fn manuscript_rules(before: State, after: State, edit tx: Tx) {
-  by_publisher = after.manuscripts.all_changes(before.manuscripts, ((prize, _), _, new_row) => {
-    new_row is not none and before.role(prize, tx.user_id) == :publisher
-  })
-
-  tx.guard_rule("only a prize's publishers save manuscripts, and nobody removes one", by_publisher)
-
-  text_is_fixed = after.templates.all_old_rows(before.templates, _ => false)
-  tx.guard_rule("a manuscript's text is never changed or removed", text_is_fixed)
+  tx.guard_rule("a prize's seats are within the quota", has_room, message: "The prize is full.")
 
   tx.guard_rule(
     "a publisher's manuscripts are within the quota",
     after.manuscripts.count_by(it => it.publisher, tx.user_id) <= max_manuscripts_per_publisher,
     message: "You have too many manuscripts.",
   )
-}
-
-fn loan_rules(before: State, after: State, edit tx: Tx) {
-  loan_is_fixed = after.loans.all_old_rows(before.loans, _ => false)
-  tx.guard_rule("a loan is never changed or removed", loan_is_fixed)
-
-  by_its_judge = after.loans.all_changes(before.loans, ((prize, _, judge), _, _) => {
-    judge == tx.user_id and before.role(prize, judge) == :judge
-  })
-
-  tx.guard_rule("a copy is only issued to a judge who asks for it", by_its_judge)
-
-  stands_apart = after.loans.all_changes(before.loans, ((prize, id, _), _, new_row) => {
-    earlier = before.loans.all().under((prize, id)).values()
-    new_row is some(loan) and earlier.all(other => are_far_apart(loan, other))
-  })
-
-  tx.guard_rule("a new copy differs widely from each earlier one", stands_apart)
 }
 
 fn are_far_apart(a: Private<Loan>, b: Private<Loan>) -> Bool {
