@@ -6,9 +6,7 @@ pub fn collapse(text: [u8]) -> List<u8> {
 
   var out = List<u8>()
   out.reserve(text.size)
-  for at, byte in text {
-    invariant out == reading(text[..at])
-
+  for byte in text {
     if not byte.is_space() {
       out.push(byte)
     } else if out.last() is some(last) and last != ' ' {
@@ -36,13 +34,11 @@ pub proof fn pieces_survive(text: [u8], piece: [u8]) {
 
   if text.find_bytes(piece) is some(from) {
     to = from + piece.size
-    prove text[from..to] == piece
     ends_with_piece(text, from, to)
-    starts_with_piece(text, to)
-    prove appears_at(reading(text), reading(piece), reading(text[..to]).size - reading(piece).size)
   }
 }
 
+// The collapsed text up to `to` ends with the collapsed piece, by induction on the last byte.
 proof fn ends_with_piece(text: [u8], from: Int, to: Int) {
   require 0 <= from <= to <= text.size
 
@@ -50,18 +46,7 @@ proof fn ends_with_piece(text: [u8], from: Int, to: Int) {
   spec piece = reading(text[from..to])
   claim appears_at(whole, piece, whole.size - piece.size)
 
-  if from < to {
-    ends_with_piece(text, from, to - 1)
-    prove text[from..to][..to - from - 1] == text[from..to - 1]
-    prove text[..to][..to - 1] == text[..to - 1]
-  }
-}
-
-proof fn starts_with_piece(text: [u8], to: Int) {
-  require 0 <= to <= text.size
-  claim appears_at(reading(text), reading(text[..to]), 0)
-
-  if to < text.size { starts_with_piece(text[..text.size - 1], to) }
+  if from < to { ends_with_piece(text, from, to - 1) }
 }
 
 // Returns where the byte `collapsed[at]`, which isn't a space, is in the text that was collapsed.

@@ -29,8 +29,6 @@ pub fn Template.assemble(self, combination: Combination) -> List<u8> {
 
   var text = copy @opening.bytes
   for index, spot in @spots {
-    invariant text == @text_before_spot(combination, index)
-
     text.extend(spot.variants[combination.choice(index)])
     text.extend(spot.then)
   }

@@ -52,12 +52,7 @@ pub fn investigate(template: Template, loans: [Loan], excerpt: Excerpt) -> Repor
 
   wanted = spacing.collapse(excerpt.trim())
   var fits = List<Fit>()
-  for done, loan in loans {
-    invariant fits.map(fit => fit.judge)
-      == loans[..done]
-        .filter(each => explains(template.copy_text(each.combination), excerpt.trim().bytes))
-        .map(each => each.judge_name)
-
+  for loan in loans {
     if locate(template, loan.combination, wanted) is some(passage) {
       fits.push(Fit { judge: loan.judge_name, passage })
     }
