@@ -17,3 +17,13 @@
 5. The copy that an excerpt came from is always listed, so nobody is blamed in another's place.
 6. A copy stays traceable, even after its judge has left or its book has been withdrawn.
 7. Only a prize's judges read its books, each in their own copy, and only its secretary traces.
+
+## Other rules
+- A member has one role in a prize, and its secretary can't be replaced or dismissed.
+- An account can't be renamed or deleted, so a name in a report always means the same person.
+- Someone with no seat in a prize gets 404 for it, and someone with the wrong role gets 403.
+- A judge who borrows again, even after being dismissed and reappointed, gets the same copy.
+- A download gets 409 before the judge has borrowed the book, and 410 once it's withdrawn.
+- A withdrawal is final. The text is kept for tracing, and still counts toward the quota.
+- A request for several ranges at once gets the whole copy.
+- A trace isn't saved.
