@@ -32,10 +32,7 @@ fn view(id: Str, manuscript: Manuscript) -> ManuscriptView {
 }
 
 fn upload(caller: SignedIn<Text>, request: Request, prize: Str, new: Upload) -> Response {
-  template = Frozen.of(Template { opening: new.opening, spots: new.spots })
-  spot_count =
-    error.check_field("spots", SpotCount.of(new.spots.size), "must have 8 to 50,000 items")
-  request.compute(() => check_template(template))
+  text = request.compute(() => check_text(Template { opening: new.opening, spots: new.spots }))
 
   database.write(request, caller, (state, tx) => {
     access.viewer_for(state, tx.user_id, prize).permit(:upload)
@@ -43,17 +40,25 @@ fn upload(caller: SignedIn<Text>, request: Request, prize: Str, new: Upload) -> 
     manuscript = Manuscript {
       title: new.title,
       publisher: tx.user_id,
-      spot_count,
+      spot_count: text.spot_count,
       uploaded_at: tx.now,
     }
 
     state.manuscripts.insert((prize, id), Private(prize, manuscript))
-    state.templates.insert((prize, id), Private(prize, template))
+    state.templates.insert((prize, id), Private(prize, text.template))
     Created(view(id, manuscript)).respond()
   })
 }
 
-fn check_template(template: Template) {
+// A text is checked before the change that saves it, so that other writers don't wait. The claim
+// carries what was found into the proof of the stored rules.
+type CheckedText { template: Frozen<Template>, spot_count: SpotCount }
+  claim @spot_count == @template.spots.size
+
+fn check_text(take template: Template) -> CheckedText {
+  spot_count =
+    error.check_field("spots", SpotCount.of(template.spots.size), "must have 8 to 50,000 items")
+
   if template.byte_count() > max_text_bytes {
     fail error.new(413, "the text and its variants are over 4 MiB", code: "too_large")
   }
@@ -66,6 +71,8 @@ fn check_template(template: Template) {
 
     fail error.with_field(unclear, "spots[{index}].variants")
   }
+
+  CheckedText { template: Frozen.of(template), spot_count }
 }
 
 fn list(caller: SignedIn<Text>, request: Request, prize: Str, query: PageQuery) -> ManuscriptPage {

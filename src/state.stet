@@ -96,14 +96,49 @@ pub State is saved_state.Stored {
 
     tx.guard_rule("only a prize's secretary changes its seats", by_secretary)
 
-    by_publisher = manuscripts.all_changes(before.manuscripts, ((prize, _), _, new_row) => {
-      new_row is not none and before.role(prize, tx.user_id) == :publisher
+    by_its_publisher = manuscripts.all_changes(before.manuscripts, ((prize, _), _, new_row) => {
+      new_row is some(stored)
+        and stored.owner == prize
+        and open(stored).publisher == tx.user_id
+        and before.role(prize, tx.user_id) == :publisher
     })
 
-    tx.guard_rule(
-      "only a prize's publishers save manuscripts, and nobody removes one",
-      by_publisher,
+    kept_publishers = tx.keeps_rule(
+      "only its own publisher saves a manuscript, and nobody removes one",
+      by_its_publisher,
     )
+    proved require kept_publishers
+
+    only_withdrawn = manuscripts.all_changes(before.manuscripts, (_, old_row, new_row) => {
+      old_stored = old_row else return true
+      new_row is some(stored)
+        and open(stored) == Manuscript { ..open(old_stored), is_withdrawn: true }
+    })
+
+    kept_manuscripts =
+      tx.keeps_rule("the only change to a manuscript is its withdrawal", only_withdrawn)
+    proved require kept_manuscripts
+
+    has_its_text = manuscripts.all_changes(before.manuscripts, (key, old_row, new_row) => {
+      if old_row is not none { return true }
+      new_row is some(stored)
+        and templates.get(key) is some(text)
+        and open(text).spots.size == open(stored).spot_count
+    })
+
+    kept_spot_counts =
+      tx.keeps_rule("a new manuscript has a text, with as many spots as it says", has_its_text)
+    proved require kept_spot_counts
+
+    with_its_manuscript = templates.all_changes(before.templates, ((prize, id), _, new_row) => {
+      new_row is some(text)
+        and text.owner == prize
+        and manuscripts.has((prize, id))
+        and not before.manuscripts.has((prize, id))
+    })
+
+    kept_uploads = tx.keeps_rule("a text is only saved with a new manuscript", with_its_manuscript)
+    proved require kept_uploads
 
     text_is_fixed = templates.all_old_rows(before.templates, _ => false)
     kept_text = tx.keeps_rule("a manuscript's text is never changed or removed", text_is_fixed)
@@ -151,8 +186,10 @@ fn guard_quotas(before: State, after: State, edit tx: Tx) {
 }
 
 fn are_far_apart(a: Private<Loan>, b: Private<Loan>) -> Bool {
-  reader = private_rows.read_as(a.owner)
-  a.read(reader) is some(first)
-    and b.read(reader) is some(second)
-    and first.combination.is_far_from(second.combination)
+  open(a).combination.is_far_from(open(b).combination)
+}
+
+// The rules read every prize's rows. A claim in main.stet keeps other code from calling this.
+fn open<T: Copy + Owned>(stored: Private<T>) -> T {
+  stored.read(private_rows.read_as(stored.owner)) else panic("its owner can read a row")
 }

@@ -1,15 +1,17 @@
 // These tests break each rule in `State.rules` on purpose. The routes never do, so nothing else
 // would notice if a rule were weakened or removed.
+import ./samples
 
-// In the prize "p", Sam is the secretary, Pia is a publisher, and Ann and Bo are judges.
-// Ann has borrowed the manuscript "m".
+// In the prize "p", Sam is the secretary, Pia and Rex are publishers, and Ann and Bo are judges.
+// Ann has borrowed Pia's manuscript "m", and Pia has withdrawn "w".
 fn sample_state() -> State {
   var state = State {}
   add_prize(edit state, "p", "sam")
   add_seat(edit state, "sam", :secretary)
-  add_seat(edit state, "pia", :publisher)
+  for publisher in ["pia", "rex"] { add_seat(edit state, publisher, :publisher) }
   for judge in ["ann", "bo"] { add_seat(edit state, judge, :judge) }
-  add_manuscript(edit state, "m")
+  for id in ["m", "w"] { add_manuscript(edit state, id) }
+  change_manuscript(edit state, "w", it => it.is_withdrawn = true)
   add_loan(edit state, "ann", 0b0000)
   state
 }
@@ -49,30 +51,82 @@ test "only a prize's secretary changes its seats" {
 }
 
 test "a prize has at most 1,000 seats" {
-  expect is_allowed("sam", state => for i in 4..1_000 { add_seat(edit state, "{i}", :judge) })
-  expect not is_allowed("sam", state => for i in 4..1_001 { add_seat(edit state, "{i}", :judge) })
+  expect is_allowed("sam", state => for i in 5..1_000 { add_seat(edit state, "{i}", :judge) })
+  expect not is_allowed("sam", state => for i in 5..1_001 { add_seat(edit state, "{i}", :judge) })
 }
 
-fn add_manuscript(edit state: State, id: Str) {
-  manuscript = Manuscript {
-    title: "Salt",
-    publisher: "pia",
-    spot_count: 8,
-    uploaded_at: Moment.epoch(),
-  }
-
+fn add_manuscript(edit state: State, id: Str, publisher: Str = "pia") {
+  manuscript = Manuscript { title: "Salt", publisher, spot_count: 8, uploaded_at: Moment.epoch() }
   state.manuscripts.put(("p", id), Private("p", manuscript))
   set_text(edit state, id, "Once")
 }
 
-fn set_text(edit state: State, id: Str, opening: Str) {
-  state.templates.put(("p", id), Private("p", Frozen.of(Template { opening, spots: [] })))
+fn change_manuscript(edit state: State, id: Str, change: fn(edit Manuscript)) {
+  var manuscript = open(state.manuscripts.get(("p", id)) else panic("no such manuscript"))
+  change(edit manuscript)
+  state.manuscripts.put(("p", id), Private("p", manuscript))
 }
 
-test "only a prize's publishers save manuscripts, and nobody removes one" {
-  user = each("sam", "pia", "ann", "eve")
+fn set_text(edit state: State, id: Str, opening: Str, spot_count: Size = 8, owner: Str = "p") {
+  template = samples.template(opening + " [grey|gray]".repeat(spot_count))
+  state.templates.put(("p", id), Private(owner, Frozen.of(template)))
+}
+
+test "only its own publisher saves a manuscript, and nobody removes one" {
+  user = each("sam", "pia", "rex", "ann", "eve")
   expect is_allowed(user, state => add_manuscript(edit state, "n")) == (user == "pia")
+  expect is_allowed(user, state => add_manuscript(edit state, "n", user)) == (user is "pia" | "rex")
+  expect is_allowed(user, state => change_manuscript(edit state, "m", it => it.is_withdrawn = true))
+    == (user == "pia")
   expect not is_allowed(user, state => state.manuscripts.remove(("p", "m")))
+}
+
+test "a rival can't take over a manuscript, even by withdrawing it" {
+  is_withdrawn = each(false, true)
+  expect not is_allowed("rex", state => change_manuscript(edit state, "m", it => {
+    it.publisher = "rex"
+    it.is_withdrawn = is_withdrawn
+  }))
+}
+
+test "the only change to a manuscript is its withdrawal" {
+  expect not is_allowed("pia", state => {
+    change_manuscript(edit state, "w", it => it.is_withdrawn = false)
+  })
+
+  id = each("m", "w")
+  expect not is_allowed("pia", state => change_manuscript(edit state, id, it => it.spot_count = 9))
+  expect not is_allowed("pia", state => change_manuscript(edit state, id, it => it.title = "Sea"))
+}
+
+test "a new manuscript has a text, with as many spots as it says" {
+  spot_count = each(7, 8, 9)
+  is_saved = is_allowed("pia", state => {
+    add_manuscript(edit state, "n")
+    set_text(edit state, "n", "Once", spot_count)
+  })
+
+  expect is_saved == (spot_count == 8)
+  expect not is_allowed("pia", state => {
+    add_manuscript(edit state, "n")
+    state.templates.remove(("p", "n"))
+  })
+}
+
+test "a text is only saved with a new manuscript" {
+  expect not is_allowed(each("sam", "pia", "eve"), state => set_text(edit state, "n", "Once"))
+}
+
+test "a manuscript and its text can't be given to another prize" {
+  expect not is_allowed("pia", state => {
+    add_manuscript(edit state, "n")
+    set_text(edit state, "n", "Once", owner: "q")
+  })
+
+  expect not is_allowed("pia", state => {
+    stored = state.manuscripts.get(("p", "w")) else panic("no such manuscript")
+    state.manuscripts.put(("p", "w"), Private("q", open(stored)))
+  })
 }
 
 test "a manuscript's text is never changed or removed" {
@@ -81,8 +135,8 @@ test "a manuscript's text is never changed or removed" {
 }
 
 test "a publisher has at most 200 manuscripts" {
-  expect is_allowed("pia", state => for i in 1..200 { add_manuscript(edit state, "{i}") })
-  expect not is_allowed("pia", state => for i in 1..201 { add_manuscript(edit state, "{i}") })
+  expect is_allowed("pia", state => for i in 2..200 { add_manuscript(edit state, "{i}") })
+  expect not is_allowed("pia", state => for i in 2..201 { add_manuscript(edit state, "{i}") })
 }
 
 fn add_loan(edit state: State, judge: Str, pattern: u8) {
