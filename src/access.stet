@@ -16,7 +16,7 @@ table may(role: Role, action: Action) -> Bool {
 }
 
 // A member who has a seat in a prize at this moment. `reader` opens that prize's private rows.
-pub check Viewer { reader: Reader, member: Text, role: Role, pub readonly name: Text }
+pub check Viewer { reader: Reader, member: Text, role: Role }
 
 // A prize in which the member has no seat gets 404, as if it didn't exist.
 pub fn viewer_for(state: State, member: Str, prize: Str) -> Viewer {
@@ -24,8 +24,8 @@ pub fn viewer_for(state: State, member: Str, prize: Str) -> Viewer {
     result.member == member and result.prize() == prize and state.role(prize, member) == result.role
   }
 
-  seat = error.found(state.seats.get((prize, member)))
-  Viewer { reader: private_rows.read_as(prize), member, role: seat.role, name: seat.name }
+  role = error.found(state.role(prize, member))
+  Viewer { reader: private_rows.read_as(prize), member, role }
 }
 
 pub fn Viewer.permit(self, action: Action) {

@@ -40,7 +40,8 @@ fn borrow(
     combination = combinations.draw(manuscript.spot_count, viewer.issued_combinations(state, id))
       else fail error.conflict("all 128 copies have been issued", code: "no_copies_left")
 
-    loan = Loan { judge_name: viewer.name, combination, issued_at: tx.now }
+    judge = tx.members.get(tx.user_id) else panic("accounts are never removed")
+    loan = Loan { judge_name: judge.name, combination, issued_at: tx.now }
     state.loans.insert((prize, id, tx.user_id), Private(prize, loan))
     Created(LoanView { issued_at: tx.now, notice: tracing_notice }).respond()
   })

@@ -21,6 +21,12 @@ import ./state { database }
 // A prize's private rows are only opened for someone who has a seat in it, or to check a change.
 claim never uses private_rows.read_as except [access.viewer_for, state.State.rules]
 
+// No account is renamed or removed, so the name in a loan always means the same person.
+claim never uses members.set_name
+claim never uses members.change_name
+claim never uses members.remove_account
+claim never uses members.delete_account
+
 fn add_routes(edit router: http.Router<Text>) {
   accounts.add_routes(edit router)
   prizes.add_routes(edit router)

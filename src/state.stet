@@ -155,6 +155,13 @@ pub State is saved_state.Stored {
     kept_judges = tx.keeps_rule("a copy is only issued to a judge who asks for it", by_its_judge)
     proved require kept_judges
 
+    names_its_judge = loans.all_changes(before.loans, ((_, _, judge), _, new_row) => {
+      new_row is some(loan) and tx.members.get(judge)?.name == open(loan).judge_name
+    })
+
+    kept_names = tx.keeps_rule("a loan has the name of its judge's account", names_its_judge)
+    proved require kept_names
+
     stands_apart = loans.all_changes(before.loans, ((prize, id, _), _, new_row) => {
       earlier = before.loans.all().under((prize, id)).values()
       new_row is some(loan) and earlier.all(other => are_far_apart(loan, other))

@@ -1,5 +1,7 @@
 // These tests break each rule in `State.rules` on purpose. The routes never do, so nothing else
 // would notice if a rule were weakened or removed.
+import clock
+import server/members
 import ./samples
 
 // In the prize "p", Sam is the secretary, Pia and Rex are publishers, and Ann and Bo are judges.
@@ -16,16 +18,33 @@ fn sample_state() -> State {
   state
 }
 
-fn is_allowed(user_id: Str, make_edit: fn(edit State)) -> Bool {
+// Everyone's accounts, which get the same ids each time.
+fn accounts() -> members.Members {
+  with Random = clock.FakeRandom.new() {
+    var tx = saved_state.fake_tx("", Moment.epoch())
+    for name in ["sam", "pia", "rex", "ann", "bo", "eve"] {
+      _ = members.add_account(edit tx, name, members.no_password(), database)
+    }
+
+    tx.members
+  }
+}
+
+fn id_of(name: Str) -> Text {
+  accounts().any_by_name(name)?.id else panic("no such account")
+}
+
+fn is_allowed(user: Str, make_edit: fn(edit State)) -> Bool {
   before = sample_state()
-  var after = copy before, tx = saved_state.fake_tx(user_id, Moment.epoch())
+  var after = copy before, tx = saved_state.fake_tx(id_of(user), Moment.epoch())
+  tx.members = accounts()
   make_edit(edit after)
   saved_state.run_rules(before, after, edit tx)
   tx.broken_rule is none
 }
 
 fn add_prize(edit state: State, id: Str, secretary: Str) {
-  state.prizes.put(id, Prize { name: "A prize", secretary })
+  state.prizes.put(id, Prize { name: "A prize", secretary: id_of(secretary) })
 }
 
 test "a prize's secretary is always the member who started it" {
@@ -41,22 +60,29 @@ test "a secretary has at most 100 prizes" {
 }
 
 fn add_seat(edit state: State, member: Str, role: Role) {
-  state.seats.put(("p", member), Seat { name: member, role })
+  state.seats.put(("p", id_of(member)), Seat { name: member, role })
 }
 
 test "only a prize's secretary changes its seats" {
   user = each("sam", "pia", "ann", "eve")
   expect is_allowed(user, state => add_seat(edit state, "eve", :judge)) == (user == "sam")
-  expect is_allowed(user, state => state.seats.remove(("p", "ann"))) == (user == "sam")
+  expect is_allowed(user, state => state.seats.remove(("p", id_of("ann")))) == (user == "sam")
 }
 
 test "a prize has at most 1,000 seats" {
-  expect is_allowed("sam", state => for i in 5..1_000 { add_seat(edit state, "{i}", :judge) })
-  expect not is_allowed("sam", state => for i in 5..1_001 { add_seat(edit state, "{i}", :judge) })
+  seat = Seat { name: "A judge", role: :judge }
+  expect is_allowed("sam", state => for i in 5..1_000 { state.seats.put(("p", "{i}"), seat) })
+  expect not is_allowed("sam", state => for i in 5..1_001 { state.seats.put(("p", "{i}"), seat) })
 }
 
 fn add_manuscript(edit state: State, id: Str, publisher: Str = "pia") {
-  manuscript = Manuscript { title: "Salt", publisher, spot_count: 8, uploaded_at: Moment.epoch() }
+  manuscript = Manuscript {
+    title: "Salt",
+    publisher: id_of(publisher),
+    spot_count: 8,
+    uploaded_at: Moment.epoch(),
+  }
+
   state.manuscripts.put(("p", id), Private("p", manuscript))
   set_text(edit state, id, "Once")
 }
@@ -84,7 +110,7 @@ test "only its own publisher saves a manuscript, and nobody removes one" {
 test "a rival can't take over a manuscript, even by withdrawing it" {
   is_withdrawn = each(false, true)
   expect not is_allowed("rex", state => change_manuscript(edit state, "m", it => {
-    it.publisher = "rex"
+    it.publisher = id_of("rex")
     it.is_withdrawn = is_withdrawn
   }))
 }
@@ -139,21 +165,26 @@ test "a publisher has at most 200 manuscripts" {
   expect not is_allowed("pia", state => for i in 2..201 { add_manuscript(edit state, "{i}") })
 }
 
-fn add_loan(edit state: State, judge: Str, pattern: u8) {
+fn add_loan(edit state: State, judge: Str, pattern: u8, name: Str? = none) {
   combination = Combination { patterns: [pattern] }
-  loan = Loan { judge_name: judge, combination, issued_at: Moment.epoch() }
-  state.loans.put(("p", "m", judge), Private("p", loan))
+  loan = Loan { judge_name: name else judge, combination, issued_at: Moment.epoch() }
+  state.loans.put(("p", "m", id_of(judge)), Private("p", loan))
 }
 
 test "a loan is never changed or removed" {
   expect not is_allowed("ann", state => add_loan(edit state, "ann", 0b1111))
-  expect not is_allowed("ann", state => state.loans.remove(("p", "m", "ann")))
+  expect not is_allowed("ann", state => state.loans.remove(("p", "m", id_of("ann"))))
 }
 
 test "a copy is only issued to a judge who asks for it" {
   expect is_allowed("bo", state => add_loan(edit state, "bo", 0b1111))
   expect not is_allowed("ann", state => add_loan(edit state, "bo", 0b1111))
   expect not is_allowed("sam", state => add_loan(edit state, "sam", 0b1111))
+}
+
+test "a loan has the name of its judge's account" {
+  name = each("bo", "ann", "Bo", "")
+  expect is_allowed("bo", state => add_loan(edit state, "bo", 0b1111, name)) == (name == "bo")
 }
 
 test "a new copy differs widely from each earlier one" {
