@@ -81,14 +81,26 @@ pub fn Viewer.investigate(self, state: State, id: Str, excerpt: Excerpt) -> Repo
   tracing.investigate(@template(state, id), @loans(state, id), excerpt)
 }
 
-// The combinations that a new copy has to differ from. They must never be sent to anyone.
-pub fn Viewer.issued_combinations(self, state: State, id: Str) -> List<Combination> {
-  @permit(:borrow)
-  @loans(state, id).map(loan => loan.combination)
+// Draws a combination for a new copy, so that the earlier ones never leave this module.
+pub fn Viewer.draw_combination(self, state: State, id: Str) -> Combination? {
+  claim if succeeds and result is some(new) {
+    every judge: Text {
+      if state.saved_loan(@prize(), id, judge) is some(loan) { new.is_far_from(loan.combination) }
+    }
+  }
+
+  manuscript = @manuscript(state, id, :borrow)
+  combinations.draw(manuscript.spot_count, @loans(state, id).map(loan => loan.combination))
 }
 
 fn Viewer.loans(self, state: State, id: Str) -> List<Loan> {
-  state.loans.all().under((@prize(), id)).values().map(stored => @open(stored))
+  claim every judge: Text {
+    if state.saved_loan(@prize(), id, judge) is some(loan) { result.has(loan) }
+  }
+
+  state.borrowers(@prize(), id).map(judge => {
+    @open(state.loans.get((@prize(), id, judge)) else panic("a borrower has a loan"))
+  })
 }
 
 fn Viewer.template(self, state: State, id: Str) -> Frozen<Template> {

@@ -30,6 +30,11 @@ pub fn Combination.choice(self, spot: Size) -> Choice {
   Int((@patterns[spot / group_size] >> (spot % group_size)) & 1)
 }
 
+// Whether it has a pattern for each group of that many spots, and no more.
+pub fn Combination.is_for(self, spot_count: Size) -> Bool {
+  @patterns.size == spot_count.ceil_div(group_size)
+}
+
 pub fn Combination.opposite(self) -> Combination {
   Combination { patterns: @patterns.map(pattern => ~pattern) }
 }
@@ -48,10 +53,9 @@ pub proof fn far_copies_differ_in_each_group(a: Combination, b: Combination, gro
 
 // Returns a combination that's far from all those already issued, or none if there's no room.
 pub fn draw(spot_count: Size, issued: [Combination]) -> Combination? {
-  require every other in issued { other.patterns.size == spot_count.ceil_div(group_size) }
+  require every other in issued { other.is_for(spot_count) }
   claim if result is some(new) {
-    new.patterns.size == spot_count.ceil_div(group_size)
-      and every other in issued { new.is_far_from(other) }
+    new.is_for(spot_count) and every other in issued { new.is_far_from(other) }
   }
 
   var drawn = List<u8>()

@@ -5,7 +5,6 @@ import server/http { Created, Reply, Request, Response, SignedIn }
 import server/private_rows { Private }
 import server/verbs { Verbs }
 import ./access
-import ./combinations
 import ./state { database, Loan }
 
 pub const tracing_notice = "Each judge's copy is worded slightly differently, so a leaked excerpt can be traced to its judge."
@@ -31,13 +30,13 @@ fn borrow(
 ) -> Response {
   database.write(request, caller, (state, tx) => {
     viewer = access.viewer_for(state, tx.user_id, prize)
-    manuscript = viewer.manuscript(state, id, :borrow)
+    _ = viewer.manuscript(state, id, :borrow)
     error.check(consent.accept_tracing, tracing_notice, code: "tracing_not_accepted")
     if viewer.own_loan(state, id) is some(loan) {
       return http.json_of(200, LoanView { issued_at: loan.issued_at, notice: tracing_notice })
     }
 
-    combination = combinations.draw(manuscript.spot_count, viewer.issued_combinations(state, id))
+    combination = viewer.draw_combination(state, id)
       else fail error.conflict("all 128 copies have been issued", code: "no_copies_left")
 
     judge = tx.members.get(tx.user_id) else panic("accounts are never removed")

@@ -76,6 +76,60 @@ pub const database = saved_state.Database<State>.new()
 
 pub fn State.role(self, prize: Str, member: Str) -> Role? { @seats.get((prize, member))?.role }
 
+// The id of each judge who has ever borrowed a book, once, and nobody else's.
+pub fn State.borrowers(self, prize: Str, id: Str) -> List<Text> {
+  claim every judge: Text {
+    result.has(judge) == (@loans.row((prize, id, judge)) is not none)
+  }
+
+  claim every i in 0..result.size {
+    every j in 0..i { result[i] != result[j] }
+  }
+
+  @loans.all().under((prize, id)).keys().map(key => key.2)
+}
+
+// For claims, which may read any prize's rows.
+pub spec fn State.saved_loan(self, prize: Str, id: Str, judge: Str) -> Loan? {
+  open(try @loans.row((prize, id, judge)))
+}
+
+// What's true of all the saved rows together. A new server starts so, and every change keeps it.
+pub spec fn State.is_valid(self) -> Bool {
+  @books_have_texts() and @copies_fit_their_books() and @copies_are_apart()
+}
+
+pub proof fn new_state_is_valid() { claim State {}.is_valid() }
+
+spec fn State.books_have_texts(self) -> Bool {
+  every key: (Text, Text) {
+    if @manuscripts.row(key) is some(stored) {
+      @templates.row(key) is some(text) and open(text).spots.size == open(stored).spot_count
+    }
+  }
+}
+
+spec fn State.copies_fit_their_books(self) -> Bool {
+  every key: (Text, Text, Text) {
+    if @loans.row(key) is some(loan) {
+      @manuscripts.row((key.0, key.1)) is some(stored)
+        and open(loan).combination.is_for(open(stored).spot_count)
+    }
+  }
+}
+
+spec fn State.copies_are_apart(self) -> Bool {
+  every key: (Text, Text, Text) {
+    every other_judge: Text {
+      if other_judge != key.2
+          and @loans.row(key) is some(loan)
+          and @loans.row((key.0, key.1, other_judge)) is some(other) {
+        are_far_apart(loan, other)
+      }
+    }
+  }
+}
+
 pub State is saved_state.Stored {
   keeps_members = true
 
@@ -162,12 +216,31 @@ pub State is saved_state.Stored {
     kept_names = tx.keeps_rule("a loan has the name of its judge's account", names_its_judge)
     proved require kept_names
 
-    stands_apart = loans.all_changes(before.loans, ((prize, id, _), _, new_row) => {
-      earlier = before.loans.all().under((prize, id)).values()
-      new_row is some(loan) and earlier.all(other => are_far_apart(loan, other))
+    fits_its_book = loans.all_changes(before.loans, ((prize, id, _), _, new_row) => {
+      new_row is some(loan)
+        and loan.owner == prize
+        and before.manuscripts.get((prize, id)) is some(stored)
+        and not open(stored).is_withdrawn
+        and open(loan).combination.is_for(open(stored).spot_count)
     })
 
-    tx.guard_rule("a new copy differs widely from each earlier one", stands_apart)
+    kept_lengths =
+      tx.keeps_rule("a new copy is of a book that's on offer, and has its length", fits_its_book)
+    proved require kept_lengths
+
+    stands_apart = loans.all_changes(before.loans, ((prize, id, _), _, new_row) => {
+      new_row is some(loan) and before.borrowers(prize, id).all(judge => {
+        before.loans.get((prize, id, judge)) is some(other) and are_far_apart(loan, other)
+      })
+    })
+
+    kept_apart = tx.keeps_rule("a new copy differs widely from each earlier one", stands_apart)
+    proved require kept_apart
+
+    if not tx.skips_proof {
+      proved require if before.is_valid() { after.is_valid() }
+    }
+
     guard_quotas(before, after, edit tx)
   }
 }

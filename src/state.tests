@@ -5,14 +5,14 @@ import server/members
 import ./samples
 
 // In the prize "p", Sam is the secretary, Pia and Rex are publishers, and Ann and Bo are judges.
-// Ann has borrowed Pia's manuscript "m", and Pia has withdrawn "w".
+// Of Pia's manuscripts, Ann has borrowed "m", nobody has borrowed "u", and "w" is withdrawn.
 fn sample_state() -> State {
   var state = State {}
   add_prize(edit state, "p", "sam")
   add_seat(edit state, "sam", :secretary)
   for publisher in ["pia", "rex"] { add_seat(edit state, publisher, :publisher) }
   for judge in ["ann", "bo"] { add_seat(edit state, judge, :judge) }
-  for id in ["m", "w"] { add_manuscript(edit state, id) }
+  for id in ["m", "u", "w"] { add_manuscript(edit state, id) }
   change_manuscript(edit state, "w", it => it.is_withdrawn = true)
   add_loan(edit state, "ann", 0b0000)
   state
@@ -161,8 +161,8 @@ test "a manuscript's text is never changed or removed" {
 }
 
 test "a publisher has at most 200 manuscripts" {
-  expect is_allowed("pia", state => for i in 2..200 { add_manuscript(edit state, "{i}") })
-  expect not is_allowed("pia", state => for i in 2..201 { add_manuscript(edit state, "{i}") })
+  expect is_allowed("pia", state => for i in 3..200 { add_manuscript(edit state, "{i}") })
+  expect not is_allowed("pia", state => for i in 3..201 { add_manuscript(edit state, "{i}") })
 }
 
 fn add_loan(edit state: State, judge: Str, pattern: u8, name: Str? = none) {
@@ -187,8 +187,22 @@ test "a loan has the name of its judge's account" {
   expect is_allowed("bo", state => add_loan(edit state, "bo", 0b1111, name)) == (name == "bo")
 }
 
+fn may_bo_borrow(id: Str, take patterns: List<u8>, owner: Str = "p") -> Bool {
+  loan = Loan { judge_name: "bo", combination: Combination { patterns }, issued_at: Moment.epoch() }
+  is_allowed("bo", state => state.loans.put(("p", id, id_of("bo")), Private(owner, loan)))
+}
+
+test "a new copy is of a book that's on offer, and has its length" {
+  expect may_bo_borrow("u", [0b1111])
+  expect not may_bo_borrow("u", [])
+  expect not may_bo_borrow("u", [0b1111, 0b1111])
+  expect not may_bo_borrow("u", [0b1111], owner: "q")
+  expect not may_bo_borrow(each("w", "missing"), [0b1111])
+}
+
 test "a new copy differs widely from each earlier one" {
   expect not is_allowed("bo", state => add_loan(edit state, "bo", 0b0000))
   expect not is_allowed("bo", state => add_loan(edit state, "bo", 0b0100))
   expect is_allowed("bo", state => add_loan(edit state, "bo", 0b0101))
+  expect may_bo_borrow("u", [0b0000])  // It's Ann's combination, but for another book.
 }
