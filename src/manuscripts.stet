@@ -45,15 +45,23 @@ fn upload(caller: SignedIn<Text>, request: Request, prize: Str, new: Upload) -> 
     }
 
     state.manuscripts.insert((prize, id), Private(prize, manuscript))
-    state.templates.insert((prize, id), Private(prize, text.template))
+    state.templates.insert((prize, id), Private(prize, text.clear_template()))
     Created(view(id, manuscript)).respond()
   })
 }
 
-// A text is checked before the change that saves it, so that other writers don't wait. The claim
-// carries what was found into the proof of the stored rules.
+// A text is checked before the change that saves it, so that other writers don't wait. The claims
+// carry what was found into the proof of the stored rules.
 type CheckedText { template: Frozen<Template>, spot_count: SpotCount }
   claim @spot_count == @template.spots.size
+  claim @template.is_clear()
+
+// That proof doesn't learn that the text is clear from the type alone.
+fn CheckedText.clear_template(self) -> Frozen<Template> {
+  claim result.is_clear()
+
+  @template
+}
 
 fn check_text(take template: Template) -> CheckedText {
   spot_count =

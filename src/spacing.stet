@@ -1,4 +1,5 @@
 // Text that's pasted or retyped seldom keeps its line breaks, so texts are compared without them.
+part proofs/spacing
 
 // Turns each run of spaces, tabs and line breaks into one space, and drops any at the start.
 pub fn collapse(text: [u8]) -> List<u8> {
@@ -48,6 +49,11 @@ proof fn ends_with_piece(text: [u8], from: Int, to: Int) {
 
   if from < to { ends_with_piece(text, from, to - 1) }
 }
+
+// Two texts read differently at some byte that they both have, so nothing that follows can hide it.
+pub spec fn read_apart(a: [u8], b: [u8]) -> Bool { diverge(reading(a), reading(b)) }
+
+spec fn diverge(a: [u8], b: [u8]) -> Bool { not a.is_prefix_of(b) and not b.is_prefix_of(a) }
 
 // Returns where the byte `collapsed[at]`, which isn't a space, is in the text that was collapsed.
 pub fn original_position(text: [u8], collapsed: [u8], at: Size) -> Size {

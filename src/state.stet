@@ -3,6 +3,7 @@ import server/private_rows { Private }
 import server/saved_state { Tx }
 import server/store
 import ./combinations { Combination }
+import ./spacing
 import ./templates { Template }
 
 const max_prizes_per_secretary = 100
@@ -94,18 +95,50 @@ pub spec fn State.saved_loan(self, prize: Str, id: Str, judge: Str) -> Loan? {
   open(try @loans.row((prize, id, judge)))
 }
 
+pub spec fn State.saved_text(self, prize: Str, id: Str) -> Frozen<Template>? {
+  open(try @templates.row((prize, id)))
+}
+
 // What's true of all the saved rows together. A new server starts so, and every change keeps it.
 pub spec fn State.is_valid(self) -> Bool {
-  @books_have_texts() and @copies_fit_their_books() and @copies_are_apart()
+  @books_have_texts() and @texts_are_clear() and @copies_fit_their_books() and @copies_are_apart()
 }
 
 pub proof fn new_state_is_valid() { claim State {}.is_valid() }
+
+// No two judges are ever sent the same words, however they're spaced.
+pub proof fn saved_copies_read_apart(
+  state: State,
+  prize: Str,
+  id: Str,
+  judge: Str,
+  other_judge: Str,
+) {
+  require state.is_valid(), judge != other_judge
+  claim if state.saved_loan(prize, id, judge) is some(loan)
+      and state.saved_loan(prize, id, other_judge) is some(other) {
+    state.saved_text(prize, id) is some(book)
+      and spacing.read_apart(book.copy_text(loan.combination), book.copy_text(other.combination))
+  }
+
+  if state.saved_loan(prize, id, judge) is some(loan)
+      and state.saved_loan(prize, id, other_judge) is some(other)
+      and state.saved_text(prize, id) is some(book) {
+    templates.far_copies_read_apart(book, loan.combination, other.combination)
+  }
+}
 
 spec fn State.books_have_texts(self) -> Bool {
   every key: (Text, Text) {
     if @manuscripts.row(key) is some(stored) {
       @templates.row(key) is some(text) and open(text).spots.size == open(stored).spot_count
     }
+  }
+}
+
+spec fn State.texts_are_clear(self) -> Bool {
+  every key: (Text, Text) {
+    if @templates.row(key) is some(text) { open(text).is_clear() }
   }
 }
 

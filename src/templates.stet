@@ -1,4 +1,6 @@
 // A book's text as its publisher approved it, from which each copy is assembled.
+part proofs/templates
+
 import ./combinations { Combination }
 import ./spacing
 
@@ -58,7 +60,12 @@ pub fn Template.byte_count(self) -> Int {
 // Finds a spot where a reader couldn't tell which variant was chosen by the time that the next spot
 // begins. With such a spot, different combinations could give copies that read the same.
 pub fn Template.find_unclear_spot(self) -> Size? {
+  claim (result is none) == @is_clear()
+  claim if result is some(index) { index < @spots.size and not @is_clear_at(index) }
+
   for index, spot in @spots {
+    invariant every earlier in 0..index { @is_clear_at(earlier) }
+
     before = if index == 0 { @opening[..] } else { @spots[index - 1].then[..] }
     first = spacing.collapse("{before}{spot.variants[0]}{spot.then}")
     second = spacing.collapse("{before}{spot.variants[1]}{spot.then}")
@@ -66,4 +73,46 @@ pub fn Template.find_unclear_spot(self) -> Size? {
   }
 
   none
+}
+
+pub spec fn Template.is_clear(self) -> Bool {
+  opaque
+  every index in 0..@spots.size { @is_clear_at(index) }
+}
+
+spec fn Template.is_clear_at(self, index: Int) -> Bool {
+  Spot { variants, then } = @spots.get(index) else return false
+  before = @fixed_text_before(index)
+  spacing.read_apart(
+    before + variants[0].bytes + then.bytes,
+    before + variants[1].bytes + then.bytes,
+  )
+}
+
+spec fn Template.fixed_text_before(self, index: Int) -> [u8] {
+  if @spots.get(index - 1) is some(previous) { previous.then.bytes } else { @opening.bytes }
+}
+
+// Without an unclear spot, copies that differ at any spot read differently, however they're spaced.
+pub proof fn different_choices_read_apart(
+  book: Template,
+  a: Combination,
+  b: Combination,
+  spot: Int,
+) {
+  require book.is_clear(), 0 <= spot < book.spots.size, a.picks_second(spot) != b.picks_second(spot)
+  claim spacing.read_apart(book.copy_text(a), book.copy_text(b))
+
+  same_or_apart(book, a, b, book.spots.size)
+}
+
+pub proof fn far_copies_read_apart(book: Template, a: Combination, b: Combination) {
+  require book.is_clear(), book.spots.size >= 8, a.is_for(book.spots.size), a.is_far_from(b)
+  claim spacing.read_apart(book.copy_text(a), book.copy_text(b))
+
+  prove any spot in 0..8 { a.picks_second(spot) != b.picks_second(spot) } by {
+    combinations.far_copies_differ_in_each_group(a, b, 0)
+  }
+
+  same_or_apart(book, a, b, book.spots.size)
 }

@@ -1,0 +1,35 @@
+// Lemmas about a template's copies.
+part of templates
+
+// Two copies are the same up to the first spot where they differ, and read apart from there on.
+proof fn same_or_apart(book: Template, a: Combination, b: Combination, count: Int) {
+  require book.is_clear(), 0 <= count <= book.spots.size
+
+  spec a_text = book.text_before_spot(a, count)
+  spec b_text = book.text_before_spot(b, count)
+  claim if every spot in 0..count { a.picks_second(spot) == b.picks_second(spot) } {
+    a_text == b_text
+  } else {
+    spacing.read_apart(a_text, b_text)
+  }
+
+  if count > 0 {
+    last = count - 1
+    same_or_apart(book, a, b, last)
+    Spot { variants, then } = book.spots[last]
+    a_start = book.text_before_spot(a, last)
+    b_start = book.text_before_spot(b, last)
+    a_rest = (if a.picks_second(last) { variants[1] } else { variants[0] }).bytes + then.bytes
+    b_rest = (if b.picks_second(last) { variants[1] } else { variants[0] }).bytes + then.bytes
+    prove a_text == a_start + a_rest and b_text == b_start + b_rest
+    if spacing.read_apart(a_start, b_start) {
+      spacing.stay_apart_before(a_start, b_start, a_rest, b_rest)
+    } else if a.picks_second(last) != b.picks_second(last) {
+      before = book.fixed_text_before(last)
+      earlier = a_start[..a_start.size - before.size]
+      prove a_start == earlier + before
+      prove book.is_clear_at(last)
+      spacing.stay_apart_after(earlier, before + a_rest, before + b_rest)
+    }
+  }
+}
