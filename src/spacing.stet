@@ -55,12 +55,36 @@ pub spec fn read_apart(a: [u8], b: [u8]) -> Bool { diverge(reading(a), reading(b
 
 spec fn diverge(a: [u8], b: [u8]) -> Bool { not a.is_prefix_of(b) and not b.is_prefix_of(a) }
 
+// The bytes from `start` up to `end` begin with a word, and collapse to `wanted`.
+pub spec fn reads_as(text: [u8], start: Int, end: Int, wanted: [u8]) -> Bool {
+  0 <= start < end <= text.size
+    and not text[start].is_space()
+    and reading(text[start..end]) == wanted
+}
+
+// The byte `text[position]` isn't a space, and collapsing moves it to `at`.
+pub spec fn moves_to(text: [u8], position: Int, at: Int) -> Bool {
+  0 <= position < text.size
+    and not text[position].is_space()
+    and reading(text[..position]).size == at
+}
+
 // Returns where the byte `collapsed[at]`, which isn't a space, is in the text that was collapsed.
 pub fn original_position(text: [u8], collapsed: [u8], at: Size) -> Size {
+  proved require collapsed == reading(text)
+  claim if at < collapsed.size and collapsed[at] != ' ' { moves_to(text, result, at) }
+
   var to_skip = collapsed[..at].count(byte => byte != ' ')
   for position, byte in text {
+    invariant to_skip >= 0
+    invariant to_skip + text[..position].count(earlier => not earlier.is_space())
+      == collapsed[..at].count(earlier => earlier != ' ')
+
     to_skip -= Int(not byte.is_space())  // A branch here would be mispredicted at most words.
-    if to_skip < 0 { return position }
+    if to_skip < 0 {
+      proof found_by_counting(text, position, at)
+      return position
+    }
   }
 
   panic("collapsing only changes spaces")

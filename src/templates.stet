@@ -38,11 +38,33 @@ pub fn Template.assemble(self, combination: Combination) -> List<u8> {
   text
 }
 
-// Counts the spots that are wholly within a copy's bytes from `start` up to `end`. An empty variant
-// only shows if the range has the text on both sides of it.
+// How many spots are wholly within a copy's bytes from `start` up to `end`.
+pub spec fn Template.spots_within(self, combination: Combination, start: Int, end: Int) -> Int {
+  range_list(0, @spots.size).count(index => @is_within(combination, index, start, end))
+}
+
+// An empty variant only shows if the range has the text on both sides of it.
+spec fn Template.is_within(
+  self,
+  combination: Combination,
+  index: Int,
+  start: Int,
+  end: Int,
+) -> Bool {
+  spot = @spots.get(index) else return false
+  from = @text_before_spot(combination, index).size
+  to = @text_before_spot(combination, index + 1).size - spot.then.size
+  if from == to { start < from < end } else { start <= from and to <= end }
+}
+
 pub fn Template.count_spots_within(self, combination: Combination, start: Size, end: Size) -> Int {
+  claim result == @spots_within(combination, start, end)
+
   var count = 0, at = @opening.size
   for index, spot in @spots {
+    invariant at == @text_before_spot(combination, index).size
+    invariant count == range_list(0, index).count(i => @is_within(combination, i, start, end))
+
     size = spot.variants[combination.choice(index)].size
     is_within = if size == 0 { start < at < end } else { start <= at and at + size <= end }
     if is_within { count += 1 }

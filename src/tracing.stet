@@ -2,6 +2,8 @@
 //
 // It assembles and searches every copy in full. Finding the passage once and reading its spots
 // would be faster, but could miss a copy that has the same words somewhere else.
+part proofs/tracing
+
 import json { Json }
 import ./combinations { Combination }
 import ./spacing
@@ -24,11 +26,44 @@ spec fn explains(copy_text: [u8], excerpt: [u8]) -> Bool {
   spacing.reading(copy_text).contains(spacing.reading(excerpt))
 }
 
+// What a passage tells the secretary, in terms of the bytes that the judge downloaded.
+pub spec fn Passage.is_true_of(
+  self,
+  template: Template,
+  combination: Combination,
+  wanted: [u8],
+) -> Bool {
+  text = template.copy_text(combination)
+  @is_first_place(text, wanted)
+    and @line == 1 + text[..@start].count_of('\n')
+    and @spots == template.spots_within(combination, @start, @end)
+    and @appears_again == appears_after(text, wanted, @start)
+}
+
+spec fn Passage.is_first_place(self, text: [u8], wanted: [u8]) -> Bool {
+  spacing.reads_as(text, @start, @end, wanted) and every start in 0..@start {
+    every end in 0..=text.size { not spacing.reads_as(text, start, end, wanted) }
+  }
+}
+
+spec fn appears_after(text: [u8], wanted: [u8], position: Int) -> Bool {
+  any start in position + 1..text.size {
+    any end in 0..=text.size { spacing.reads_as(text, start, end, wanted) }
+  }
+}
+
+spec fn is_trimmed(wanted: [u8]) -> Bool {
+  wanted.size > 0 and wanted[0] != ' ' and wanted[wanted.size - 1] != ' '
+}
+
 pub fn investigate(template: Template, loans: [Loan], excerpt: Excerpt) -> Report {
-  claim result.fits.map(fit => fit.judge)
-    == loans
-      .filter(loan => explains(template.copy_text(loan.combination), excerpt.trim().bytes))
-      .map(loan => loan.judge_name)
+  spec fitting =
+    loans.filter(loan => explains(template.copy_text(loan.combination), excerpt.trim().bytes))
+  claim result.fits.map(fit => fit.judge) == fitting.map(loan => loan.judge_name)
+  claim result.copies_checked == loans.size
+  claim result.fits.size == fitting.size and every i, fit in result.fits {
+    fit.passage.is_true_of(template, fitting[i].combination, spacing.reading(excerpt.trim().bytes))
+  }
 
   claim (result.verdict is :no_match) == result.fits.is_empty()
   claim if result.fits.size > 1 { result.verdict is :inconclusive }
@@ -51,8 +86,18 @@ pub fn investigate(template: Template, loans: [Loan], excerpt: Excerpt) -> Repor
   }
 
   wanted = spacing.collapse(excerpt.trim())
+  proof excerpt_is_trimmed(excerpt)
   var fits = List<Fit>()
-  for loan in loans {
+  for done, loan in loans {
+    spec so_far = loans[..done].filter(
+      each => explains(template.copy_text(each.combination), excerpt.trim().bytes)
+    )
+
+    invariant fits.map(fit => fit.judge) == so_far.map(each => each.judge_name)
+    invariant fits.size == so_far.size and every i, fit in fits {
+      fit.passage.is_true_of(template, so_far[i].combination, wanted)
+    }
+
     if locate(template, loan.combination, wanted) is some(passage) {
       fits.push(Fit { judge: loan.judge_name, passage })
     }
@@ -75,12 +120,21 @@ fn is_marked(template: Template, combination: Combination, wanted: [u8]) -> Bool
 
 fn locate(template: Template, combination: Combination, wanted: [u8]) -> Passage? {
   claim (result is not none) == spacing.reading(template.copy_text(combination)).contains(wanted)
+  claim if result is some(passage) and is_trimmed(wanted) {
+    passage.is_true_of(template, combination, wanted)
+  }
 
   text = template.assemble(combination)
   collapsed = spacing.collapse(text)
   at = try collapsed.find_bytes(wanted)
   start = spacing.original_position(text, collapsed, at)
   end = spacing.original_position(text, collapsed, at + wanted.size - 1) + 1
+  proof if is_trimmed(wanted) {
+    spacing.match_in_original(text, wanted, at, start, end - 1)
+    no_earlier_place(text, wanted, at, start)
+    later_places(text, wanted, at, start)
+  }
+
   Passage {
     start,
     end,

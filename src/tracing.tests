@@ -80,3 +80,58 @@ test "a piece of a copy is traced to just the copies that have its words" (
   Passage { start, end, .. } = report.fits[0].passage
   expect texts[0][start..end].words().list() == excerpt.words().list()
 }
+
+test "a passage is placed by the bytes and lines of the copy as it was downloaded" {
+  book = samples.template("\r\n é [a|b]\r\n\r\n\t[a|b] [a|b]  [a|b]\n")
+  fits = investigate(book, [loan("ann", [0b0001]), loan("bo", [0b0010])], "a a").fits
+  expect fits.map(fit => fit.passage) == [
+    Passage { start: 12, end: 15, line: 4, spots: 2, appears_again: true },  // They overlap.
+    Passage { start: 14, end: 18, line: 4, spots: 2, appears_again: false },
+  ]
+}
+
+type Letter = Int where 0 <= it <= 4
+
+// With so few letters, a passage often repeats, overlaps itself, or ends at the edge of a spot.
+fn spell(letters: [Letter]) -> Text { letters.map(n => ["", "a", "b", " ", "\n"][n]).join("") }
+
+// Tries every range of the copy. `spots` has the range of each variant in it.
+fn plain_passage(text: Str, spots: [(Int, Int)], excerpt: Str) -> Passage? {
+  var places = List<(Size, Size)>()
+  for start in 0..text.size {
+    for end in start + 1..=text.size {
+      piece = text[start..end]
+      if piece == piece.trim() and piece.words().list() == excerpt.words().list() {
+        places.push((start, end))
+      }
+    }
+  }
+
+  (start, end) = try places.first()
+  Passage {
+    start,
+    end,
+    line: text[..start].split('\n').count(),
+    spots: spots.count(((from, to)) => start <= from and to <= end and from < end and start < to),
+    appears_again: places.size > 1,
+  }
+}
+
+test "a passage agrees with a search of every range" (
+  rows: [[Letter; 5]; 6],
+  pattern: u8,
+  wanted: [Letter; 4],
+) {
+  excerpt = Excerpt.of(spell(wanted)) else return
+  var marked = "", text = "", spots = List<(Int, Int)>()
+  for index, row in rows {
+    (first, second, then) = (spell(row[..2]), spell(row[2..4]), spell(row[4..]))
+    chosen = if (pattern >> index) % 2 == 0 { first } else { second }
+    spots.push((text.size, text.size + chosen.size))
+    marked.add("[{first}|{second}]{then}")
+    text.add(chosen + then)
+  }
+
+  fits = investigate(samples.template(marked), [loan("ann", [pattern])], excerpt).fits
+  expect fits.first()?.passage == plain_passage(text, spots, excerpt)
+}
