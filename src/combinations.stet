@@ -36,6 +36,9 @@ pub fn Combination.is_for(self, spot_count: Size) -> Bool {
 }
 
 pub fn Combination.opposite(self) -> Combination {
+  claim result.patterns.size == @patterns.size
+  claim every spot in 0..8 * @patterns.size { result.picks_second(spot) != @picks_second(spot) }
+
   Combination { patterns: @patterns.map(pattern => ~pattern) }
 }
 

@@ -68,6 +68,17 @@ pub fn investigate(template: Template, loans: [Loan], excerpt: Excerpt) -> Repor
   claim (result.verdict is :no_match) == result.fits.is_empty()
   claim if result.fits.size > 1 { result.verdict is :inconclusive }
   claim if result.fits.size == 1 and loans.size > 1 { result.verdict is :identified }
+  claim if result.fits.size == 1 and loans.size == 1 {
+    (result.verdict is :inconclusive)
+      == explains(template.copy_text(loans[0].combination.opposite()), excerpt.trim().bytes)
+  }
+
+  // Nobody is singled out by words that any copy would have, even the only judge so far.
+  claim if result.verdict is :identified {
+    any other: Combination {
+      not explains(template.copy_text(other), excerpt.trim().bytes)
+    }
+  }
 
   // If a judge leaks part of their copy, they're listed, and nobody else is singled out.
   claim every leaker in loans {

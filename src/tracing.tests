@@ -45,6 +45,19 @@ test "the only judge isn't blamed for words that any copy would have" {
   expect outcome(jury()[..1], "café by the harbou") == "identified: ann"
 }
 
+test "the only judge is identified by no piece of the fixed text, but by the whole copy" (
+  patterns: [u8; 3],
+) {
+  (book, ann) = (samples.template(samples.story), loan("ann", copy patterns[..]))
+  for fixed in [book.opening] + book.spots.map(spot => spot.then) {
+    excerpt = Excerpt.of(fixed) else continue
+    expect investigate(book, [ann], excerpt).verdict is :inconclusive
+  }
+
+  whole = book.assemble(ann.combination).into_text() else panic("not UTF-8")
+  expect investigate(book, [ann], whole).verdict is :identified
+}
+
 // A plain version of what it means to fit, which shares nothing with the code.
 fn has_words(text: Str, excerpt: Str) -> Bool {
   text.words().list().join(" ").contains(excerpt.words().list().join(" "))
