@@ -75,10 +75,40 @@ pub fn Viewer.own_copy(self, state: State, id: Str) -> List<u8> {
 
 // Covers every copy that was ever issued, including those of judges who have left.
 pub fn Viewer.investigate(self, state: State, id: Str, excerpt: Excerpt) -> Report {
-  claim if succeeds { @role is :secretary }
+  spec prize = @prize()
+  claim succeeds == (@role is :secretary and state.manuscripts.row((prize, id))?.owner == prize)
+
+  // The trace is given the book's own text, and each of its saved loans once.
+  claim if succeeds {
+    state.saved_text(prize, id) is some(book)
+      and result == tracing.investigate(book, @loans(state, id), excerpt)
+  }
+
+  // Every judge whose saved copy fits is listed, and two of them make it inconclusive.
+  claim if succeeds {
+    every judge: Text {
+      if state.saved_loan(prize, id, judge) is some(loan)
+          and copy_fits(state, prize, id, judge, excerpt) {
+        result.fits.map(fit => fit.judge).has(loan.judge_name)
+      }
+    }
+  }
+
+  claim if succeeds {
+    result.fits.size
+      == state.borrowers(prize, id).count(judge => copy_fits(state, prize, id, judge, excerpt))
+  }
+
+  claim if succeeds and result.fits.size > 1 { result.verdict is :inconclusive }
 
   _ = @manuscript(state, id, :investigate)
   tracing.investigate(@template(state, id), @loans(state, id), excerpt)
+}
+
+spec fn copy_fits(state: State, prize: Str, id: Str, judge: Str, excerpt: Excerpt) -> Bool {
+  state.saved_text(prize, id) is some(book)
+    and state.saved_loan(prize, id, judge) is some(loan)
+    and tracing.explains(book.copy_text(loan.combination), excerpt.trim().bytes)
 }
 
 // Draws a combination for a new copy, so that the earlier ones never leave this module.
@@ -94,6 +124,10 @@ pub fn Viewer.draw_combination(self, state: State, id: Str) -> Combination? {
 }
 
 fn Viewer.loans(self, state: State, id: Str) -> List<Loan> {
+  spec judges = state.borrowers(@prize(), id)
+  claim result.size == judges.size
+    and every i, judge in judges { state.saved_loan(@prize(), id, judge) == result[i] }
+
   claim every judge: Text {
     if state.saved_loan(@prize(), id, judge) is some(loan) { result.has(loan) }
   }

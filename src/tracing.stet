@@ -22,7 +22,7 @@ pub data Report { verdict: Verdict, copies_checked: Int, fits: List<Fit> }
 pub Report is Json
 
 // A copy explains an excerpt if it has the same words in a row, however they're spaced.
-spec fn explains(copy_text: [u8], excerpt: [u8]) -> Bool {
+pub spec fn explains(copy_text: [u8], excerpt: [u8]) -> Bool {
   spacing.reading(copy_text).contains(spacing.reading(excerpt))
 }
 
