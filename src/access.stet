@@ -115,8 +115,22 @@ spec fn copy_fits(state: State, prize: Str, id: Str, judge: Str, excerpt: Excerp
 pub fn Viewer.draw_combination(self, state: State, id: Str) -> Combination? {
   claim if succeeds and result is some(new) {
     every judge: Text {
-      if state.saved_loan(@prize(), id, judge) is some(loan) { new.is_far_from(loan.combination) }
+      if state.saved_loan(@prize(), id, judge) is some(loan) {
+        new.is_far_from(loan.combination) and loan.combination.is_far_from(new)
+      }
     }
+  }
+
+  claim if succeeds and result is some(new) {
+    new.has_even_patterns()
+      and state.saved_manuscript(@prize(), id) is some(manuscript)
+      and new.is_for(manuscript.spot_count)
+  }
+
+  claim if succeeds
+      and state.is_valid()
+      and state.loans.count_under((@prize(), id)) < combinations.max_copies {
+    result is not none
   }
 
   manuscript = @manuscript(state, id, :borrow)

@@ -3,12 +3,15 @@
 // Spots are taken in groups of eight, and a copy's choices in one group are the bits of a byte, its
 // pattern. A new copy draws each pattern at random from those that are far from every earlier
 // copy's. So copies differ in every part of the book, and one copy doesn't give another away.
+part proofs/combinations
 
 pub const group_size = 8
 
 // Only the bytes with an even number of ones are used. Any two differ in at least two bits, so no
 // draw rules out more than the one pattern, and there's always room for 128 copies.
 const patterns: List<u8> = List.filled_by(256, n => u8(n)).filter(n => n.count_ones() % 2 == 0)
+
+pub const max_copies = 128
 
 // In each group, two copies always differ at `min_distance` spots, and at `preferred_distance`
 // while there's room.
@@ -34,6 +37,13 @@ pub fn Combination.choice(self, spot: Size) -> Choice {
 pub fn Combination.is_for(self, spot_count: Size) -> Bool {
   @patterns.size == spot_count.ceil_div(group_size)
 }
+
+pub spec fn Combination.has_even_patterns(self) -> Bool {
+  opaque
+  every pattern in @patterns { is_even(pattern) }
+}
+
+spec fn is_even(pattern: u8) -> Bool { pattern.count_ones() % 2 == 0 }
 
 pub fn Combination.opposite(self) -> Combination {
   claim result.patterns.size == @patterns.size
@@ -61,8 +71,14 @@ pub fn draw(spot_count: Size, issued: [Combination]) -> Combination? {
     new.is_for(spot_count) and every other in issued { new.is_far_from(other) }
   }
 
+  claim if result is some(new) { new.has_even_patterns() }
+  claim if issued.size < max_copies and issued.all(other => other.has_even_patterns()) {
+    result is not none
+  }
+
   var drawn = List<u8>()
   for group in 0..spot_count.ceil_div(group_size) {
+    invariant every pattern in drawn { is_even(pattern) }
     invariant every other in issued {
       every at, pattern in drawn { distance(pattern, other.patterns[at]) >= min_distance }
     }
@@ -78,6 +94,10 @@ fn draw_pattern(taken: [u8]) -> u8? {
     every other in taken { distance(new, other) >= min_distance }
   }
 
+  claim if result is some(new) { is_even(new) }
+  claim if taken.size < max_copies and taken.all(other => is_even(other)) { result is not none }
+
+  proof a_pattern_is_free(taken)
   var free = patterns_away_from(taken, preferred_distance)
   if free.is_empty() { free = patterns_away_from(taken, min_distance) }
   if free.is_empty() { return none }

@@ -5,6 +5,7 @@ import server/http { Created, Reply, Request, Response, SignedIn }
 import server/private_rows { Private }
 import server/verbs { Verbs }
 import ./access
+import ./combinations { max_copies }
 import ./state { database, Loan }
 
 pub const tracing_notice = "Each judge's copy is worded slightly differently, so a leaked excerpt can be traced to its judge."
@@ -36,9 +37,12 @@ fn borrow(
       return http.json_of(200, LoanView { issued_at: loan.issued_at, notice: tracing_notice })
     }
 
-    combination = viewer.draw_combination(state, id)
-      else fail error.conflict("all 128 copies have been issued", code: "no_copies_left")
+    // The refusal goes by the count, so that it says nothing of the other judges' combinations.
+    if state.loans.count_under((prize, id)) >= max_copies {
+      fail error.conflict("all 128 copies have been issued", code: "no_copies_left")
+    }
 
+    combination = viewer.draw_combination(state, id) else panic("there's room for every copy")
     judge = tx.members.get(tx.user_id) else panic("accounts are never removed")
     loan = Loan { judge_name: judge.name, combination, issued_at: tx.now }
     state.loans.insert((prize, id, tx.user_id), Private(prize, loan))

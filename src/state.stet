@@ -79,6 +79,7 @@ pub fn State.role(self, prize: Str, member: Str) -> Role? { @seats.get((prize, m
 
 // The id of each judge who has ever borrowed a book, once, and nobody else's.
 pub fn State.borrowers(self, prize: Str, id: Str) -> List<Text> {
+  claim result.size == @loans.count_under((prize, id))
   claim every judge: Text {
     result.has(judge) == (@loans.row((prize, id, judge)) is not none)
   }
@@ -93,6 +94,10 @@ pub fn State.borrowers(self, prize: Str, id: Str) -> List<Text> {
 // For claims, which may read any prize's rows.
 pub spec fn State.saved_loan(self, prize: Str, id: Str, judge: Str) -> Loan? {
   open(try @loans.row((prize, id, judge)))
+}
+
+pub spec fn State.saved_manuscript(self, prize: Str, id: Str) -> Manuscript? {
+  open(try @manuscripts.row((prize, id)))
 }
 
 pub spec fn State.saved_text(self, prize: Str, id: Str) -> Frozen<Template>? {
@@ -147,6 +152,7 @@ spec fn State.copies_fit_their_books(self) -> Bool {
     if @loans.row(key) is some(loan) {
       @manuscripts.row((key.0, key.1)) is some(stored)
         and open(loan).combination.is_for(open(stored).spot_count)
+        and open(loan).combination.has_even_patterns()
     }
   }
 }
