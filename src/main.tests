@@ -4,6 +4,7 @@ import tasks
 import server/access_test { Customer }
 import server/request_search
 import server/scenarios { Reply, TestClient, anonymous, as_user, kill, power_loss, start }
+import server/two_worlds
 import ./samples
 import ./templates { Spot }
 
@@ -224,8 +225,10 @@ test "judges who borrow at once, through any fault, each end up with one distinc
   })
 }
 
-fn Book.investigate(self, excerpt: Str) -> Reply {
-  @jury.secretary.post("{@path}/trace", json.object().put("excerpt", excerpt).finish())
+fn Book.investigate(self, excerpt: Str) -> Reply { @trace_as(@jury.secretary, excerpt) }
+
+fn Book.trace_as(self, member: TestClient, excerpt: Str) -> Reply {
+  member.post("{@path}/trace", json.object().put("excerpt", excerpt).finish())
 }
 
 // The verdict, and the judges whose copies fit.
@@ -297,6 +300,79 @@ test "a withdrawn book can't be read, but can still be traced" with scenarios {
     expect book.download(ann).status() == 410
     expect book.borrow(book.jury.add("cy", "judge")).status() == 410
     expect book.outcome(leak) == "identified: ann"
+  })
+}
+
+fn Jury.book_from(self, publisher: TestClient, upload: Reply) -> Book {
+  Book { jury: self, publisher, path: "{@path}/manuscripts/{upload.text_at("id")}" }
+}
+
+// two_worlds can't make up this request by itself.
+fn Jury.try_to_dismiss(self, outsiders: [TestClient], name: Str) {
+  seat = @seat_path(name)
+  for outsider in outsiders { expect outsider.delete(seat).status() == 403 }
+}
+
+// two_worlds tries every three words of a scene as a trace's inputs, so these books have very few.
+test "neither a judge nor the publisher can tell another judge's combination" with scenarios {
+  set_time_limit(10m)
+  two_worlds.run(with_server, worlds => {
+    jury = start_prize("sam")
+    pia = jury.add("pia", "publisher")
+    book = jury.book_from(pia, jury.upload(pia, "[a|b] ".repeat(8)))
+    (ann, bo) = (book.add_reader("ann"), jury.add("bo", "judge"))
+    _ = worlds.secretly_either(
+      owner: bo,
+      outsiders: [ann, pia],
+      () => book.borrow(bo),
+      () => {
+        _ = book.download(bo)  // An extra step gives the draw other random numbers.
+        book.borrow(bo)
+      },
+    )
+
+    jury.try_to_dismiss([ann, pia], "bo")
+  })
+}
+
+test "nobody without a copy can tell a book's variants" with scenarios {
+  set_time_limit(10m)
+  two_worlds.run(with_server, worlds => {
+    jury = start_prize("sam")
+    (pia, ann) = (jury.add("pia", "publisher"), jury.add("ann", "judge"))
+    outsiders = [jury.add("bo", "judge"), jury.add("rex", "publisher")]
+    upload = worlds.secretly_either(
+      owner: ann,
+      outsiders,
+      () => jury.upload(pia, "[a|b] ".repeat(8)),
+      () => jury.upload(pia, "[bb|a] ".repeat(9)),
+    )
+
+    expect jury.book_from(pia, upload).borrow(ann).status() == 201
+    jury.try_to_dismiss(outsiders, "ann")
+  })
+}
+
+test "a judge is sent one variant of each spot, and never the other" with scenarios {
+  with_server(() => {
+    jury = start_prize("sam")
+    pia = jury.add("pia", "publisher")
+    marked = List.filled_by(16, n => "[(grey {n})|(gray {n})] sea. ").join("")
+    book = jury.book_from(pia, jury.upload(pia, marked))
+    (ann, _) = (book.add_reader("ann"), book.add_reader("bo"))
+    replies = [
+      ann.get("{jury.path}/manuscripts"),
+      book.borrow(ann),
+      book.download(ann),
+      book.download(ann.with_header("range", "bytes=5-")),
+      book.download(ann.with_header("range", "bytes=9999-")),
+      book.trace_as(ann, "sea"),
+    ]
+
+    for n in 0..16 {
+      sent = ["(grey {n})", "(gray {n})"].count(word => replies.any(reply => reply.contains(word)))
+      expect sent == 1
+    }
   })
 }
 
