@@ -4,7 +4,7 @@ import server/http { Request, SignedIn }
 import server/verbs { Verbs }
 import ./access
 import ./manuscripts { book_sized }
-import ./state { database }
+import ./state { database, State }
 import ./tracing { Excerpt, Report }
 
 // It saves nothing, but is a POST because an excerpt may be a whole book, and mustn't be in a URL.
@@ -24,7 +24,9 @@ fn investigate(
   id: Str,
   leak: Leak,
 ) -> Report {
-  database.read(request, state => {
-    access.viewer_for(state, caller.id, prize).investigate(state, id, leak.excerpt)
-  })
+  database.read(request, state => report_for(state, caller.id, prize, id, leak.excerpt))
+}
+
+pub fn report_for(state: State, member: Str, prize: Str, id: Str, excerpt: Excerpt) -> Report {
+  access.viewer_for(state, member, prize).investigate(state, id, excerpt)
 }

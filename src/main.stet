@@ -16,10 +16,23 @@ import ./copies
 import ./leaks
 import ./manuscripts
 import ./prizes
+import ./secrets
 import ./state { database }
 
 // A prize's private rows are only opened for someone who has a seat in it, or to check a change.
 claim never uses private_rows.read_as except [access.viewer_for, state.State.rules]
+
+// A text or a loan is only opened for the three replies that secrets.stet covers, or to check a
+// change. `read_manuscript` and the index can only open a manuscript's row, which holds no secret.
+claim never uses private_rows.Private.read except [
+  copies.lend,
+  copies.copy_for,
+  leaks.report_for,
+  access.Viewer.read_manuscript,
+  state.State.rules,
+]
+
+claim never uses private_rows.Private.read_for_index except [state.ManuscriptIndexes.add_keys]
 
 // No account is renamed or removed, so the name in a loan always means the same person.
 claim never uses members.set_name

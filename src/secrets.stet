@@ -1,0 +1,111 @@
+// Proves that a reply to a judge or a publisher gives away neither the variants nor another judge's
+// combination, with which they could frame that judge. Nothing calls this code.
+//
+// Each proof makes a reply, changes a secret, and makes the reply again. A claim in main.stet shows
+// that no other reply opens a text or a loan. They say nothing of timing, panics, or the secretary.
+import error
+import server/saved_state { Tx }
+import ./copies { Consent, Lent }
+import ./leaks
+import ./state { State }
+import ./tracing { Excerpt, Report }
+
+type Outcome<T> = replied(T) | refused(error.Error)
+
+// A member who isn't the secretary gets the same refusal, whatever any text or loan holds.
+pub fn trace_keeps_secrets(
+  state: State,
+  other: State,
+  member: Str,
+  prize: Str,
+  id: Str,
+  excerpt: Excerpt,
+) -> ProofOnly<Bool> fails nothing {
+  claim result
+
+  before = trace_outcome(state, member, prize, id, excerpt)
+  after = trace_outcome(other, member, prize, id, excerpt)
+  proof_only(
+    not differ_only_in_secrets(state, other)
+      or state.seats.row((prize, member))?.role == :secretary
+      or identical(before, after),
+  )
+}
+
+fn trace_outcome(
+  state: State,
+  member: Str,
+  prize: Str,
+  id: Str,
+  excerpt: Excerpt,
+) -> Outcome<Report> {
+  :replied(leaks.report_for(state, member, prize, id, excerpt) catch e { return :refused(e) })
+}
+
+// A download depends on the secrets only through the text of the member's own copy.
+pub fn download_keeps_secrets(
+  state: State,
+  other: State,
+  member: Str,
+  prize: Str,
+  id: Str,
+) -> ProofOnly<Bool> fails nothing {
+  claim result
+
+  before = download_outcome(state, member, prize, id)
+  after = download_outcome(other, member, prize, id)
+  proof_only(
+    not differ_only_in_secrets(state, other)
+      or own_text(state, (prize, id, member)) != own_text(other, (prize, id, member))
+      or identical(before, after),
+  )
+}
+
+fn download_outcome(state: State, member: Str, prize: Str, id: Str) -> Outcome<List<u8>> {
+  :replied(copies.copy_for(state, member, prize, id) catch e { return :refused(e) })
+}
+
+spec fn own_text(state: State, key: (Text, Text, Text)) -> [u8]? {
+  book = try state.saved_text(key.0, key.1)
+  book.copy_text((try state.saved_loan(key.0, key.1, key.2)).combination)
+}
+
+// The reply to a request for a copy depends on no text and no combination, even the one it draws.
+// It only tells whether the book has any copies left, and when the member's own was issued.
+pub fn borrowing_keeps_secrets(
+  edit state: State,
+  edit other: State,
+  tx: Tx,
+  prize: Str,
+  id: Str,
+  consent: Consent,
+) -> ProofOnly<Bool> fails nothing {
+  claim result
+
+  if state.loans.count_under((prize, id)) != other.loans.count_under((prize, id)) {
+    return proof_only(true)
+  }
+
+  spec are_alike = differ_only_in_secrets(state, other)
+    and state.saved_loan(prize, id, tx.user_id)?.issued_at
+      == other.saved_loan(prize, id, tx.user_id)?.issued_at
+
+  before = borrow_outcome(edit state, tx, prize, id, consent)
+  after = borrow_outcome(edit other, tx, prize, id, consent)
+  proof_only(not are_alike or identical(before, after))
+}
+
+fn borrow_outcome(
+  edit state: State,
+  tx: Tx,
+  prize: Str,
+  id: Str,
+  consent: Consent,
+) -> Outcome<Lent> {
+  :replied(copies.lend(edit state, tx, prize, id, consent) catch e { return :refused(e) })
+}
+
+// Every text and every loan may be different.
+spec fn differ_only_in_secrets(a: State, b: State) -> Bool {
+  identical(b, State { ..a, templates: b.templates, loans: b.loans })
+}
