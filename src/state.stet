@@ -75,7 +75,12 @@ pub State is store.Tables
 
 pub const database = saved_state.Database<State>.new()
 
-pub fn State.role(self, prize: Str, member: Str) -> Role? { @seats.get((prize, member))?.role }
+pub fn State.role(self, prize: Str, member: Str) -> Role? {
+  // The rules and the routes both call this, so only this claim would notice a mistake in it.
+  claim result == @seats.row((prize, member))?.role
+
+  @seats.get((prize, member))?.role
+}
 
 // The id of each judge who has ever borrowed a book, once, and nobody else's.
 pub fn State.borrowers(self, prize: Str, id: Str) -> List<Text> {
