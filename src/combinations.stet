@@ -78,7 +78,6 @@ pub fn draw(spot_count: Size, issued: [Combination]) -> Combination? {
 
   var drawn = List<u8>()
   for group in 0..spot_count.ceil_div(group_size) {
-    invariant every pattern in drawn { is_even(pattern) }
     invariant every other in issued {
       every at, pattern in drawn { distance(pattern, other.patterns[at]) >= min_distance }
     }

@@ -76,10 +76,6 @@ pub fn original_position(text: [u8], collapsed: [u8], at: Size) -> Size {
 
   var to_skip = collapsed[..at].count(byte => byte != ' ')
   for position, byte in text {
-    invariant to_skip >= 0
-    invariant to_skip + text[..position].count(earlier => not earlier.is_space())
-      == collapsed[..at].count(earlier => earlier != ' ')
-
     to_skip -= Int(not byte.is_space())  // A branch here would be mispredicted at most words.
     if to_skip < 0 {
       proof found_by_counting(text, position, at)

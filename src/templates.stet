@@ -86,8 +86,6 @@ pub fn Template.find_unclear_spot(self) -> Size? {
   claim if result is some(index) { index < @spots.size and not @is_clear_at(index) }
 
   for index, spot in @spots {
-    invariant every earlier in 0..index { @is_clear_at(earlier) }
-
     before = if index == 0 { @opening[..] } else { @spots[index - 1].then[..] }
     first = spacing.collapse("{before}{spot.variants[0]}{spot.then}")
     second = spacing.collapse("{before}{spot.variants[1]}{spot.then}")
@@ -132,9 +130,7 @@ pub proof fn far_copies_read_apart(book: Template, a: Combination, b: Combinatio
   require book.is_clear(), book.spots.size >= 8, a.is_for(book.spots.size), a.is_far_from(b)
   claim spacing.read_apart(book.copy_text(a), book.copy_text(b))
 
-  prove any spot in 0..8 { a.picks_second(spot) != b.picks_second(spot) } by {
-    combinations.far_copies_differ_in_each_group(a, b, 0)
-  }
+  prove any spot in 0..8 { a.picks_second(spot) != b.picks_second(spot) }
 
   same_or_apart(book, a, b, book.spots.size)
 }

@@ -6,15 +6,11 @@ pub proof fn stay_apart_after(start: [u8], a: [u8], b: [u8]) {
   claim read_apart(start + a, start + b)
 
   reading_of_joined(start, a)
-  reading_of_joined(start, b)
+  reading_of_joined(start, b)  // So each reads as `start` does, followed by its own part.
   reading_ends(a)
   reading_ends(b)
   a_part = gap(start, a) + reading(a)
   b_part = gap(start, b) + reading(b)
-  prove diverge(a_part, b_part) by {
-    prefix_after([' '], reading(a), reading(b))
-    prefix_after([' '], reading(b), reading(a))
-  }
 
   prefix_after(reading(start), a_part, b_part)
   prefix_after(reading(start), b_part, a_part)
@@ -24,9 +20,6 @@ proof fn prefix_after(start: [u8], a: [u8], b: [u8]) {
   claim if (start + a).is_prefix_of(start + b) { a.is_prefix_of(b) }
 
   prove (start + a)[start.size..] == a
-  prove if a.size <= b.size {
-    (start + b)[..start.size + a.size][start.size..] == b[..a.size]
-  }
 }
 
 pub proof fn stay_apart_before(a: [u8], b: [u8], a_rest: [u8], b_rest: [u8]) {
@@ -34,7 +27,7 @@ pub proof fn stay_apart_before(a: [u8], b: [u8], a_rest: [u8], b_rest: [u8]) {
   claim read_apart(a + a_rest, b + b_rest)
 
   reading_of_joined(a, a_rest)
-  reading_of_joined(b, b_rest)
+  reading_of_joined(b, b_rest)  // So what follows only adds to the end of each reading.
 }
 
 // The space that's kept where two texts meet, and that neither's own reading has.
@@ -50,8 +43,6 @@ proof fn reading_of_joined(left: [u8], right: [u8]) {
   if right.size > 0 {
     shorter = right[..right.size - 1]
     reading_of_joined(left, shorter)
-    reading_ends(shorter)
-    prove (left + right)[..left.size + shorter.size] == left + shorter
   }
 }
 
@@ -69,9 +60,6 @@ pub proof fn reading_ends(text: [u8]) {
 proof fn reading_of_start(text: [u8], end: Int) {
   require 0 <= end <= text.size
   claim reading(text[..end]).is_prefix_of(reading(text))
-
-  reading_of_joined(text[..end], text[end..])
-  prove text[..end] + text[end..] == text
 }
 
 proof fn words_are_kept(text: [u8]) {
@@ -92,19 +80,7 @@ proof fn found_by_counting(text: [u8], position: Int, at: Int) {
   moved = reading(text[..position]).size
   words_are_kept(text[..position])
   reading_of_start(text, position + 1)
-  prove reading(text[..position + 1]) == reading(text[..position]) + [text[position]]
   prove collapsed[..moved] == reading(text[..position]) and collapsed[moved] != ' '
-  if at < collapsed.size {
-    count_grows(collapsed, at, moved)
-    count_grows(collapsed, moved, at)
-  }
-}
-
-proof fn count_grows(collapsed: [u8], from: Int, to: Int) {
-  require 0 <= from < collapsed.size, 0 <= to < collapsed.size
-  claim if from < to and collapsed[from] != ' ' {
-    collapsed[..from].count(byte => byte != ' ') < collapsed[..to].count(byte => byte != ' ')
-  }
 }
 
 // Where the byte `reading(text)[at]` came from.
@@ -120,10 +96,6 @@ pub spec fn origin(text: [u8], at: Int) -> Int {
 pub proof fn order_is_kept(text: [u8], first: Int, second: Int) {
   require 0 <= first < second <= text.size, not text[first].is_space()
   claim reading(text[..first]).size < reading(text[..second]).size
-
-  reading_of_start(text[..second], first + 1)
-  prove text[..second][..first + 1] == text[..first + 1]
-  prove reading(text[..first + 1]) == reading(text[..first]) + [text[first]]
 }
 
 // A piece that begins with a word collapses to the same bytes alone as it does within its text.
@@ -133,10 +105,6 @@ pub proof fn piece_in_place(text: [u8], start: Int, end: Int) {
   spec at = reading(text[..start]).size
   claim appears_at(reading(text), reading(text[start..end]), at)
   claim reading(text[..end]).size == at + reading(text[start..end]).size
-
-  reading_of_joined(text[..start], text[start..end])
-  prove text[..start] + text[start..end] == text[..end]
-  reading_of_start(text, end)
 }
 
 pub proof fn match_in_original(text: [u8], wanted: [u8], at: Int, start: Int, last: Int) {
@@ -144,7 +112,5 @@ pub proof fn match_in_original(text: [u8], wanted: [u8], at: Int, start: Int, la
   require moves_to(text, start, at), moves_to(text, last, at + wanted.size - 1)
   claim reads_as(text, start, last + 1, wanted)
 
-  if last < start { order_is_kept(text, last, start) }
   piece_in_place(text, start, last + 1)
-  prove reading(text[..last + 1]) == reading(text[..last]) + [text[last]]
 }

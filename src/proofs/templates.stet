@@ -27,8 +27,6 @@ proof fn same_or_apart(book: Template, a: Combination, b: Combination, count: In
     } else if a.picks_second(last) != b.picks_second(last) {
       before = book.fixed_text_before(last)
       earlier = a_start[..a_start.size - before.size]
-      prove a_start == earlier + before
-      prove book.is_clear_at(last)
       spacing.stay_apart_after(earlier, before + a_rest, before + b_rest)
     }
   }

@@ -27,12 +27,10 @@ proof fn later_places(text: [u8], wanted: [u8], at: Int, position: Int) {
 
   if rest.find_bytes(wanted) is some(offset) {
     later = at + 1 + offset
-    prove appears_at(collapsed, wanted, later)
     first = spacing.origin(text, later)
     last = spacing.origin(text, later + wanted.size - 1)
     spacing.match_in_original(text, wanted, later, first, last)
     if first < position { spacing.order_is_kept(text, first, position) }
-    prove position < first and spacing.reads_as(text, first, last + 1, wanted)
   } else {
     prove every start in position + 1..text.size {
       every end in 0..=text.size { not spacing.reads_as(text, start, end, wanted) }
@@ -40,7 +38,6 @@ proof fn later_places(text: [u8], wanted: [u8], at: Int, position: Int) {
       if spacing.reads_as(text, start, end, wanted) {
         spacing.piece_in_place(text, start, end)
         spacing.order_is_kept(text, position, start)
-        prove appears_at(rest, wanted, spacing.reading(text[..start]).size - at - 1)
       }
     }
   }
@@ -50,7 +47,5 @@ proof fn excerpt_is_trimmed(excerpt: Excerpt) {
   claim is_trimmed(spacing.reading(excerpt.trim().bytes))
 
   trimmed = excerpt.trim().bytes
-  utf8_chars_trimmed(excerpt.bytes, char => not is_blank_char(char))
-  prove trimmed.size > 0
   spacing.reading_ends(trimmed)
 }
