@@ -8,15 +8,22 @@
 - **How are judges told?** Taken as: a judge has to accept a notice to be given each copy.
 - **Who appoints whom?** Taken as: anyone may sign up and start a prize, and is then its secretary,
   who appoints its publishers and judges.
+- **May a former publisher judge their own book?** Taken as: that's up to the secretary, who can
+  dismiss a publisher and appoint them as a judge. They'd know every variant, so they could disguise
+  their copy.
 
 ## Rules that must always hold
 1. A judge gets the same bytes on every download.
-2. No two judges share a combination, and any two differ widely.
+2. No two judges share a combination, any two differ widely, and no two copies read the same.
 3. Copies differ only at the spots that the publisher approved.
 4. An excerpt that fits several copies is reported as inconclusive, with all of them listed.
 5. The copy that an excerpt came from is always listed, so nobody is blamed in another's place.
 6. A copy stays traceable, even after its judge has left or its book has been withdrawn.
 7. Only a prize's judges read its books, each in their own copy, and only its secretary traces.
+8. A report names the judge who borrowed the copy, and what it says of a passage is true of that copy.
+9. Only a book's own publisher saves or withdraws it, and nothing else about it ever changes.
+10. No reply shows a judge a variant that isn't in their copy, or shows a publisher a rival's
+    variants. None shows either of them another member's combination.
 
 ## Other rules
 - A member has one role in a prize, and its secretary can't be replaced or dismissed.

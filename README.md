@@ -69,7 +69,9 @@ Lists take `?limit=`, and `?from=` with the previous page's `next`.
 
 A copy fits if it contains the excerpt, where any run of spaces, tabs and line breaks counts as one
 space. Each of `fits` has the `judge`, and the first such `passage` in that copy: its bytes from
-`start` up to `end`, its `line`, how many `spots` it covers, and whether it `appears_again`.
+`start` up to `end`, the `line` that it starts on (counting line feeds), how many `spots` are wholly
+inside it, and whether it `appears_again`, even overlapping itself. A spot at either edge counts even
+if the excerpt wouldn't tell its variants apart, as when it ends at "toward" and the other is "towards".
 
 | `verdict` | Meaning |
 |-|-|
@@ -92,27 +94,58 @@ A trace searches every copy. With the largest book and 128 copies, that took 2 t
 
 ## What's proved, and what isn't
 
-**Proved,** for calls that return, and trusting the server library's store and sign-in:
-- No route changes or removes a saved text or an issued combination.
-- The copy that's assembled for a judge is the saved fixed text, with the variant that their own
-  combination picks at each spot. So it's the same each time, and copies differ only at those spots.
-- A newly drawn combination differs from each one that it's drawn against at two or more spots of
-  every full group of eight.
-- Of the copies that it's given, a trace lists exactly those that fit. With several it's always
-  inconclusive, with one out of several it's identified, and it's no match only with none.
-- If an excerpt is a piece of one of those copies, that copy is listed, and no other is singled out.
-- A copy is only issued to, and assembled for, one of the prize's judges, and only its secretary is
-  given a trace.
+**Proved,** for calls that return, and trusting the server library's store, accounts and sign-in:
 
-**Checked on every change,** which is otherwise not saved: that a new copy is that far from all of
-the book's earlier ones, that only the secretary changes seats, that only publishers save manuscripts,
-and the quotas.
+*What's saved,* by every route, including any that's added later:
+- A saved text or an issued copy is never changed or removed.
+- A manuscript is saved only by its own publisher, along with a text that has as many spots as it
+  says and no unclear spot. No text is saved otherwise. The only later change is its withdrawal.
+- A copy is only issued to a judge of the prize who asks for it, of a book that isn't withdrawn. It
+  has that book's length, and the name of that judge's account. No route calls the library's
+  functions that rename or remove an account.
+- Any two saved combinations for a book differ at two or more spots of every full group of eight,
+  and their copies read differently, however they're spaced.
+- A draw always finds room while a book has fewer than 128 copies.
+
+Those about all the saved rows together are proved from an empty store onward. Nothing rereads the
+rows that an earlier version saved.
+
+*A download:*
+- It's only assembled for one of the prize's judges, and is the saved fixed text with the variant
+  that their own combination picks at each spot. So it's the same each time, and copies differ only
+  at those spots.
+
+*A trace:*
+- Only the prize's secretary is given one. It searches the book's own text in every copy that was
+  ever issued, and lists exactly those that fit.
+- With several it's always inconclusive, with one out of several it's identified, and it's no match
+  only with none. If just one copy has been issued and it fits, it's inconclusive exactly when the
+  excerpt also fits with the other variant at every spot.
+- If an excerpt is a piece of a copy, that copy is listed, and no other is singled out. Words that
+  any copy would have never identify anyone.
+- Each passage is the first place in that copy with the excerpt's words, and its `line`, `spots` and
+  `appears_again` are right.
+
+*The secrets* (src/secrets.stet), which are the variants and the other judges' combinations:
+- Only borrowing, downloading and tracing open a text or a combination, besides the stored rules.
+- For anyone but the secretary, what those three answer, including each refusal, depends on the
+  secrets only through the text of the caller's own copy.
+- That says nothing of timing or panics. A judge can also work out from their own copy that others
+  differ from it, and judges who compare copies learn the variants where they differ.
+
+The proofs start from the member, the book and the excerpt that a handler passes, and stop at the
+value that it gets back.
+
+**Checked on every change,** which is otherwise not saved: that a prize keeps the secretary who
+started it, that only the secretary changes seats, and the quotas.
 
 **Only tested:**
-- That a trace is given all of the book's copies, where it says that a passage is, and its verdict
-  when there's only one copy.
-- That different combinations never read the same, that there's room for 128, and that they typically
-  differ far more than the minimum: at half of the spots for five judges, and over a third for 128.
-- The HTTP around it all: that the upload is what's saved, that each route passes on its own caller,
-  ranges, the notice, withdrawal, and keeping prizes and rival publishers apart.
+- That copies typically differ far more than the minimum: at half of the spots for five judges, and
+  over a third for 128. That one copy doesn't settle the next.
+- That a fair upload, loan or download is accepted, and that each stored rule refuses a bad change.
+- The HTTP around it all: that the upload is what's saved, that each route passes on its own caller
+  and sends what it's given, ranges, the notice, that a withdrawn book can't be downloaded, and
+  keeping prizes and rival publishers apart.
+- That the whole server, headers included, sends a judge and the publisher the same whatever another
+  judge's combination is, and sends those with no copy the same whatever the variants are.
 - Crashes, disk faults, judges who borrow at the same moment, and the largest book.

@@ -1,8 +1,9 @@
 // Proves that a reply to a judge or a publisher gives away neither the variants nor another judge's
 // combination, with which they could frame that judge. Nothing calls this code.
 //
-// Each proof makes a reply, changes a secret, and makes the reply again. A claim in main.stet shows
-// that no other reply opens a text or a loan. They say nothing of timing, panics, or the secretary.
+// Each proof makes a reply from two states that differ in their secrets. A claim in main.stet shows
+// that no other reply opens a text or a loan. They trust each handler to pass its real caller, and
+// say nothing of timing or panics.
 import error
 import server/saved_state { Tx }
 import ./copies { Consent, Lent }
