@@ -3,7 +3,9 @@ import json
 import tasks
 import server/access_test { Customer }
 import server/request_search
-import server/scenarios { Reply, TestClient, anonymous, as_user, kill, power_loss, start }
+import server/scenarios {
+  Reply, TestClient, anonymous, as_user, kill, main_host, power_loss, start,
+}
 import server/two_worlds
 import ./samples
 import ./templates { Spot }
@@ -300,6 +302,22 @@ test "a withdrawn book can't be read, but can still be traced" with scenarios {
     expect book.download(ann).status() == 410
     expect book.borrow(book.jury.add("cy", "judge")).status() == 410
     expect book.outcome(leak) == "identified: ann"
+  })
+}
+
+test "a book can be withdrawn, and a judge dismissed, once the disk is full" with scenarios {
+  with_server(() => {
+    book = lend_book()
+    (ann, bo) = (book.add_reader("ann"), book.add_reader("bo"))
+    main_host().edit_disk(disk => { disk.free_bytes = 0 })
+    expect book.jury.upload(book.publisher).status() == 507
+
+    expect book.jury.secretary.delete(book.jury.seat_path("bo")).status() == 204
+    expect book.download(bo).status() == 404
+
+    publisher = each(book.publisher, book.publisher.with_header("idempotency-key", "k"))
+    expect publisher.post("{book.path}/withdraw", "").status() == 204
+    expect book.download(ann).status() == 410
   })
 }
 
