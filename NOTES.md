@@ -32,5 +32,6 @@
 - A judge who borrows again, even after being dismissed and reappointed, gets the same copy.
 - A download gets 409 before the judge has borrowed the book, and 410 once it's withdrawn.
 - A withdrawal is final. The text is kept for tracing, and still counts toward the quota.
+- Once memory or the disk is full, uploads and new loans get 507. Withdrawals and dismissals still work.
 - A request for several ranges at once gets the whole copy.
 - A trace isn't saved.

@@ -297,7 +297,10 @@ test "a withdrawn book can't be read, but can still be traced" with scenarios {
     expect book.jury.add("rex", "publisher").post("{book.path}/withdraw", "").status() == 404
     leak = book.text_for(ann)
 
-    expect book.publisher.post("{book.path}/withdraw", "").status() == 204
+    for _ in 0..2 {
+      expect book.publisher.post("{book.path}/withdraw", "").status() == 204
+    }
+
     expect ann.get("{book.jury.path}/manuscripts").json_at("manuscripts.0.is_withdrawn") == "true"
     expect book.download(ann).status() == 410
     expect book.borrow(book.jury.add("cy", "judge")).status() == 410

@@ -98,8 +98,12 @@ fn list(caller: SignedIn<Text>, request: Request, prize: Str, query: PageQuery) 
 fn withdraw(caller: SignedIn<Text>, request: Request, prize: Str, id: Str) -> Response {
   database.write(request, caller, (state, tx) => {
     var manuscript = access.viewer_for(state, tx.user_id, prize).manuscript(state, id, :withdraw)
-    manuscript.is_withdrawn = true
-    state.manuscripts.put((prize, id), Private(prize, manuscript))
+    if not manuscript.is_withdrawn {
+      tx.allow_when_full()  // Only the first time, so that repeats can't use up the reserve.
+      manuscript.is_withdrawn = true
+      state.manuscripts.put((prize, id), Private(prize, manuscript))
+    }
+
     http.empty(204)
   })
 }
