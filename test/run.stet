@@ -3,6 +3,7 @@
 import exec
 import json { Json }
 import settings
+import tasks
 import unix
 import web
 
@@ -75,7 +76,9 @@ fn main() {
 
   copy_path: Url = "/prizes/{prize}/manuscripts/{id}/copy"
   judges = List.filled_by(max_copies + 1, n => appoint(secretary, prize, "judge{n}", "judge"))
-  for judge in judges[..max_copies] { _ = judge.post(copy_path, :json(consent)) }
+  borrowing_began = Clock.monotonic()
+  _ = tasks.map_index(max_copies, n => judges[n].post(copy_path, :json(consent)).status)
+  time_to_borrow = Clock.monotonic() - borrowing_began
   if not is_refused(409, judges[max_copies], copy_path, consent) {
     panic("one judge too many wasn't refused")
   }
@@ -96,10 +99,17 @@ fn main() {
     }
   }
 
+  trace_began = Clock.monotonic()
   common = secretary.post_json<Report>(trace_path, `{"excerpt":"on day 49999"}`)
+  time_to_trace = Clock.monotonic() - trace_began
   if common.verdict != "inconclusive" or common.fits.size != max_copies {
     panic("words that every copy has weren't traced to them all")
   }
+
+  // Every prize's writes wait while a copy is drawn. A trace is the measure of this machine's
+  // speed.
+  Log.line("borrowing took {time_to_borrow}, and a trace took {time_to_trace}")
+  if time_to_borrow > time_to_trace { panic("borrowing held up other writes for too long") }
 
   // On Windows, :term is a kill.
   stopped = exec.stop(server, :term, 10s)
