@@ -5,6 +5,8 @@
 // copy's. So copies differ in every part of the book, and one copy doesn't give another away.
 part proofs/combinations
 
+import cost
+
 pub const group_size = 8
 
 // Only the bytes with an even number of ones are used. Any two differ in at least two bits, so no
@@ -97,10 +99,18 @@ fn draw_pattern(taken: [u8]) -> u8? {
   claim if taken.size < max_copies and taken.all(other => is_even(other)) { result is not none }
 
   proof a_pattern_is_free(taken)
-  var free = patterns_away_from(taken, preferred_distance)
-  if free.is_empty() { free = patterns_away_from(taken, min_distance) }
+  free = free_patterns(taken)
   if free.is_empty() { return none }
   free[Random.below(free.size)]
+}
+
+fn free_patterns(taken: [u8]) -> List<u8> {
+  // Every prize's writes wait while this runs for each group of a book.
+  claim cost.steps() <= 16 * taken.size + 3_000
+
+  preferred = patterns_away_from(taken, preferred_distance)
+  if not preferred.is_empty() { return preferred }
+  patterns_away_from(taken, min_distance)
 }
 
 fn patterns_away_from(taken: [u8], least: Int) -> List<u8> {
