@@ -20,6 +20,9 @@ pub const max_copies = 128
 const min_distance = 2
 const preferred_distance = 4
 
+// No more bytes than this can all be `preferred_distance` apart.
+const max_preferred = 16
+
 // The last pattern's high bits are unused if the spots don't fill its group.
 pub data Combination { patterns: List<u8> }
 
@@ -108,13 +111,48 @@ fn free_patterns(taken: [u8]) -> List<u8> {
   // Every prize's writes wait while this runs for each group of a book.
   claim cost.steps() <= 16 * taken.size + 3_000
 
-  preferred = patterns_away_from(taken, preferred_distance)
-  if not preferred.is_empty() { return preferred }
-  patterns_away_from(taken, min_distance)
+  if taken.size < max_preferred {
+    preferred =
+      patterns.filter(pattern => taken.all(other => distance(pattern, other) >= preferred_distance))
+    if not preferred.is_empty() { return preferred }
+  }
+
+  allowed_patterns(taken)
 }
 
-fn patterns_away_from(taken: [u8], least: Int) -> List<u8> {
-  patterns.filter(pattern => taken.all(other => distance(pattern, other) >= least))
+// What two bytes can differ by if they're less than `min_distance` apart.
+const near_flips: [u8; 9] = [0, 1, 2, 4, 8, 16, 32, 64, 128]
+
+fn allowed_patterns(taken: [u8]) -> List<u8> {
+  claim every pattern: u8 {
+    result.has(pattern) == (patterns.has(pattern) and is_allowed(pattern, taken))
+  }
+
+  var is_near = [false; 256]
+  for done, other in taken {
+    invariant every pattern: u8 { is_near[pattern] != is_allowed(pattern, taken[..done]) }
+
+    for count, flip in near_flips {
+      invariant every pattern: u8 {
+        is_near[pattern]
+          == (not is_allowed(pattern, taken[..done]) or near_flips[..count].has(pattern ^ other))
+      }
+
+      is_near[other ^ flip] = true
+    }
+
+    prove every pattern: u8 {
+      near_flips.has(pattern ^ other) == (distance(pattern, other) < min_distance)
+    } by {
+      near_flips_are_all(pattern ^ other)
+    }
+  }
+
+  patterns.filter(pattern => not is_near[pattern])
+}
+
+spec fn is_allowed(pattern: u8, taken: [u8]) -> Bool {
+  every other in taken { distance(pattern, other) >= min_distance }
 }
 
 fn distance(a: u8, b: u8) -> Int { (a ^ b).count_ones() }

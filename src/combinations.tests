@@ -41,6 +41,14 @@ test "five judges' copies differ at half of the spots or more" {
   expect fewest_differences(draw_many(800, 5), 0, 800) >= 400
 }
 
+test "a copy differs at half of a group's spots from each earlier one, whenever any could" {
+  taken = draw_many(8, 20).map(combination => combination.patterns[0])
+  for i, drawn in taken {
+    roomy = patterns.filter(pattern => taken[..i].all(other => (pattern ^ other).count_ones() >= 4))
+    expect roomy.is_empty() or roomy.has(drawn)
+  }
+}
+
 test "the most judges' copies still differ at over a third of a long book's spots" {
   expect fewest_differences(draw_many(800, 128), 0, 800) > 800 / 3
 }

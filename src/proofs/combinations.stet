@@ -25,3 +25,7 @@ proof fn a_pattern_is_free(taken: [u8]) {
 proof fn even_patterns_are_far_apart(a: u8, b: u8) {
   claim if is_even(a) and is_even(b) and a != b { distance(a, b) >= min_distance }
 }
+
+proof fn near_flips_are_all(flip: u8) {
+  claim near_flips.has(flip) == (flip.count_ones() < min_distance)
+}
