@@ -30,6 +30,10 @@ test "variants that could read the same are unclear" {
   expect template("[x|y] {marked}").find_unclear_spot() == 1
 }
 
+test "a no-break space in place of a plain one is unclear" {
+  expect template("[x|y] Mr[ |\u{a0}]Grey").find_unclear_spot() == 1
+}
+
 type Letter = Int where 0 <= it <= 4
 
 fn letter(index: Letter) -> Text { ["", "a", "b", " ", "\n"][index] }

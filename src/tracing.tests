@@ -28,6 +28,16 @@ test "an excerpt fits however it's spaced" {
   expect outcome(jury(), "\n grey\r\n\tcafé by  the\n") == "identified: ann"
 }
 
+test "a judge isn't blamed because a leak's no-break space became a plain one" {
+  book = samples.template("[Mr\u{a0}|Mister ]Grey met [Dr\u{a0}Lee|Mr Grey].")
+  report = investigate(book, [loan("ann", [0b00]), loan("bo", [0b11])], "Mr Grey")
+  expect report.fits.map(fit => fit.judge) == ["ann", "bo"] and report.verdict is :inconclusive
+}
+
+test "an excerpt fits with the spaces and line breaks of a word processor" {
+  expect outcome(jury(), "\u{3000}grey\u{a0}café\u{b}by\u{2028}the\u{a0}") == "identified: ann"
+}
+
 test "an excerpt that's spliced from two copies fits neither" {
   expect outcome(jury(), "grey café by the harbor") == "no_match: "
 }
