@@ -12,6 +12,10 @@ pub const story = """
   [Someone|Somebody] rang a bell, [though|although] [no one|nobody] turned [round|around].
   """
 
+// Every character that Unicode calls white space.
+pub const spaces: List<Char> =
+  List.filled_by(0x3001, n => Char.of(u32(n))).filter_map(char => char).filter(char => char.is_space())
+
 // Reads a text such as "a [grey|gray] day".
 pub fn template(marked: Str) -> Template {
   pieces = marked.split('[').list()

@@ -34,6 +34,12 @@ test "a no-break space in place of a plain one is unclear" {
   expect template("[x|y] Mr[ |\u{a0}]Grey").find_unclear_spot() == 1
 }
 
+test "variants that differ only in their kind of space are unclear" {
+  for a in samples.spaces {
+    for b in samples.spaces { expect template("Mr[{a}|{b}{a}]Grey").find_unclear_spot() == 0 }
+  }
+}
+
 type Letter = Int where 0 <= it <= 4
 
 fn letter(index: Letter) -> Text { ["", "a", "b", " ", "\n"][index] }

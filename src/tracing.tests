@@ -1,4 +1,5 @@
 import codec
+import unicode
 import ./samples
 
 fn loan(judge: Str, take patterns: List<u8>) -> Loan {
@@ -69,24 +70,37 @@ test "the only judge is identified by no piece of the fixed text, but by the who
 }
 
 // A plain version of what it means to fit, which shares nothing with the code.
-fn has_words(text: Str, excerpt: Str) -> Bool {
-  text.words().list().join(" ").contains(excerpt.words().list().join(" "))
+fn has_words(text: Str, excerpt: Str) -> Bool { words_of(text).contains(words_of(excerpt)) }
+
+fn words_of(text: Str) -> Text { unicode.words(text).join(" ") }
+
+// Replaces each white-space character with one that the seeds choose.
+fn respace(text: Str, seeds: [u8; 7]) -> Text {
+  var out = ""
+  for i, char in text.char_list() {
+    space = samples.spaces[Int(seeds[i % 7]) % samples.spaces.size]
+    out.push_char(if char.is_space() { space } else { char })
+  }
+
+  out
 }
 
-test "a piece of a copy is traced to just the copies that have its words" (
+test "a piece of a copy is traced to just the copies that have its words, however it's spaced" (
   leaker: [u8; 3],
   others: [[u8; 3]],
   from: u16,
   length: u8,
+  book_spaces: [u8; 7],
+  leak_spaces: [u8; 7],
 ) {
-  book = samples.template(samples.story.replace("\n", " \r\n\t"))
+  book = samples.template(respace(samples.story.replace("\n", " \r\n\t"), book_spaces))
   loans = ([leaker] + others).map(patterns => loan(codec.hex(patterns), copy patterns[..]))
   texts = loans.map(each => book.assemble(each.combination).into_text() else panic("not UTF-8"))
 
   chars = texts[0].char_list()
   var piece = ""
   for char in chars[Int(from) % chars.size..].first_items(Int(length) + 1) { piece.push_char(char) }
-  excerpt = Excerpt.of(piece) else return
+  excerpt = Excerpt.of(respace(piece, leak_spaces)) else return
 
   report = investigate(book, loans, excerpt)
   var expected = List<Text>()
@@ -101,7 +115,7 @@ test "a piece of a copy is traced to just the copies that have its words" (
   }
 
   Passage { start, end, .. } = report.fits[0].passage
-  expect texts[0][start..end].words().list() == excerpt.words().list()
+  expect words_of(texts[0][start..end]) == words_of(excerpt)
 }
 
 test "a passage is placed by the bytes and lines of the copy as it was downloaded" {
