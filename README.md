@@ -67,11 +67,13 @@ Lists take `?limit=`, and `?from=` with the previous page's `next`.
 
 ## Reading a trace
 
-A copy fits if it contains the excerpt, where any run of spaces, tabs and line breaks counts as one
-space. Each of `fits` has the `judge`, and the first such `passage` in that copy: its bytes from
-`start` up to `end`, the `line` that it starts on (counting line feeds), how many `spots` are wholly
-inside it, and whether it `appears_again`, even overlapping itself. A spot at either edge counts even
-if the excerpt wouldn't tell its variants apart, as when it ends at "toward" and the other is "towards".
+A copy fits if it contains the excerpt, where any run of white space counts as one space. That's all
+of Unicode's, including no-break spaces, but not zero-width characters.
+
+Each of `fits` has the `judge`, and the first such `passage` in that copy: its bytes from `start` up
+to `end`, the `line` that it starts on (counting line feeds), how many `spots` are wholly inside it,
+and whether it `appears_again`, even overlapping itself. A spot at either edge counts even if the
+excerpt wouldn't tell its variants apart, as when it ends at "toward" and the other is "towards".
 
 | `verdict` | Meaning |
 |-|-|
@@ -108,7 +110,8 @@ A trace searches every copy. With the largest book and 128 copies, that took 2 t
 - A draw always finds room while a book has fewer than 128 copies.
 
 Those about all the saved rows together are proved from an empty store onward. Nothing rereads the
-rows that an earlier version saved.
+rows that an earlier version saved, so an older book may have a spot whose variants differ only in
+their kind of space. A trace treats those as the same.
 
 *A download:*
 - It's only assembled for one of the prize's judges, and is the saved fixed text with the variant
@@ -142,6 +145,7 @@ started it, that only the secretary changes seats, and the quotas.
 **Only tested:**
 - That copies typically differ far more than the minimum: at half of the spots for five judges, and
   over a third for 128. That one copy doesn't settle the next.
+- That what the proofs call a space is just Unicode's white space, which is tried on every character.
 - That a fair upload, loan or download is accepted, and that each stored rule refuses a bad change.
 - The HTTP around it all: that the upload is what's saved, that each route passes on its own caller
   and sends what it's given, ranges, the notice, that a withdrawn book can't be downloaded, and

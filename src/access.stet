@@ -108,7 +108,7 @@ pub fn Viewer.investigate(self, state: State, id: Str, excerpt: Excerpt) -> Repo
 spec fn copy_fits(state: State, prize: Str, id: Str, judge: Str, excerpt: Excerpt) -> Bool {
   state.saved_text(prize, id) is some(book)
     and state.saved_loan(prize, id, judge) is some(loan)
-    and tracing.explains(book.copy_text(loan.combination), excerpt.trim().bytes)
+    and tracing.explains(book.copy_text(loan.combination), excerpt)
 }
 
 // Draws a combination for a new copy, so that the earlier ones never leave this module.

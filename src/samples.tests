@@ -13,8 +13,10 @@ pub const story = """
   """
 
 // Every character that Unicode calls white space.
-pub const spaces: List<Char> =
-  List.filled_by(0x3001, n => Char.of(u32(n))).filter_map(char => char).filter(char => char.is_space())
+pub const spaces: List<Char> = List
+  .filled_by(0x3001, n => Char.of(u32(n)))
+  .filter_map(char => char)
+  .filter(char => char.is_space())
 
 // Reads a text such as "a [grey|gray] day".
 pub fn template(marked: Str) -> Template {

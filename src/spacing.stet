@@ -1,5 +1,8 @@
 // Text that's pasted or retyped seldom keeps its line breaks, so texts are compared without them.
+// Collapsing only knows ASCII's spacing, so a text is first made plain by spaces.stet.
 part proofs/spacing
+
+import ./spaces { plain }
 
 // Turns each run of spaces, tabs and line breaks into one space, and drops any at the start.
 pub fn collapse(text: [u8]) -> List<u8> {
@@ -29,8 +32,26 @@ pub spec fn reading(text: [u8]) -> [u8] {
   if before.size == 0 or before[before.size - 1] == ' ' { before } else { before + [' '] }
 }
 
-// Whatever is in a text is still in it once both have been collapsed.
-pub proof fn pieces_survive(text: [u8], piece: [u8]) {
+// An excerpt's words, with one plain space between each two.
+pub spec fn words(excerpt: Str) -> [u8] { reading(plain(excerpt.bytes).trim()) }
+
+// If a text has an excerpt, it still has its words once it's been made plain and collapsed.
+pub proof fn pieces_survive(text: [u8], excerpt: Str) {
+  claim if text.contains(excerpt.trim().bytes) { reading(plain(text)).contains(words(excerpt)) }
+
+  piece = excerpt.trim().bytes
+  if text.find_bytes(piece) is some(from) {
+    spaces.plain_of_piece(text, from, from + piece.size)
+    spaces.trimmed_is_within(excerpt)
+    if plain(piece).find_bytes(plain(excerpt.bytes).trim()) is some(offset) {
+      prove appears_at(plain(text), plain(excerpt.bytes).trim(), from + offset)
+    }
+
+    collapsing_keeps_pieces(plain(text), plain(excerpt.bytes).trim())
+  }
+}
+
+proof fn collapsing_keeps_pieces(text: [u8], piece: [u8]) {
   claim if text.contains(piece) { reading(text).contains(reading(piece)) }
 
   if text.find_bytes(piece) is some(from) {
@@ -51,7 +72,7 @@ proof fn ends_with_piece(text: [u8], from: Int, to: Int) {
 }
 
 // Two texts read differently at some byte that they both have, so nothing that follows can hide it.
-pub spec fn read_apart(a: [u8], b: [u8]) -> Bool { diverge(reading(a), reading(b)) }
+pub spec fn read_apart(a: [u8], b: [u8]) -> Bool { diverge(reading(plain(a)), reading(plain(b))) }
 
 spec fn diverge(a: [u8], b: [u8]) -> Bool { not a.is_prefix_of(b) and not b.is_prefix_of(a) }
 

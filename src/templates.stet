@@ -2,6 +2,7 @@
 part proofs/templates
 
 import ./combinations { Combination }
+import ./spaces
 import ./spacing
 
 // A place where either variant may stand. `then` is the fixed text up to the next spot, or the end.
@@ -36,6 +37,28 @@ pub fn Template.assemble(self, combination: Combination) -> List<u8> {
   }
 
   text
+}
+
+pub fn Template.with_plain_spaces(self) -> Template {
+  claim every combination: Combination {
+    result.copy_text(combination) == spaces.plain(@copy_text(combination))
+  }
+
+  plain_book = Template {
+    opening: spaces.make_plain(@opening),
+    spots: @spots.map(spot => Spot {
+      variants: [spaces.make_plain(spot.variants[0]), spaces.make_plain(spot.variants[1])],
+      then: spaces.make_plain(spot.then),
+    }),
+  }
+
+  prove every combination: Combination {
+    plain_book.copy_text(combination) == spaces.plain(@copy_text(combination))
+  } by {
+    plain_by_pieces(self, plain_book, combination, @spots.size)
+  }
+
+  plain_book
 }
 
 // How many spots are wholly within a copy's bytes from `start` up to `end`.
@@ -87,8 +110,8 @@ pub fn Template.find_unclear_spot(self) -> Size? {
 
   for index, spot in @spots {
     before = if index == 0 { @opening[..] } else { @spots[index - 1].then[..] }
-    first = spacing.collapse("{before}{spot.variants[0]}{spot.then}")
-    second = spacing.collapse("{before}{spot.variants[1]}{spot.then}")
+    first = spacing.collapse(spaces.make_plain("{before}{spot.variants[0]}{spot.then}"))
+    second = spacing.collapse(spaces.make_plain("{before}{spot.variants[1]}{spot.then}"))
     if first.starts_with(second) or second.starts_with(first) { return index }
   }
 

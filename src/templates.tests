@@ -36,7 +36,9 @@ test "a no-break space in place of a plain one is unclear" {
 
 test "variants that differ only in their kind of space are unclear" {
   for a in samples.spaces {
-    for b in samples.spaces { expect template("Mr[{a}|{b}{a}]Grey").find_unclear_spot() == 0 }
+    for b in samples.spaces {
+      expect template("Mr[{a}|{b}{a}]Grey").find_unclear_spot() == 0
+    }
   }
 }
 

@@ -6,6 +6,7 @@ part proofs/tracing
 
 import json { Json }
 import ./combinations { Combination }
+import ./spaces { plain }
 import ./spacing
 import ./state { Loan }
 import ./templates { Template }
@@ -22,8 +23,8 @@ pub data Report { verdict: Verdict, copies_checked: Int, fits: List<Fit> }
 pub Report is Json
 
 // A copy explains an excerpt if it has the same words in a row, however they're spaced.
-pub spec fn explains(copy_text: [u8], excerpt: [u8]) -> Bool {
-  spacing.reading(copy_text).contains(spacing.reading(excerpt))
+pub spec fn explains(copy_text: [u8], excerpt: Str) -> Bool {
+  spacing.reading(plain(copy_text)).contains(spacing.words(excerpt))
 }
 
 // What a passage tells the secretary, in terms of the bytes that the judge downloaded.
@@ -34,10 +35,10 @@ pub spec fn Passage.is_true_of(
   wanted: [u8],
 ) -> Bool {
   text = template.copy_text(combination)
-  @is_first_place(text, wanted)
+  @is_first_place(plain(text), wanted)
     and @line == 1 + text[..@start].count_of('\n')
     and @spots == template.spots_within(combination, @start, @end)
-    and @appears_again == appears_after(text, wanted, @start)
+    and @appears_again == appears_after(plain(text), wanted, @start)
 }
 
 spec fn Passage.is_first_place(self, text: [u8], wanted: [u8]) -> Bool {
@@ -57,12 +58,11 @@ spec fn is_trimmed(wanted: [u8]) -> Bool {
 }
 
 pub fn investigate(template: Template, loans: [Loan], excerpt: Excerpt) -> Report {
-  spec fitting =
-    loans.filter(loan => explains(template.copy_text(loan.combination), excerpt.trim().bytes))
+  spec fitting = loans.filter(loan => explains(template.copy_text(loan.combination), excerpt))
   claim result.fits.map(fit => fit.judge) == fitting.map(loan => loan.judge_name)
   claim result.copies_checked == loans.size
   claim result.fits.size == fitting.size and every i, fit in result.fits {
-    fit.passage.is_true_of(template, fitting[i].combination, spacing.reading(excerpt.trim().bytes))
+    fit.passage.is_true_of(template, fitting[i].combination, spacing.words(excerpt))
   }
 
   claim (result.verdict is :no_match) == result.fits.is_empty()
@@ -70,14 +70,12 @@ pub fn investigate(template: Template, loans: [Loan], excerpt: Excerpt) -> Repor
   claim if result.fits.size == 1 and loans.size > 1 { result.verdict is :identified }
   claim if result.fits.size == 1 and loans.size == 1 {
     (result.verdict is :inconclusive)
-      == explains(template.copy_text(loans[0].combination.opposite()), excerpt.trim().bytes)
+      == explains(template.copy_text(loans[0].combination.opposite()), excerpt)
   }
 
   // Nobody is singled out by words that any copy would have, even the only judge so far.
   claim if result.verdict is :identified {
-    any other: Combination {
-      not explains(template.copy_text(other), excerpt.trim().bytes)
-    }
+    any other: Combination { not explains(template.copy_text(other), excerpt) }
   }
 
   // If a judge leaks part of their copy, they're listed, and nobody else is singled out.
@@ -90,52 +88,59 @@ pub fn investigate(template: Template, loans: [Loan], excerpt: Excerpt) -> Repor
 
   prove every loan in loans {
     if template.copy_text(loan.combination).contains(excerpt.trim().bytes) {
-      explains(template.copy_text(loan.combination), excerpt.trim().bytes)
+      explains(template.copy_text(loan.combination), excerpt)
     }
   } by {
-    spacing.pieces_survive(template.copy_text(loan.combination), excerpt.trim().bytes)
+    spacing.pieces_survive(template.copy_text(loan.combination), excerpt)
   }
 
-  wanted = spacing.collapse(excerpt.trim())
+  wanted = spacing.collapse(spaces.make_plain(excerpt).trim())
+  if wanted.is_empty() { panic("an excerpt isn't blank") }
   proof excerpt_is_trimmed(excerpt)
+  plain_template = template.with_plain_spaces()
   var fits = List<Fit>()
   for done, loan in loans {
-    spec so_far = loans[..done].filter(
-      each => explains(template.copy_text(each.combination), excerpt.trim().bytes)
-    )
+    spec so_far =
+      loans[..done].filter(each => explains(template.copy_text(each.combination), excerpt))
 
     invariant fits.map(fit => fit.judge) == so_far.map(each => each.judge_name)
     invariant fits.size == so_far.size and every i, fit in fits {
       fit.passage.is_true_of(template, so_far[i].combination, wanted)
     }
 
-    if locate(template, loan.combination, wanted) is some(passage) {
+    if locate(template, plain_template, loan.combination, wanted) is some(passage) {
       fits.push(Fit { judge: loan.judge_name, passage })
     }
   }
 
   verdict: Verdict = match fits.size {
     0 => :no_match
-    1 if loans.size > 1 or is_marked(template, loans[0].combination, wanted) => :identified
+    1 if loans.size > 1 => :identified
+
+    // While there's only one copy, it's the only fit even for words that every copy would have. So
+    // it's compared with a copy that has the other variant at every spot.
+    1 if locate(template, plain_template, loans[0].combination.opposite(), wanted) is none =>
+      :identified
     else => :inconclusive
   }
 
   Report { verdict, copies_checked: loans.size, fits }
 }
 
-// While there's only one copy, it's the only fit even for words that every copy would have. So it's
-// compared with a copy that has the other variant at every spot.
-fn is_marked(template: Template, combination: Combination, wanted: [u8]) -> Bool {
-  locate(template, combination.opposite(), wanted) is none
-}
-
-fn locate(template: Template, combination: Combination, wanted: [u8]) -> Passage? {
-  claim (result is not none) == spacing.reading(template.copy_text(combination)).contains(wanted)
+fn locate(
+  template: Template,
+  plain_template: Template,
+  combination: Combination,
+  wanted: [u8],
+) -> Passage? {
+  proved require plain_template.copy_text(combination) == plain(template.copy_text(combination))
+  claim (result is not none)
+    == spacing.reading(plain(template.copy_text(combination))).contains(wanted)
   claim if result is some(passage) and is_trimmed(wanted) {
     passage.is_true_of(template, combination, wanted)
   }
 
-  text = template.assemble(combination)
+  text = plain_template.assemble(combination)
   collapsed = spacing.collapse(text)
   at = try collapsed.find_bytes(wanted)
   start = spacing.original_position(text, collapsed, at)
@@ -144,6 +149,7 @@ fn locate(template: Template, combination: Combination, wanted: [u8]) -> Passage
     spacing.match_in_original(text, wanted, at, start, end - 1)
     no_earlier_place(text, wanted, at, start)
     later_places(text, wanted, at, start)
+    spaces.line_feeds_are_kept(template.copy_text(combination), start)
   }
 
   Passage {

@@ -34,7 +34,7 @@ fn start() -> exec.Child {
 
 fn sign_up(name: Str) -> web.Client {
   url = settings.url("URL") else panic("URL isn't set")
-  var client = web.Client { site: web.site(url) }
+  var client = web.Client { site: web.site(url), timeout: 30s }  // The server's own limit
   login = Login { name, password: "a long password" }
   token = client.post_json<Joined>("/join", json.encode(login)).token
   client.auth = web.bearer_from_secret(copy token, url)

@@ -2,8 +2,17 @@
 part of spacing
 
 pub proof fn stay_apart_after(start: [u8], a: [u8], b: [u8]) {
-  require read_apart(a, b)
+  require read_apart(a, b), not is_continuation_byte(a, 0), not is_continuation_byte(b, 0)
   claim read_apart(start + a, start + b)
+
+  spaces.plain_of_joined(start, a)
+  spaces.plain_of_joined(start, b)
+  diverge_after(plain(start), plain(a), plain(b))
+}
+
+proof fn diverge_after(start: [u8], a: [u8], b: [u8]) {
+  require diverge(reading(a), reading(b))
+  claim diverge(reading(start + a), reading(start + b))
 
   reading_of_joined(start, a)
   reading_of_joined(start, b)  // So each reads as `start` does, followed by its own part.
@@ -23,11 +32,15 @@ proof fn prefix_after(start: [u8], a: [u8], b: [u8]) {
 }
 
 pub proof fn stay_apart_before(a: [u8], b: [u8], a_rest: [u8], b_rest: [u8]) {
-  require read_apart(a, b)
+  require read_apart(a, b), not is_continuation_byte(a_rest, 0), not is_continuation_byte(b_rest, 0)
   claim read_apart(a + a_rest, b + b_rest)
 
-  reading_of_joined(a, a_rest)
-  reading_of_joined(b, b_rest)  // So what follows only adds to the end of each reading.
+  spaces.plain_of_joined(a, a_rest)
+  spaces.plain_of_joined(b, b_rest)
+
+  // What follows only adds to the end of each reading.
+  reading_of_joined(plain(a), plain(a_rest))
+  reading_of_joined(plain(b), plain(b_rest))
 }
 
 // The space that's kept where two texts meet, and that neither's own reading has.

@@ -22,12 +22,44 @@ proof fn same_or_apart(book: Template, a: Combination, b: Combination, count: In
     a_rest = (if a.picks_second(last) { variants[1] } else { variants[0] }).bytes + then.bytes
     b_rest = (if b.picks_second(last) { variants[1] } else { variants[0] }).bytes + then.bytes
     prove a_text == a_start + a_rest and b_text == b_start + b_rest
+    prove not is_continuation_byte(a_rest, 0) and not is_continuation_byte(b_rest, 0)
     if spacing.read_apart(a_start, b_start) {
       spacing.stay_apart_before(a_start, b_start, a_rest, b_rest)
     } else if a.picks_second(last) != b.picks_second(last) {
       before = book.fixed_text_before(last)
+      prove is_utf8(before)
+      prove not is_continuation_byte(before, 0)
       earlier = a_start[..a_start.size - before.size]
       spacing.stay_apart_after(earlier, before + a_rest, before + b_rest)
     }
+  }
+}
+
+// Making each piece of a book plain does the same to its copies.
+proof fn plain_by_pieces(
+  book: Template,
+  plain_book: Template,
+  combination: Combination,
+  count: Int,
+) {
+  require 0 <= count <= book.spots.size, plain_book.spots.size == book.spots.size
+  require plain_book.opening.bytes == spaces.plain(book.opening.bytes)
+  require every i, spot in plain_book.spots {
+    spot.variants[0].bytes == spaces.plain(book.spots[i].variants[0].bytes)
+      and spot.variants[1].bytes == spaces.plain(book.spots[i].variants[1].bytes)
+      and spot.then.bytes == spaces.plain(book.spots[i].then.bytes)
+  }
+
+  claim plain_book.text_before_spot(combination, count)
+    == spaces.plain(book.text_before_spot(combination, count))
+
+  if count > 0 {
+    last = count - 1
+    plain_by_pieces(book, plain_book, combination, last)
+    Spot { variants, then } = book.spots[last]
+    start = book.text_before_spot(combination, last)
+    variant = (if combination.picks_second(last) { variants[1] } else { variants[0] }).bytes
+    spaces.plain_of_joined(start, variant)
+    spaces.plain_of_joined(start + variant, then.bytes)
   }
 }

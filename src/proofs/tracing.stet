@@ -44,8 +44,8 @@ proof fn later_places(text: [u8], wanted: [u8], at: Int, position: Int) {
 }
 
 proof fn excerpt_is_trimmed(excerpt: Excerpt) {
-  claim is_trimmed(spacing.reading(excerpt.trim().bytes))
+  claim spacing.words(excerpt).size == 0 or is_trimmed(spacing.words(excerpt))
 
-  trimmed = excerpt.trim().bytes
+  trimmed = plain(excerpt.bytes).trim()
   spacing.reading_ends(trimmed)
 }
