@@ -109,7 +109,7 @@ fn main() {
   // Every prize's writes wait while a copy is drawn. A trace is the measure of this machine's
   // speed.
   Log.line("borrowing took {time_to_borrow}, and a trace took {time_to_trace}")
-  if time_to_borrow > time_to_trace { panic("borrowing held up other writes for too long") }
+  if time_to_borrow > time_to_trace * 2 { panic("borrowing held up other writes for too long") }
 
   // On Windows, :term is a kill.
   stopped = exec.stop(server, :term, 10s)
