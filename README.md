@@ -139,8 +139,8 @@ their kind of space. A trace treats those as the same.
 The proofs start from the member, the book and the excerpt that a handler passes, and stop at the
 value that it gets back.
 
-**Checked on every change,** which is otherwise not saved: that a prize keeps the secretary who
-started it, that only the secretary changes seats, and the quotas.
+**Checked on every change,** which is otherwise not saved: that whoever started a prize stays its one
+secretary, that only the secretary changes seats, and the quotas.
 
 **Only tested:**
 - That copies typically differ far more than the minimum: at half of the spots for five judges, and

@@ -194,6 +194,20 @@ pub State is saved_state.Stored {
 
     tx.guard_rule("only a prize's secretary changes its seats", by_secretary)
 
+    // It's the seat that lets a member trace, and not the name on the prize.
+    starts_seated = prizes.all_changes(before.prizes, (id, _, _) => {
+      prizes.get(id) is some(prize) and after.role(id, prize.secretary) == :secretary
+    })
+
+    one_secretary = seats.all_changes(before.seats, ((prize, member), _, new_seat) => {
+      (new_seat?.role == :secretary) == (prizes.get(prize)?.secretary == member)
+    })
+
+    tx.guard_rule(
+      "the member who started a prize has its one secretary's seat",
+      starts_seated and one_secretary,
+    )
+
     by_its_publisher = manuscripts.all_changes(before.manuscripts, ((prize, _), _, new_row) => {
       new_row is some(stored)
         and stored.owner == prize

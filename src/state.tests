@@ -9,7 +9,6 @@ import ./samples
 fn sample_state() -> State {
   var state = State {}
   add_prize(edit state, "p", "sam")
-  add_seat(edit state, "sam", :secretary)
   for publisher in ["pia", "rex"] { add_seat(edit state, publisher, :publisher) }
   for judge in ["ann", "bo"] { add_seat(edit state, judge, :judge) }
   for id in ["m", "u", "w"] { add_manuscript(edit state, id) }
@@ -45,6 +44,7 @@ fn is_allowed(user: Str, make_edit: fn(edit State)) -> Bool {
 
 fn add_prize(edit state: State, id: Str, secretary: Str) {
   state.prizes.put(id, Prize { name: "A prize", secretary: id_of(secretary) })
+  state.seats.put((id, id_of(secretary)), Seat { name: secretary, role: :secretary })
 }
 
 test "a prize's secretary is always the member who started it" {
@@ -67,6 +67,19 @@ test "only a prize's secretary changes its seats" {
   user = each("sam", "pia", "ann", "eve")
   expect is_allowed(user, state => add_seat(edit state, "eve", :judge)) == (user == "sam")
   expect is_allowed(user, state => state.seats.remove(("p", id_of("ann")))) == (user == "sam")
+}
+
+test "the member who started a prize has its one secretary's seat" {
+  expect not is_allowed("sam", state => add_seat(edit state, each("eve", "ann"), :secretary))
+  expect not is_allowed(
+    "sam",
+    state => add_seat(edit state, "sam", each(Role.judge, Role.publisher)),
+  )
+  expect not is_allowed("sam", state => state.seats.remove(("p", id_of("sam"))))
+  expect not is_allowed("bo", state => {
+    add_prize(edit state, "q", "bo")
+    state.seats.remove(("q", id_of("bo")))
+  })
 }
 
 test "a prize has at most 1,000 seats" {
