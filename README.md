@@ -114,9 +114,9 @@ rows that an earlier version saved, so an older book may have a spot whose varia
 their kind of space. A trace treats those as the same.
 
 *A download:*
-- It's only assembled for one of the prize's judges, and is the saved fixed text with the variant
-  that their own combination picks at each spot. So it's the same each time, and copies differ only
-  at those spots.
+- It's only assembled for one of the prize's judges, while the book isn't withdrawn, and is the saved
+  fixed text with the variant that their own combination picks at each spot. So it's the same each
+  time, and copies differ only at those spots.
 
 *A trace:*
 - Only the prize's secretary is given one. It searches the book's own text in every copy that was
@@ -136,8 +136,8 @@ their kind of space. A trace treats those as the same.
 - That says nothing of timing or panics. A judge can also work out from their own copy that others
   differ from it, and judges who compare copies learn the variants where they differ.
 
-The proofs start from the member, the book and the excerpt that a handler passes, and stop at the
-value that it gets back.
+The download and trace routes are proved to pass on their own caller, book and excerpt. The proofs
+stop at the value that a handler gets back.
 
 **Checked on every change,** which is otherwise not saved: that whoever started a prize stays its one
 secretary, that only the secretary changes seats, and the quotas.
@@ -147,9 +147,9 @@ secretary, that only the secretary changes seats, and the quotas.
   over a third for 128. That one copy doesn't settle the next.
 - That what the proofs call a space is just Unicode's white space, which is tried on every character.
 - That a fair upload, loan or download is accepted, and that each stored rule refuses a bad change.
-- The HTTP around it all: that the upload is what's saved, that each route passes on its own caller
-  and sends what it's given, ranges, the notice, that a withdrawn book can't be downloaded, and
-  keeping prizes and rival publishers apart.
+- The HTTP around it all: that the upload is what's saved, that the lists are for their own caller,
+  that each route sends what it's given, ranges, the notice, and keeping prizes and rival publishers
+  apart.
 - That the whole server, headers included, sends a judge and the publisher the same whatever another
   judge's combination is, and sends those with no copy the same whatever the variants are.
 - Crashes, disk faults, judges who borrow at the same moment, and the largest book.

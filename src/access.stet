@@ -60,6 +60,7 @@ pub fn Viewer.own_loan(self, state: State, id: Str) -> Loan? {
 // The only way to a book's text.
 pub fn Viewer.own_copy(self, state: State, id: Str) -> List<u8> {
   claim if succeeds { @role is :judge }
+  claim if succeeds { state.saved_manuscript(@prize(), id)?.is_withdrawn == false }
   claim if succeeds {
     state.loans.row((@prize(), id, @member)) is some(loan)
       and state.templates.row((@prize(), id)) is some(template)

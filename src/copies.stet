@@ -63,6 +63,10 @@ pub fn lend(edit state: State, tx: Tx, prize: Str, id: Str, consent: Consent) ->
 }
 
 fn download(caller: SignedIn<Text>, request: Request, prize: Str, id: Str) -> Response {
+  claim before copy_for(_, member, in_prize, book) {
+    member == caller.id and in_prize == prize and book == id
+  }
+
   text = database.read(request, state => copy_for(state, caller.id, prize, id))
 
   // A copy never changes, so its name will do for a tag, which saves hashing it for each range.

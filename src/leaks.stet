@@ -24,6 +24,10 @@ fn investigate(
   id: Str,
   leak: Leak,
 ) -> Report {
+  claim before report_for(_, member, in_prize, book, excerpt) {
+    member == caller.id and in_prize == prize and book == id and excerpt == leak.excerpt
+  }
+
   database.read(request, state => report_for(state, caller.id, prize, id, leak.excerpt))
 }
 

@@ -2,8 +2,7 @@
 // combination, with which they could frame that judge. Nothing calls this code.
 //
 // Each proof makes a reply from two states that differ in their secrets. A claim in main.stet shows
-// that no other reply opens a text or a loan. They trust each handler to pass its real caller, and
-// say nothing of timing or panics.
+// that no other reply opens a text or a loan. They say nothing of timing or panics.
 import error
 import server/saved_state { Tx }
 import ./copies { Consent, Lent }
