@@ -86,13 +86,17 @@ the passage. A fit is evidence about a copy, and not proof of who leaked it: an 
 were changed, or mixed from several copies, may fit another copy by chance. That's less likely the
 more `spots` it covers. The secretary is trusted, since they can appoint anyone as a judge.
 
+A trace covers one upload. If a book was uploaded again, trace the excerpt in each upload, because a
+leak from one can fit a copy of another.
+
 ## Limits
 
 A book has 8 to 50,000 spots, up to 4 MiB of text and variants, and up to 128 copies. A spot is
 refused unless its two readings differ, by more than spacing, before the next spot or the book's end.
 A member may start 100 prizes and upload 200 books, and a prize has up to 1,000 seats.
 
-A trace searches every copy. With the largest book and 128 copies, that took 2 to 6 seconds.
+A trace searches every copy. With the largest book and 128 copies, that took 2 to 4 seconds for
+English prose, and up to 9 for a contrived text. Books are kept in memory, about 10 MB for the largest.
 
 ## What's proved, and what isn't
 
@@ -107,7 +111,8 @@ A trace searches every copy. With the largest book and 128 copies, that took 2 t
   functions that rename or remove an account.
 - Any two saved combinations for a book differ at two or more spots of every full group of eight,
   and their copies read differently, however they're spaced.
-- A draw always finds room while a book has fewer than 128 copies.
+- A draw always finds room while a book has fewer than 128 copies. Its search of each group takes at
+  most 3,000 steps, and 16 more for each earlier copy.
 
 Those about all the saved rows together are proved from an empty store onward. Nothing rereads the
 rows that an earlier version saved, so an older book may have a spot whose variants differ only in
@@ -152,4 +157,5 @@ secretary, that only the secretary changes seats, and the quotas.
   apart.
 - That the whole server, headers included, sends a judge and the publisher the same whatever another
   judge's combination is, and sends those with no copy the same whatever the variants are.
-- Crashes, disk faults, judges who borrow at the same moment, and the largest book.
+- Crashes, disk faults, a withdrawal on a full disk, judges who borrow at the same moment and how long
+  that takes, and the largest book.
