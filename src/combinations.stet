@@ -130,6 +130,7 @@ fn allowed_patterns(taken: [u8]) -> List<u8> {
 
   var is_near = [false; 256]
   for done, other in taken {
+    // It has crossed out just the bytes that are too near a pattern so far.
     invariant every pattern: u8 { is_near[pattern] != is_allowed(pattern, taken[..done]) }
 
     for count, flip in near_flips {

@@ -43,10 +43,6 @@ pub proof fn pieces_survive(text: [u8], excerpt: Str) {
   if text.find_bytes(piece) is some(from) {
     spaces.plain_of_piece(text, from, from + piece.size)
     spaces.trimmed_is_within(excerpt)
-    if plain(piece).find_bytes(plain(excerpt.bytes).trim()) is some(offset) {
-      prove appears_at(plain(text), plain(excerpt.bytes).trim(), from + offset)
-    }
-
     collapsing_keeps_pieces(plain(text), plain(excerpt.bytes).trim())
   }
 }

@@ -20,30 +20,10 @@ pub proof fn trimmed_is_within(excerpt: Str) {
   to = spaces_back(text, from, text.size)
   plain_from = spaces_from(plain(text), 0)
   plain_to = spaces_back(plain(text), plain_from, text.size)
-  prove excerpt.trim().bytes == text[from..to]
-  prove plain(text).trim() == plain(text)[plain_from..plain_to]
   plain_of_piece(text, from, to)
   if plain_from < plain_to {
-    leading_are_spaces(text, 0, plain_from)
-    trailing_are_spaces(text, from, text.size, plain_to - 1)
-    prove from <= plain_from and plain_to <= to
     prove appears_at(plain(text[from..to]), plain(text).trim(), plain_from - from)
   }
-}
-
-proof fn leading_are_spaces(text: [u8], start: Int, at: Int) {
-  require 0 <= start <= at < text.size
-  decreases at - start
-  claim if at < spaces_from(text, start) { text[at].is_space() }
-
-  if start < at { leading_are_spaces(text, start + 1, at) }
-}
-
-proof fn trailing_are_spaces(text: [u8], start: Int, end: Int, at: Int) {
-  require 0 <= start <= end <= text.size, 0 <= at < end
-  claim if at >= spaces_back(text, start, end) { text[at].is_space() }
-
-  if start < end and at < end - 1 { trailing_are_spaces(text, start, end - 1, at) }
 }
 
 pub proof fn line_feeds_are_kept(text: [u8], end: Int) {

@@ -6,7 +6,7 @@ pub proof fn stay_apart_after(start: [u8], a: [u8], b: [u8]) {
   claim read_apart(start + a, start + b)
 
   spaces.plain_of_joined(start, a)
-  spaces.plain_of_joined(start, b)
+  spaces.plain_of_joined(start, b)  // So each part can be made plain by itself.
   diverge_after(plain(start), plain(a), plain(b))
 }
 
@@ -18,17 +18,6 @@ proof fn diverge_after(start: [u8], a: [u8], b: [u8]) {
   reading_of_joined(start, b)  // So each reads as `start` does, followed by its own part.
   reading_ends(a)
   reading_ends(b)
-  a_part = gap(start, a) + reading(a)
-  b_part = gap(start, b) + reading(b)
-
-  prefix_after(reading(start), a_part, b_part)
-  prefix_after(reading(start), b_part, a_part)
-}
-
-proof fn prefix_after(start: [u8], a: [u8], b: [u8]) {
-  claim if (start + a).is_prefix_of(start + b) { a.is_prefix_of(b) }
-
-  prove (start + a)[start.size..] == a
 }
 
 pub proof fn stay_apart_before(a: [u8], b: [u8], a_rest: [u8], b_rest: [u8]) {
@@ -36,7 +25,7 @@ pub proof fn stay_apart_before(a: [u8], b: [u8], a_rest: [u8], b_rest: [u8]) {
   claim read_apart(a + a_rest, b + b_rest)
 
   spaces.plain_of_joined(a, a_rest)
-  spaces.plain_of_joined(b, b_rest)
+  spaces.plain_of_joined(b, b_rest)  // So each part can be made plain by itself.
 
   // What follows only adds to the end of each reading.
   reading_of_joined(plain(a), plain(a_rest))

@@ -21,14 +21,12 @@ proof fn same_or_apart(book: Template, a: Combination, b: Combination, count: In
     b_start = book.text_before_spot(b, last)
     a_rest = (if a.picks_second(last) { variants[1] } else { variants[0] }).bytes + then.bytes
     b_rest = (if b.picks_second(last) { variants[1] } else { variants[0] }).bytes + then.bytes
-    prove a_text == a_start + a_rest and b_text == b_start + b_rest
     prove not is_continuation_byte(a_rest, 0) and not is_continuation_byte(b_rest, 0)
     if spacing.read_apart(a_start, b_start) {
       spacing.stay_apart_before(a_start, b_start, a_rest, b_rest)
     } else if a.picks_second(last) != b.picks_second(last) {
       before = book.fixed_text_before(last)
       prove is_utf8(before)
-      prove not is_continuation_byte(before, 0)
       earlier = a_start[..a_start.size - before.size]
       spacing.stay_apart_after(earlier, before + a_rest, before + b_rest)
     }
