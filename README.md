@@ -111,8 +111,7 @@ English prose, and up to 9 for a contrived text. Books are kept in memory, about
   functions that rename or remove an account.
 - Any two saved combinations for a book differ at two or more spots of every full group of eight,
   and their copies read differently, however they're spaced.
-- A draw always finds room while a book has fewer than 128 copies. Its search of each group takes at
-  most 3,000 steps, and 16 more for each earlier copy.
+- A draw always finds room while a book has fewer than 128 copies.
 
 Those about all the saved rows together are proved from an empty store onward. Nothing rereads the
 rows that an earlier version saved, so an older book may have a spot whose variants differ only in

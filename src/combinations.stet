@@ -5,8 +5,6 @@
 // copy's. So copies differ in every part of the book, and one copy doesn't give another away.
 part proofs/combinations
 
-import cost
-
 pub const group_size = 8
 
 // Only the bytes with an even number of ones are used. Any two differ in at least two bits, so no
@@ -107,10 +105,8 @@ fn draw_pattern(taken: [u8]) -> u8? {
   free[Random.below(free.size)]
 }
 
+// Every prize's writes wait while this runs for each group of a book, so test/run.stet times it.
 fn free_patterns(taken: [u8]) -> List<u8> {
-  // Every prize's writes wait while this runs for each group of a book.
-  claim cost.steps() <= 16 * taken.size + 3_000
-
   if taken.size < max_preferred {
     preferred =
       patterns.filter(pattern => taken.all(other => distance(pattern, other) >= preferred_distance))
