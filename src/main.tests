@@ -279,6 +279,44 @@ test "a trace leaves out a judge who only borrowed another book" with scenarios 
   })
 }
 
+// README's book.
+const salt = """
+  The ferry came out of a [grey|gray] dawn, [toward|towards] the [harbour|harbor] wall,
+  [among|amongst] patched, tarred[,|] and painted boats.
+  [Someone|Somebody] rang a bell, [though|although] [no one|nobody] looked up.
+  """
+
+// Returns a variant that just one of two copies of "Salt" has, with the fixed text on each side.
+fn telling_excerpt(leaked: Str, a: Str, b: Str) -> Text? {
+  book = samples.template(salt)
+  var before = copy book.opening
+  for spot in book.spots {
+    for variant in spot.variants {
+      excerpt = "{before}{variant}{spot.then}"
+      if leaked.contains(excerpt) and a.contains(excerpt) != b.contains(excerpt) { return excerpt }
+    }
+
+    before = copy spot.then
+  }
+
+  none
+}
+
+test "a leak from a second upload isn't blamed on a judge of the first" with scenarios {
+  with_server(() => {
+    jury = start_prize("sam")
+    pia = jury.add("pia", "publisher")
+    first = jury.book_from(pia, jury.upload(pia, salt))
+    second = jury.book_from(pia, jury.upload(pia, salt))
+    (ann, bo, cy) = (first.add_reader("ann"), first.add_reader("bo"), second.add_reader("cy"))
+    leak = telling_excerpt(second.text_for(cy), first.text_for(ann), first.text_for(bo))
+      else panic("two copies differ")
+
+    innocent = if first.text_for(ann).contains(leak) { "ann" } else { "bo" }
+    expect first.outcome(leak) == "inconclusive: {innocent} cy"
+  })
+}
+
 test "only the prize's own secretary can trace" with scenarios {
   with_server(() => {
     (book, other) = (lend_book(), start_prize("eve"))
