@@ -85,12 +85,16 @@ pub fn Viewer.investigate(self, state: State, id: Str, excerpt: Excerpt) -> Repo
       and result == tracing.investigate(book, @loans(state, id), excerpt)
   }
 
-  // Every judge whose saved copy fits is listed, and two of them make it inconclusive.
+  // Every judge whose saved copy of any of the prize's books fits is listed, and two of them make
+  // it inconclusive.
   claim if succeeds {
-    every judge: Text {
-      if state.saved_loan(prize, id, judge) is some(loan)
-          and copy_fits(state, prize, id, judge, excerpt) {
-        result.fits.map(fit => fit.judge).has(loan.judge_name)
+    every book: Text {
+      every judge: Text {
+        if state.saved_manuscript(prize, book) is not none
+            and state.saved_loan(prize, book, judge) is some(loan)
+            and copy_fits(state, prize, book, judge, excerpt) {
+          result.fits.map(fit => fit.judge).has(loan.judge_name)
+        }
       }
     }
   }
