@@ -1,10 +1,6 @@
 # Notes
 
 ## Open questions about the spec
-- **Should a trace cover other uploads of the same book?** Taken as: no, each upload is its own book,
-  with its own combinations. So if a corrected edition is uploaded, or the book is lent to two prizes,
-  a short leak from one upload can be "identified" as another judge's in the other. The alternative
-  is to search all of a prize's books, which is slower and still misses other prizes.
 - **How exactly must an excerpt fit?** Taken as: word for word, but however its lines are broken or
   spaced. A looser match would be a guess, and a guess could point at the wrong judge. So variants that
   differ only in a curly quote, a soft hyphen or a zero-width character are accepted, though pasting
@@ -17,8 +13,9 @@
 2. No two judges share a combination, and no two copies read the same. Any two differ widely, which
    is at two or more spots in each group of eight.
 3. Copies differ only at the spots that the publisher approved.
-4. An excerpt that fits several copies is reported as inconclusive, with all of them listed.
-5. A trace of the upload that an excerpt came from always lists its copy, so nobody is blamed in
+4. An excerpt that fits several copies anywhere in a prize is reported as inconclusive, with all of
+   them listed. A trace shows nothing of another prize.
+5. A trace in the prize that an excerpt came from always lists its copy, so nobody is blamed in
    another's place.
 6. A copy stays traceable, even after its judge has left or its book has been withdrawn.
 7. Only a prize's judges read its books, each in their own copy, and only its secretary traces.

@@ -43,8 +43,8 @@ post $bo $book/copy '{"accept_tracing": true}'
 curl -s 127.0.0.1:8080$book/copy --oauth2-bearer $bo --range 0-32; echo
 leak=$(curl -s 127.0.0.1:8080$book/copy --oauth2-bearer $ann | tr '\n' ' ')
 
-post $sam $book/trace "{\"excerpt\": \"$leak\"}"     # identified: ann
-post $sam $book/trace '{"excerpt": "rang a bell"}'  # inconclusive: ann and bo
+post $sam $prize/trace "{\"excerpt\": \"$leak\"}"     # identified: ann
+post $sam $prize/trace '{"excerpt": "rang a bell"}'  # inconclusive: ann and bo
 ```
 
 ## Routes
@@ -60,34 +60,36 @@ post $sam $book/trace '{"excerpt": "rang a bell"}'  # inconclusive: ann and bo
 | `POST …/manuscripts/:id/withdraw` | its publisher | Ends the judges' access. The book stays traceable |
 | `POST …/manuscripts/:id/copy` | judge | Accepts tracing, and has a copy issued |
 | `GET …/manuscripts/:id/copy` | judge | Downloads that copy, or a byte `Range` of it |
-| `POST …/manuscripts/:id/trace` | secretary | Says which copies fit an `excerpt` |
+| `POST /prizes/:prize/trace` | secretary | Says which copies, of any of the prize's books, fit an `excerpt` |
+| `POST …/manuscripts/:id/trace` | secretary | Gives the same report, or 404 for an unknown book |
 | `GET /healthz` | anyone | Says whether the server is ready |
 
 Lists take `?limit=`, and `?from=` with the previous page's `next`.
 
 ## Reading a trace
 
+A trace searches every copy of every book in the prize, including withdrawn ones. Other prizes aren't
+searched, so a leak from another prize's copy of the same book may fit one of this prize's.
+
 A copy fits if it contains the excerpt, where any run of white space counts as one space. That's all
 of Unicode's, including no-break spaces, but not zero-width characters.
 
-Each of `fits` has the `judge`, and the first such `passage` in that copy: its bytes from `start` up
-to `end`, the `line` that it starts on (counting line feeds), how many `spots` are wholly inside it,
-and whether it `appears_again`, even overlapping itself. A spot at either edge counts even if the
+Each of `fits` has its book's `manuscript` id and `title`, and a book's fits are listed together. It
+also has the `judge`, and the first such `passage` in that copy: its bytes from `start` up to `end`,
+the `line` that it starts on (counting line feeds), how many `spots` are wholly inside it, and
+whether it `appears_again`, even overlapping itself. A spot at either edge counts even if the
 excerpt wouldn't tell its variants apart, as when it ends at "toward" and the other is "towards".
 
 | `verdict` | Meaning |
 |-|-|
 | `identified` | Just one of the `copies_checked` fits |
-| `inconclusive` | Several fit, and all are listed. Or only one copy has been issued, and the excerpt would also fit with the other variant at every spot |
+| `inconclusive` | Several fit, even if they're one judge's, and all are listed. Or the one fit is its book's only copy, and the excerpt would also fit that book with the other variant at every spot |
 | `no_match` | None fits. If the leak was retyped, try a part that has no mistakes |
 
 An unedited excerpt that covers 15 spots normally tells all copies apart, unless the book repeats
 the passage. A fit is evidence about a copy, and not proof of who leaked it: an excerpt whose variants
 were changed, or mixed from several copies, may fit another copy by chance. That's less likely the
 more `spots` it covers. The secretary is trusted, since they can appoint anyone as a judge.
-
-A trace covers one upload. If a book was uploaded again, trace the excerpt in each upload, because a
-leak from one can fit a copy of another.
 
 ## Limits
 
@@ -123,13 +125,13 @@ their kind of space. A trace treats those as the same.
   time, and copies differ only at those spots.
 
 *A trace:*
-- Only the prize's secretary is given one. It searches the book's own text in every copy that was
-  ever issued, and lists exactly those that fit.
-- With several it's always inconclusive, with one out of several it's identified, and it's no match
-  only with none. If just one copy has been issued and it fits, it's inconclusive exactly when the
-  excerpt also fits with the other variant at every spot.
+- Only the prize's secretary is given one. It searches each of the prize's books, and no others, in
+  every copy that was ever issued. It lists exactly those that fit, book by book, each with its
+  book's id and title.
+- With several it's always inconclusive, and it's no match only with none. With one it's identified,
+  unless that's its book's only copy and the excerpt also fits with the other variant at every spot.
 - If an excerpt is a piece of a copy, that copy is listed, and no other is singled out. Words that
-  any copy would have never identify anyone.
+  any copy of a book would have never identify anyone.
 - Each passage is the first place in that copy with the excerpt's words, and its `line`, `spots` and
   `appears_again` are right.
 

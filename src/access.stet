@@ -4,7 +4,7 @@ import server/private_rows { Private, Reader }
 import ./combinations { Combination }
 import ./state { Loan, Manuscript, Role, State }
 import ./templates { Template }
-import ./tracing { Excerpt, Report }
+import ./tracing { Book, Excerpt, Report }
 
 pub type Action = manage_seats | upload | withdraw | borrow | investigate
 
@@ -74,40 +74,42 @@ pub fn Viewer.own_copy(self, state: State, id: Str) -> List<u8> {
   @template(state, id).assemble(loan.combination)
 }
 
-// Covers every copy that was ever issued, including those of judges who have left.
-pub fn Viewer.investigate(self, state: State, id: Str, excerpt: Excerpt) -> Report {
+// Covers every copy that the prize has ever issued, including those of withdrawn books and of
+// judges who have left. If the request names a book, that only has to exist.
+pub fn Viewer.investigate(self, state: State, named: Str?, excerpt: Excerpt) -> Report {
   spec prize = @prize()
-  claim succeeds == (@role is :secretary and state.manuscripts.row((prize, id))?.owner == prize)
+  claim succeeds
+    == (@role is :secretary
+      and if named is some(id) { state.manuscripts.row((prize, id))?.owner == prize })
 
-  // The trace is given the book's own text, and each of its saved loans once.
-  claim if succeeds {
-    state.saved_text(prize, id) is some(book)
-      and result == tracing.investigate(book, @loans(state, id), excerpt)
-  }
+  // The trace is given the prize's books and no others.
+  claim if succeeds { result == tracing.investigate(@books(state), excerpt) }
 
   // Every judge whose saved copy of any of the prize's books fits is listed, and two of them make
   // it inconclusive.
   claim if succeeds {
-    every book: Text {
+    every id: Text {
       every judge: Text {
-        if state.saved_manuscript(prize, book) is not none
-            and state.saved_loan(prize, book, judge) is some(loan)
-            and copy_fits(state, prize, book, judge, excerpt) {
-          result.fits.map(fit => fit.judge).has(loan.judge_name)
+        if state.saved_manuscript(prize, id) is not none
+            and state.saved_loan(prize, id, judge) is some(loan)
+            and copy_fits(state, prize, id, judge, excerpt) {
+          result.lists(id, loan)
         }
       }
     }
   }
 
   claim if succeeds {
-    result.fits.size
-      == state.borrowers(prize, id).count(judge => copy_fits(state, prize, id, judge, excerpt))
+    result.fits.size == state.book_ids(prize).sum(id => {
+      state.borrowers(prize, id).count(judge => copy_fits(state, prize, id, judge, excerpt))
+    })
   }
 
   claim if succeeds and result.fits.size > 1 { result.verdict is :inconclusive }
 
-  _ = @manuscript(state, id, :investigate)
-  tracing.investigate(@template(state, id), @loans(state, id), excerpt)
+  @permit(:investigate)
+  if named is some(id) { _ = @manuscript(state, id, :investigate) }
+  tracing.investigate(@books(state), excerpt)
 }
 
 spec fn copy_fits(state: State, prize: Str, id: Str, judge: Str, excerpt: Excerpt) -> Bool {
@@ -140,6 +142,27 @@ pub fn Viewer.draw_combination(self, state: State, id: Str) -> Combination? {
 
   manuscript = @manuscript(state, id, :borrow)
   combinations.draw(manuscript.spot_count, @loans(state, id).map(loan => loan.combination))
+}
+
+// Each of the prize's books once, with its own title and text, and each of its saved loans once.
+fn Viewer.books(self, state: State) -> List<Book> {
+  spec ids = state.book_ids(@prize())
+  claim result.size == ids.size and every i, book in result {
+    book.id == ids[i]
+      and state.saved_manuscript(@prize(), book.id)?.title == book.title
+      and state.saved_text(@prize(), book.id) == book.template
+      and book.loans == @loans(state, book.id)
+  }
+
+  state.book_ids(@prize()).map(id => {
+    stored = state.manuscripts.get((@prize(), id)) else panic("a book has a manuscript")
+    Book {
+      id,
+      title: @open(stored).title,
+      template: @template(state, id),
+      loans: @loans(state, id),
+    }
+  })
 }
 
 fn Viewer.loans(self, state: State, id: Str) -> List<Loan> {

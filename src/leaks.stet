@@ -9,15 +9,24 @@ import ./tracing { Excerpt, Report }
 
 // It saves nothing, but is a POST because an excerpt may be a whole book, and mustn't be in a URL.
 pub fn add_routes(edit router: http.Router<Text>) {
-  router.with(
-    http.Options { ..book_sized, slow: :finish },
-    group => group.read("POST /prizes/:prize/manuscripts/:id/trace", investigate),
-  )
+  router.with(http.Options { ..book_sized, slow: :finish }, group => {
+    group.read("POST /prizes/:prize/trace", investigate)
+    group.read("POST /prizes/:prize/manuscripts/:id/trace", investigate_at_book)
+  })
 }
 
 data Leak is Json { excerpt: Excerpt }
 
-fn investigate(
+fn investigate(caller: SignedIn<Text>, request: Request, prize: Str, leak: Leak) -> Report {
+  claim before report_for(_, member, in_prize, book, excerpt) {
+    member == caller.id and in_prize == prize and book is none and excerpt == leak.excerpt
+  }
+
+  database.read(request, state => report_for(state, caller.id, prize, none, leak.excerpt))
+}
+
+// A book's address gives the same report as its prize's.
+fn investigate_at_book(
   caller: SignedIn<Text>,
   request: Request,
   prize: Str,
@@ -31,6 +40,6 @@ fn investigate(
   database.read(request, state => report_for(state, caller.id, prize, id, leak.excerpt))
 }
 
-pub fn report_for(state: State, member: Str, prize: Str, id: Str, excerpt: Excerpt) -> Report {
+pub fn report_for(state: State, member: Str, prize: Str, id: Str?, excerpt: Excerpt) -> Report {
   access.viewer_for(state, member, prize).investigate(state, id, excerpt)
 }

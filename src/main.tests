@@ -92,9 +92,15 @@ test "a prize keeps its one secretary, and nobody has two roles in it" with scen
 
 data Upload is json.Json { title: Text, opening: Text, spots: List<Spot> }
 
-fn Jury.upload(self, publisher: TestClient, marked: Str = samples.story) -> Reply {
+fn Jury.upload(
+  self,
+  publisher: TestClient,
+  marked: Str = samples.story,
+  named: Str? = none,
+) -> Reply {
   book = samples.template(marked)
-  upload = Upload { title: "{publisher.name}'s book", opening: book.opening, spots: book.spots }
+  title = named else "{publisher.name}'s book"
+  upload = Upload { title, opening: book.opening, spots: book.spots }
   publisher.post("{@path}/manuscripts", json.encode(upload))
 }
 
@@ -269,13 +275,13 @@ test "a dismissed judge's copy is still traced" with scenarios {
   })
 }
 
-test "a trace leaves out a judge who only borrowed another book" with scenarios {
+test "a trace includes a judge who only borrowed another of the prize's books" with scenarios {
   with_server(() => {
     book = lend_book()
     id = book.jury.upload(book.publisher).text_at("id")
     other = Book { ..book, path: "{book.jury.path}/manuscripts/{id}" }
     _ = (book.add_reader("ann"), book.add_reader("bo"), other.add_reader("cy"))
-    expect book.outcome("the ferry") == "inconclusive: ann bo"
+    expect book.outcome("the ferry") == "inconclusive: ann bo cy"
   })
 }
 
@@ -302,18 +308,86 @@ fn telling_excerpt(leaked: Str, a: Str, b: Str) -> Text? {
   none
 }
 
+// Ann and Bo have borrowed the first upload of "Salt", and Cy the second.
+data Editions { first: Book, second: Book, ann: TestClient, bo: TestClient, cy: TestClient }
+
+fn lend_editions() -> Editions {
+  jury = start_prize("sam")
+  pia = jury.add("pia", "publisher")
+  first = jury.book_from(pia, jury.upload(pia, salt, "Salt"))
+  second = jury.book_from(pia, jury.upload(pia, salt, "Salt"))
+  (ann, bo, cy) = (first.add_reader("ann"), first.add_reader("bo"), second.add_reader("cy"))
+  Editions { first, second, ann, bo, cy }
+}
+
+fn Jury.trace_as(self, member: TestClient, excerpt: Str) -> Reply {
+  member.post("{@path}/trace", json.object().put("excerpt", excerpt).finish())
+}
+
+fn Book.id(self) -> Str { @path.cut_last('/').1 else panic("not a path") }
+
+fn summary(report: Reply) -> Text {
+  fits = List.filled_by(report.int_at("fits.size"), i => {
+    ["judge", "title", "manuscript"].map(field => report.text_at("fits.{i}.{field}")).join(" ")
+  })
+
+  "{report.text_at("verdict")} of {report.int_at("copies_checked")}: {fits.join(", ")}"
+}
+
 test "a leak from a second upload isn't blamed on a judge of the first" with scenarios {
   with_server(() => {
-    jury = start_prize("sam")
-    pia = jury.add("pia", "publisher")
-    first = jury.book_from(pia, jury.upload(pia, salt))
-    second = jury.book_from(pia, jury.upload(pia, salt))
-    (ann, bo, cy) = (first.add_reader("ann"), first.add_reader("bo"), second.add_reader("cy"))
+    Editions { first, second, ann, bo, cy } = lend_editions()
     leak = telling_excerpt(second.text_for(cy), first.text_for(ann), first.text_for(bo))
       else panic("two copies differ")
 
     innocent = if first.text_for(ann).contains(leak) { "ann" } else { "bo" }
     expect first.outcome(leak) == "inconclusive: {innocent} cy"
+
+    report = first.jury.trace_as(first.jury.secretary, leak)
+    expect summary(report)
+      == "inconclusive of 3: {innocent} Salt {first.id()}, cy Salt {second.id()}"
+
+    for book in [first, second] { expect book.investigate(leak).body == report.body }
+    expect second.publisher.post("{second.path}/withdraw", "").status() == 204
+    for book in [first, second] { expect book.investigate(leak).body == report.body }
+    expect first.jury.trace_as(first.jury.secretary, leak).body == report.body
+  })
+}
+
+fn Jury.lend_fog(self) -> Book {
+  quin = @add("quin", "publisher")
+  @book_from(quin, @upload(quin, "Fog hid everything. " + "[Mist|Haze] fell. ".repeat(8), "Fog"))
+}
+
+test "a leak is traced to its own book, whichever book's address is asked" with scenarios {
+  with_server(() => {
+    Editions { first, cy, .. } = lend_editions()
+    fog = first.jury.lend_fog()
+    expect fog.borrow(cy).status() == 201
+    expect summary(first.investigate(fog.text_for(cy))) == "identified of 4: cy Fog {fog.id()}"
+    expect summary(first.investigate("hid everything")) == "inconclusive of 4: cy Fog {fog.id()}"
+    expect Book { ..first, path: "{first.jury.path}/manuscripts/x" }.investigate("Fog").status()
+      == 404
+  })
+}
+
+test "a trace shows nothing of another prize, even with the same people and book" with scenarios {
+  with_server(() => {
+    Editions { first, ann, .. } = lend_editions()
+    (jury, sam, pia) = (first.jury, first.jury.secretary, first.publisher)
+    id = sam.post("/prizes", `{"name":"The Second"}`).text_at("id")
+    other = Jury { path: "/prizes/{id}", secretary: sam }
+    expect summary(other.trace_as(sam, "rang a bell")) == "no_match of 0: "
+
+    expect other.appoint("pia", "publisher").status() == 201
+    expect other.appoint("ann", "judge").status() == 201
+    again = other.book_from(pia, other.upload(pia, salt, "Salt"))
+    expect again.borrow(ann).status() == 201
+    expect jury.trace_as(sam, "rang a bell").int_at("fits.size") == 3
+    expect summary(other.trace_as(sam, "rang a bell")) == "inconclusive of 1: ann Salt {again.id()}"
+
+    for member in [ann, pia] { expect jury.trace_as(member, "rang a bell").status() == 403 }
+    expect jury.trace_as(sign_up("eve"), "rang a bell").status() == 404
   })
 }
 
@@ -440,7 +514,7 @@ fn set_up_customer(name: Str) -> Customer {
   book = lend_book(name)
   Book { jury, publisher, .. } = book
   (judge, spare) = (book.add_reader("{name}_judge"), book.add_reader("{name}_spare"))
-  _ = book.investigate("By {name}.")
+  _ = (book.investigate("By {name}."), jury.trace_as(jury.secretary, "By {name}."))
 
   books = "/prizes/:prize/manuscripts"
   Customer {

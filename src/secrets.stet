@@ -18,7 +18,7 @@ pub fn trace_keeps_secrets(
   other: State,
   member: Str,
   prize: Str,
-  id: Str,
+  id: Str?,
   excerpt: Excerpt,
 ) -> ProofOnly<Bool> fails nothing {
   claim result
@@ -36,7 +36,7 @@ fn trace_outcome(
   state: State,
   member: Str,
   prize: Str,
-  id: Str,
+  id: Str?,
   excerpt: Excerpt,
 ) -> Outcome<Report> {
   :replied(leaks.report_for(state, member, prize, id, excerpt) catch e { return :refused(e) })

@@ -82,6 +82,19 @@ pub fn State.role(self, prize: Str, member: Str) -> Role? {
   @seats.get((prize, member))?.role
 }
 
+// The id of each book that has ever been uploaded to a prize, once, and no other prize's.
+pub fn State.book_ids(self, prize: Str) -> List<Text> {
+  claim every id: Text {
+    result.has(id) == (@manuscripts.row((prize, id)) is not none)
+  }
+
+  claim every i in 0..result.size {
+    every j in 0..i { result[i] != result[j] }
+  }
+
+  @manuscripts.all().under(prize).keys().map(key => key.1)
+}
+
 // The id of each judge who has ever borrowed a book, once, and nobody else's.
 pub fn State.borrowers(self, prize: Str, id: Str) -> List<Text> {
   claim result.size == @loans.count_under((prize, id))

@@ -17,7 +17,11 @@ pub type Excerpt = Text where not it.is_blank(), "can't be blank"
 // on `line`, counting from 1. `spots` counts those that are wholly inside it.
 pub data Passage { start: Size, end: Size, line: Int, spots: Int, appears_again: Bool }
 
-pub data Fit { judge: Text, passage: Passage }
+// One upload, and every copy of it that has been issued.
+pub data Book { id: Text, title: Text, template: Frozen<Template>, loans: List<Loan> }
+
+// `manuscript` is the book's id.
+pub data Fit { manuscript: Text, title: Text, judge: Text, passage: Passage }
 pub type Verdict = no_match | identified | inconclusive
 pub data Report { verdict: Verdict, copies_checked: Int, fits: List<Fit> }
 pub Report is Json
@@ -57,74 +61,120 @@ spec fn is_trimmed(wanted: [u8]) -> Bool {
   wanted.size > 0 and wanted[0] != ' ' and wanted[wanted.size - 1] != ' '
 }
 
-pub fn investigate(template: Template, loans: [Loan], excerpt: Excerpt) -> Report {
-  spec fitting = loans.filter(loan => explains(template.copy_text(loan.combination), excerpt))
-  claim result.fits.map(fit => fit.judge) == fitting.map(loan => loan.judge_name)
-  claim result.copies_checked == loans.size
-  claim result.fits.size == fitting.size and every i, fit in result.fits {
-    fit.passage.is_true_of(template, fitting[i].combination, spacing.words(excerpt))
+// The book's copies that explain the excerpt.
+pub spec fn Book.fitting(self, excerpt: Str) -> [Loan] {
+  @loans.filter(loan => explains(@template.copy_text(loan.combination), excerpt))
+}
+
+// While a book has only one copy, that's its only fit even for words that any copy would have. So
+// it's compared with a copy that has the other variant at every spot.
+spec fn Book.is_in_doubt(self, excerpt: Str) -> Bool {
+  @loans.size == 1 and explains(@template.copy_text(@loans[0].combination.opposite()), excerpt)
+}
+
+spec fn Fit.is_true_of(self, book: Book, loan: Loan, excerpt: Str) -> Bool {
+  @manuscript == book.id
+    and @title == book.title
+    and @judge == loan.judge_name
+    and @passage.is_true_of(book.template, loan.combination, spacing.words(excerpt))
+}
+
+pub spec fn Report.lists(self, id: Str, loan: Loan) -> Bool {
+  any fit in @fits { fit.manuscript == id and fit.judge == loan.judge_name }
+}
+
+// A leak from one book can fit a copy of another, such as an earlier edition, so all are searched.
+pub fn investigate(books: [Book], excerpt: Excerpt) -> Report {
+  claim result.copies_checked == books.sum(book => book.loans.size)
+  claim result.fits.size == books.sum(book => book.fitting(excerpt).size)
+  claim every book in books {
+    every loan in book.fitting(excerpt) { result.lists(book.id, loan) }
+  }
+
+  // Each book's fits follow those of the books before it.
+  claim every at, book in books {
+    every i, loan in book.fitting(excerpt) {
+      result.fits.get(books[..at].sum(earlier => earlier.fitting(excerpt).size) + i) is some(fit)
+        and fit.is_true_of(book, loan, excerpt)
+    }
   }
 
   claim (result.verdict is :no_match) == result.fits.is_empty()
   claim if result.fits.size > 1 { result.verdict is :inconclusive }
-  claim if result.fits.size == 1 and loans.size > 1 { result.verdict is :identified }
-  claim if result.fits.size == 1 and loans.size == 1 {
-    (result.verdict is :inconclusive)
-      == explains(template.copy_text(loans[0].combination.opposite()), excerpt)
+  claim every book in books {
+    if result.fits.size == 1 and book.fitting(excerpt).size > 0 {
+      (result.verdict is :inconclusive) == book.is_in_doubt(excerpt)
+    }
   }
 
-  // Nobody is singled out by words that any copy would have, even the only judge so far.
-  claim if result.verdict is :identified {
-    any other: Combination { not explains(template.copy_text(other), excerpt) }
+  // Nobody is singled out by words that any copy of their book would have, even its only judge.
+  claim every book in books {
+    if result.verdict is :identified and book.fitting(excerpt).size > 0 {
+      any other: Combination { not explains(book.template.copy_text(other), excerpt) }
+    }
   }
 
   // If a judge leaks part of their copy, they're listed, and nobody else is singled out.
-  claim every leaker in loans {
-    if template.copy_text(leaker.combination).contains(excerpt.trim().bytes) {
-      result.fits.map(fit => fit.judge).has(leaker.judge_name)
-        and (result.verdict is :inconclusive or result.fits.size == 1)
+  claim every book in books {
+    every leaker in book.loans {
+      if book.template.copy_text(leaker.combination).contains(excerpt.trim().bytes) {
+        result.lists(book.id, leaker) and (result.verdict is :inconclusive or result.fits.size == 1)
+      }
     }
-  }
-
-  prove every loan in loans {
-    if template.copy_text(loan.combination).contains(excerpt.trim().bytes) {
-      explains(template.copy_text(loan.combination), excerpt)
-    }
-  } by {
-    spacing.pieces_survive(template.copy_text(loan.combination), excerpt)
   }
 
   wanted = spacing.collapse(spaces.make_plain(excerpt).trim())
   if wanted.is_empty() { panic("an excerpt isn't blank") }
   proof excerpt_is_trimmed(excerpt)
-  plain_template = template.with_plain_spaces()
-  var fits = List<Fit>()
-  for done, loan in loans {
-    spec so_far =
-      loans[..done].filter(each => explains(template.copy_text(each.combination), excerpt))
-
-    invariant fits.map(fit => fit.judge) == so_far.map(each => each.judge_name)
-    invariant fits.size == so_far.size and every i, fit in fits {
-      fit.passage.is_true_of(template, so_far[i].combination, wanted)
+  var report = Report { verdict: :no_match, copies_checked: 0, fits: [] }
+  for book in books {
+    Report { verdict, copies_checked, fits } = book.search(excerpt, wanted)
+    if not fits.is_empty() {
+      report.verdict = if report.fits.is_empty() { verdict } else { :inconclusive }
     }
 
-    if locate(template, plain_template, loan.combination, wanted) is some(passage) {
-      fits.push(Fit { judge: loan.judge_name, passage })
+    report.copies_checked += copies_checked
+    report.fits.extend(fits)
+  }
+
+  report
+}
+
+// What the report would be if this were the only book.
+fn Book.search(self, excerpt: Str, wanted: [u8]) -> Report {
+  proved require wanted == spacing.words(excerpt) and is_trimmed(wanted)
+
+  spec fitting = @fitting(excerpt)
+  claim result.copies_checked == @loans.size
+  claim result.fits.size == fitting.size
+    and every i, fit in result.fits { fit.is_true_of(self, fitting[i], excerpt) }
+
+  claim (result.verdict is :no_match) == result.fits.is_empty()
+  claim (result.verdict is :identified) == (result.fits.size == 1 and not @is_in_doubt(excerpt))
+
+  plain_template = @template.with_plain_spaces()
+  var fits = List<Fit>()
+  for done, loan in @loans {
+    spec so_far =
+      @loans[..done].filter(each => explains(@template.copy_text(each.combination), excerpt))
+
+    invariant fits.size == so_far.size
+      and every i, fit in fits { fit.is_true_of(self, so_far[i], excerpt) }
+
+    if locate(@template, plain_template, loan.combination, wanted) is some(passage) {
+      fits.push(Fit { manuscript: @id, title: @title, judge: loan.judge_name, passage })
     }
   }
 
   verdict: Verdict = match fits.size {
     0 => :no_match
-    1 if loans.size > 1 => :identified
-
-    // While there's only one copy, it's the only fit even for words that every copy would have. So
-    // it's compared with a copy that has the other variant at every spot.
-    1 if locate(template, plain_template, loans[0].combination.opposite(), wanted) is none =>
+    1 if @loans.size > 1 => :identified
+    1 if locate(@template, plain_template, @loans[0].combination.opposite(), wanted) is none =>
       :identified
     else => :inconclusive
   }
 
-  Report { verdict, copies_checked: loans.size, fits }
+  Report { verdict, copies_checked: @loans.size, fits }
 }
 
 fn locate(

@@ -6,6 +6,15 @@ fn loan(judge: Str, take patterns: List<u8>) -> Loan {
   Loan { judge_name: judge, combination: Combination { patterns }, issued_at: Moment.epoch() }
 }
 
+fn upload(id: Str, template: Template, loans: [Loan]) -> Book {
+  Book { id, title: "Edition {id}", template: Frozen.of(template), loans }
+}
+
+// Traces in a prize that has just this book.
+fn search_one(template: Template, loans: [Loan], excerpt: Excerpt) -> Report {
+  investigate([upload("1", template, loans)], excerpt)
+}
+
 // Ann's copy reads "A grey café\nby the harbour, all grey."
 const cafe = "A [grey|gray] café\nby the [harbour|harbor][,|] all [grey|gray]."
 
@@ -14,7 +23,7 @@ fn jury() -> List<Loan> {
 }
 
 fn outcome(loans: [Loan], excerpt: Excerpt) -> Text {
-  report = investigate(samples.template(cafe), loans, excerpt)
+  report = search_one(samples.template(cafe), loans, excerpt)
   "{report.verdict.name}: {report.fits.map(fit => fit.judge).join(" ")}"
 }
 
@@ -31,7 +40,7 @@ test "an excerpt fits however it's spaced" {
 
 test "a judge isn't blamed because a leak's no-break space became a plain one" {
   book = samples.template("[Mr\u{a0}|Mister ]Grey met [Dr\u{a0}Lee|Mr Grey].")
-  report = investigate(book, [loan("ann", [0b00]), loan("bo", [0b11])], "Mr Grey")
+  report = search_one(book, [loan("ann", [0b00]), loan("bo", [0b11])], "Mr Grey")
   expect report.fits.map(fit => fit.judge) == ["ann", "bo"] and report.verdict is :inconclusive
 }
 
@@ -45,7 +54,7 @@ test "an excerpt that's spliced from two copies fits neither" {
 
 test "a copy that has the same words somewhere else fits too" {
   expect outcome(jury(), "grey") == "inconclusive: ann bo"
-  expect investigate(samples.template(cafe), jury(), "grey").fits.map(fit => fit.passage) == [
+  expect search_one(samples.template(cafe), jury(), "grey").fits.map(fit => fit.passage) == [
     Passage { start: 2, end: 6, line: 1, spots: 1, appears_again: true },
     Passage { start: 32, end: 36, line: 2, spots: 1, appears_again: false },
   ]
@@ -62,17 +71,71 @@ test "the only judge is identified by no piece of the fixed text, but by the who
   (book, ann) = (samples.template(samples.story), loan("ann", copy patterns[..]))
   for fixed in [book.opening] + book.spots.map(spot => spot.then) {
     excerpt = Excerpt.of(fixed) else continue
-    expect investigate(book, [ann], excerpt).verdict is :inconclusive
+    expect search_one(book, [ann], excerpt).verdict is :inconclusive
   }
 
   whole = book.assemble(ann.combination).into_text() else panic("not UTF-8")
-  expect investigate(book, [ann], whole).verdict is :identified
+  expect search_one(book, [ann], whole).verdict is :identified
 }
 
 // A plain version of what it means to fit, which shares nothing with the code.
 fn has_words(text: Str, excerpt: Str) -> Bool { words_of(text).contains(words_of(excerpt)) }
 
 fn words_of(text: Str) -> Text { unicode.words(text).join(" ") }
+
+// Two editions share most of their words, and a judge may have a copy of each.
+test "a prize's report agrees with reading every copy of every book" (
+  uploads: [(Bool, List<u8>)],
+  from: u8,
+  length: u8,
+  leaker: u8,
+) {
+  editions = [samples.template(cafe), samples.template(cafe.replace("by the", "near the"))]
+  leaked = text_of(editions[0], leaker).char_list()
+  var piece = ""
+  for char in leaked[Int(from) % leaked.size..].first_items(Int(length) % 24 + 1) {
+    piece.push_char(char)
+  }
+
+  excerpt = Excerpt.of(piece) else return
+  var books = List<Book>(), expected = List<Text>(), copies = 0, is_in_doubt = false
+  for id, (is_revised, patterns) in uploads {
+    edition = editions[Int(is_revised)]
+    books.push(upload("{id}", edition, patterns.map(pattern => loan("{pattern}", [pattern]))))
+    for pattern in patterns {
+      copies += 1
+      if not has_words(text_of(edition, pattern), excerpt) { continue }
+      expected.push("{id}, Edition {id}, {pattern}")
+      is_in_doubt = patterns.size == 1 and has_words(text_of(edition, ~pattern), excerpt)
+    }
+  }
+
+  report = investigate(books, excerpt)
+  expect report.fits.map(fit => "{fit.manuscript}, {fit.title}, {fit.judge}") == expected
+  expect report.copies_checked == copies
+  expect report.verdict == match expected.size {
+    0 => Verdict.no_match
+    1 if not is_in_doubt => Verdict.identified
+    else => Verdict.inconclusive
+  }
+}
+
+fn text_of(book: Template, pattern: u8) -> Text {
+  book.assemble(Combination { patterns: [pattern] }).into_text() else panic("not UTF-8")
+}
+
+test "two fits are inconclusive, even if they're one judge's" {
+  books = ["1", "2"].map(id => upload(id, samples.template(cafe), jury()))
+  report = investigate(books, "the harbour")
+  expect report.fits.map(fit => fit.judge) == ["ann", "ann"] and report.verdict is :inconclusive
+}
+
+test "a book's only judge isn't blamed for its fixed text, however many copies other books have" {
+  other = upload("2", samples.template("[Fog|Mist] again."), each(jury(), jury()[..0]))
+  books = [other, upload("1", samples.template(cafe), jury()[..1]), other]
+  expect investigate(books, "café").verdict is :inconclusive
+  expect investigate(books, "harbour").verdict is :identified
+}
 
 // Replaces each white-space character with one that the seeds choose.
 fn respace(text: Str, seeds: [u8; 7]) -> Text {
@@ -102,7 +165,7 @@ test "a piece of a copy is traced to just the copies that have its words, howeve
   for char in chars[Int(from) % chars.size..].first_items(Int(length) + 1) { piece.push_char(char) }
   excerpt = Excerpt.of(respace(piece, leak_spaces)) else return
 
-  report = investigate(book, loans, excerpt)
+  report = search_one(book, loans, excerpt)
   var expected = List<Text>()
   for i, text in texts {
     if has_words(text, excerpt) { expected.push(loans[i].judge_name) }
@@ -120,7 +183,7 @@ test "a piece of a copy is traced to just the copies that have its words, howeve
 
 test "a passage is placed by the bytes and lines of the copy as it was downloaded" {
   book = samples.template("\r\n é [a|b]\r\n\r\n\t[a|b] [a|b]  [a|b]\n")
-  fits = investigate(book, [loan("ann", [0b0001]), loan("bo", [0b0010])], "a a").fits
+  fits = search_one(book, [loan("ann", [0b0001]), loan("bo", [0b0010])], "a a").fits
   expect fits.map(fit => fit.passage) == [
     Passage { start: 12, end: 15, line: 4, spots: 2, appears_again: true },  // They overlap.
     Passage { start: 14, end: 18, line: 4, spots: 2, appears_again: false },
@@ -169,6 +232,6 @@ test "a passage agrees with a search of every range" (
     text.add(chosen + then)
   }
 
-  fits = investigate(samples.template(marked), [loan("ann", [pattern])], excerpt).fits
+  fits = search_one(samples.template(marked), [loan("ann", [pattern])], excerpt).fits
   expect fits.first()?.passage == plain_passage(text, spots, excerpt)
 }
