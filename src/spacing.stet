@@ -8,16 +8,20 @@ import ./spaces { plain }
 pub fn collapse(text: [u8]) -> List<u8> {
   claim result == reading(text)
 
-  var out = List<u8>()
-  out.reserve(text.size)
-  for byte in text {
-    if not byte.is_space() {
-      out.push(byte)
-    } else if out.last() is some(last) and last != ' ' {
-      out.push(' ')
-    }
+  // A trace spends most of its time here, and a branch would be mispredicted at most words. So each
+  // byte is written, and then overwritten if it isn't kept.
+  var out = List.filled(text.size, u8(0)), size = 0, is_after_word = false
+  for at, byte in text {
+    invariant out.size == text.size and 0 <= size <= at and out[..size] == reading(text[..at])
+    invariant is_after_word == (size > 0 and out[size - 1] != ' ')
+
+    is_word = not byte.is_space()
+    out[size] = if is_word { byte } else { ' ' }
+    size += Int(is_word) | Int(is_after_word)
+    is_after_word = is_word
   }
 
+  out.truncate(size)
   out
 }
 
