@@ -97,8 +97,10 @@ A book has 8 to 50,000 spots, up to 4 MiB of text and variants, and up to 128 co
 refused unless its two readings differ, by more than spacing, before the next spot or the book's end.
 A member may start 100 prizes and upload 200 books, and a prize has up to 1,000 seats.
 
-A trace searches every copy. With the largest book and 128 copies, that took 2 to 4 seconds for
-English prose, and up to 9 for a contrived text. Books are kept in memory, about 10 MB for the largest.
+A trace's time grows in proportion to the total size of the prize's copies, at about 4 seconds for each
+GB. A prize with 150 books of 100,000 words, and seven copies of each, took 2 to 3 seconds, and the
+largest book with 128 copies took under 2. A trace is stopped when its caller hangs up, or after 40
+minutes. Books are kept in memory, about 10 MB for the largest.
 
 ## What's proved, and what isn't
 
@@ -160,3 +162,4 @@ secretary, that only the secretary changes seats, and the quotas.
   judge's combination is, and sends those with no copy the same whatever the variants are.
 - Crashes, disk faults, a withdrawal on a full disk, judges who borrow at the same moment and how long
   that takes, and the largest book.
+- How long a whole prize takes to trace, by slow/prizes.stet, which the gate doesn't run.

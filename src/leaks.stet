@@ -7,9 +7,13 @@ import ./manuscripts { book_sized }
 import ./state { database, State }
 import ./tracing { Excerpt, Report }
 
+// A trace's time grows with its prize, so the usual 30 s would make a large one untraceable. The
+// server lets a read compute for 40 times its `cpu`, which can be no higher than this.
+const prize_sized = http.Options { ..book_sized, slow: :finish, cpu: 60s, time_limit: 40m }
+
 // It saves nothing, but is a POST because an excerpt may be a whole book, and mustn't be in a URL.
 pub fn add_routes(edit router: http.Router<Text>) {
-  router.with(http.Options { ..book_sized, slow: :finish }, group => {
+  router.with(prize_sized, group => {
     group.read("POST /prizes/:prize/trace", investigate)
     group.read("POST /prizes/:prize/manuscripts/:id/trace", investigate_at_book)
   })

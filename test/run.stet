@@ -1,51 +1,15 @@
 // Takes the largest manuscript and the most judges through the built server, on real sockets and
-// files. It's given the program's path in PROGRAM, and the address that it will listen on in URL.
+// files.
 import exec
-import json { Json }
-import settings
+import json
 import tasks
 import unix
 import web
-
-data Login is Json { name: Text, password: Text }
-data Joined is Json { token: Text }
-data Made is Json { id: Text }
-data Appointment is Json { name: Text, role: Text }
-data Spot { variants: List<Text>, then: Text }
-data Upload is Json { title: Text, opening: Text, spots: List<Spot> }
-data Leak is Json { excerpt: Text }
-data Fit { judge: Text }
-data Report is Json { verdict: Text, fits: List<Fit> }
+import ./client { appoint, consent, sign_up, start, Fit, Leak, Made, Report, Spot, Upload }
 
 const max_text_bytes = 4 << 20
 const max_spots = 50_000
 const max_copies = 128
-
-const consent = `{"accept_tracing":true}`
-
-// Starts the server, and waits until it says that it's ready.
-fn start() -> exec.Child {
-  program = settings.program("PROGRAM") else panic("PROGRAM isn't set")
-  options = exec.Start { output: :pipe, error: :inherit, overrides: exec.any_environment() }
-  :started(server) = exec.start(program, options) else panic("the server didn't start")
-  if Exec.stream(server, :output)?.next() is none { panic("the server didn't start") }
-  server
-}
-
-fn sign_up(name: Str) -> web.Client {
-  url = settings.url("URL") else panic("URL isn't set")
-  var client = web.Client { site: web.site(url), timeout: 30s }  // The server's own limit
-  login = Login { name, password: "a long password" }
-  token = client.post_json<Joined>("/join", json.encode(login)).token
-  client.auth = web.bearer_from_secret(copy token, url)
-  client
-}
-
-fn appoint(secretary: web.Client, prize: Str, name: Str, role: Str) -> web.Client {
-  member = sign_up(name)
-  _ = secretary.post_json<Made>("/prizes/{prize}/seats", json.encode(Appointment { name, role }))
-  member
-}
 
 fn book_of(byte_count: Size) -> Upload {
   spots = List.filled_by(max_spots, n => Spot {
