@@ -129,6 +129,15 @@ test "a manuscript whose copies couldn't be told apart is refused" with scenario
   })
 }
 
+test "a book isn't lent if straightening its apostrophes would blame another judge" with scenarios {
+  with_server(() => {
+    jury = start_prize("sam")
+    refusal = jury.upload(jury.add("pia", "publisher"), salt.replace("grey|gray", "didn’t|didn't"))
+    expect refusal.status() == 400 and refusal.text_at("error") == "unclear_spot"
+    expect refusal.text_at("field") == "spots[0].variants"
+  })
+}
+
 // `path` is a manuscript's address.
 data Book { jury: Jury, publisher: TestClient, path: Text }
 
