@@ -59,3 +59,56 @@ test "without an unclear spot, different combinations never read the same" (
   readings = List.filled_by(1 << book.spots.size, n => spacing.collapse(copy_of(book, u8(n))))
   expect Set.of(readings).size == readings.size
 }
+
+// What a publisher may write, and what's left of it on a website that tidies text.
+const tidied: List<(Text, Text)> = [
+  ("", ""),
+  ("a", "a"),
+  (" ", " "),
+  ("'", "'"),
+  ("‘", "'"),
+  ("’", "'"),
+  ("\"", "\""),
+  ("“", "\""),
+  ("”", "\""),
+  ("\u{ad}", ""),
+  ("\u{200b}", ""),
+  ("\u{e0100}", ""),
+  ("e", "e"),
+  ("\u{e9}", "\u{e9}"),
+  ("e\u{301}", "\u{e9}"),
+  ("e\u{200d}\u{301}", "\u{e9}"),
+]
+
+type Piece = Int where 0 <= it < 16
+
+// Each spot has a piece that both variants share, one for each variant, and one of fixed text.
+fn spell_book(rows: [[Piece; 4]], spell: fn(Piece) -> Text) -> Template {
+  spots = rows.map(row => Spot {
+    variants: [spell(row[0]) + spell(row[1]), spell(row[0]) + spell(row[2])],
+    then: spell(row[3]),
+  })
+
+  Template { opening: "", spots }
+}
+
+test "a pasted copy of a book that's accepted never reads as another copy" (rows: [[Piece; 4]]) {
+  var kept = List<[Piece; 4]>()
+  for row in rows {
+    kept.push(row)
+    book = spell_book(kept, piece => tidied[piece].0)
+    if kept.size > 5 or book.find_unclear_spot() is not none { _ = kept.pop() }
+  }
+
+  on_website = spell_book(kept, piece => tidied[piece].1)
+  readings = List.filled_by(1 << kept.size, n => spacing.collapse(copy_of(on_website, u8(n))))
+  expect Set.of(readings).size == readings.size
+}
+
+test "variants within a word are unclear just if they'd be pasted alike" {
+  for (a, pasted_a) in tidied {
+    for (b, pasted_b) in tidied {
+      expect (template("x[{a}|{b}]y").find_unclear_spot() is not none) == (pasted_a == pasted_b)
+    }
+  }
+}
