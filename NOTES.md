@@ -1,10 +1,6 @@
 # Notes
 
 ## Open questions about the spec
-- **How exactly must an excerpt fit?** Taken as: word for word, but however its lines are broken or
-  spaced. A looser match would be a guess, and a guess could point at the wrong judge. So variants that
-  differ only in a curly quote, a soft hyphen or a zero-width character are accepted, though pasting
-  may turn one into the other. The alternative is to ignore those too.
 - **Which refusal does a seated publisher get, when appointed as a judge?** Taken as: `was_publisher`
   if they've uploaded a book there, since dismissing them wouldn't help, and else `already_seated`.
 
@@ -43,5 +39,7 @@
 - A withdrawal is final. The text is kept for tracing, and still counts toward the quota.
 - Once memory or the disk is full, uploads and new loans get 507. Withdrawals and dismissals still
   work, while the store's reserve lasts.
+- Whether a spot is unclear depends only on its variants and the fixed text on each side, and the
+  first such spot is named. Books that are already saved aren't checked again.
 - A request for several ranges at once gets the whole copy.
 - A trace isn't saved.

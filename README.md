@@ -91,10 +91,19 @@ the passage. A fit is evidence about a copy, and not proof of who leaked it: an 
 were changed, or mixed from several copies, may fit another copy by chance. That's less likely the
 more `spots` it covers. The secretary is trusted, since they can appoint anyone as a judge.
 
+Apart from spacing, matching is exact. An upload is checked against the commonest changes that pasting
+makes (see Limits), but other edits can still mislead a trace, such as correcting spelling, changing
+dashes or removing accents. So can any edit that turns one variant into the other in a book that was
+saved before that check.
+
 ## Limits
 
 A book has 8 to 50,000 spots, up to 4 MiB of text and variants, and up to 128 copies. A spot is
-refused unless its two readings differ, by more than spacing, before the next spot or the book's end.
+refused as `unclear_spot` unless its two readings differ, by more than spacing, before the next spot
+or the book's end. They also have to differ once they're tidied as pasting often does: with ‘ ’ “ ”
+straightened, Unicode's default ignorable characters dropped, and accents composed (NFC). That's only
+a check, and the book is saved as it was sent.
+
 A member may start 100 prizes and upload 200 books, and a prize has up to 1,000 seats.
 
 A trace's time grows in proportion to the total size of the prize's copies, at about 4 seconds for each
@@ -154,6 +163,8 @@ secretary, that only the secretary changes seats, and the quotas.
 - That copies typically differ far more than the minimum: at half of the spots for five judges, and
   over a third for 128. That one copy doesn't settle the next.
 - That what the proofs call a space is just Unicode's white space, which is tried on every character.
+- That a spot is refused if pasting would make it unclear. Where the proofs say "unclear", they
+  mean the text as it was sent.
 - That a fair upload, loan or download is accepted, and that each stored rule refuses a bad change.
 - The HTTP around it all: that the upload is what's saved, that the lists are for their own caller,
   that each route sends what it's given, ranges, the notice, and keeping prizes and rival publishers

@@ -129,12 +129,25 @@ test "a manuscript whose copies couldn't be told apart is refused" with scenario
   })
 }
 
-test "a book isn't lent if straightening its apostrophes would blame another judge" with scenarios {
+test "a book isn't lent if pasting could turn one variant into the other" with scenarios {
   with_server(() => {
     jury = start_prize("sam")
-    refusal = jury.upload(jury.add("pia", "publisher"), salt.replace("grey|gray", "didn’t|didn't"))
-    expect refusal.status() == 400 and refusal.text_at("error") == "unclear_spot"
-    expect refusal.text_at("field") == "spots[0].variants"
+    pia = jury.add("pia", "publisher")
+    for variants in [
+      "didn’t|didn't",
+      "“|\"",
+      "sea\u{200b}|sea",
+      "har\u{ad}bour|harbour",
+      "caf\u{e9}|cafe\u{301}",
+    ] {
+      refusal = jury.upload(pia, salt.replace("grey|gray", variants))
+      expect refusal.status() == 400 and refusal.text_at("error") == "unclear_spot"
+      expect refusal.text_at("field") == "spots[0].variants"
+    }
+
+    for variants in ["‘Yes’|“Yes”", "café|cafe"] {
+      expect jury.upload(pia, salt.replace("grey|gray", variants)).status() == 201
+    }
   })
 }
 
@@ -270,6 +283,18 @@ test "a leak is traced to its judge, or else to all whose copies fit" with scena
 
     expect book.outcome("Call me Ishmael.") == "no_match: "
     expect book.investigate(" \t\r\n\u{c}").status() == 400
+  })
+}
+
+test "quotes, accents and invisible characters are served and matched as they were uploaded"
+    with scenarios {
+  with_server(() => {
+    jury = start_prize("sam")
+    (pia, opening) = (jury.add("pia", "publisher"), "“Zoe\u{308} didn’t har\u{ad}bour it.” ")
+    book = jury.book_from(pia, jury.upload(pia, opening + salt))
+    expect book.text_for(book.add_reader("ann")).starts_with(opening)
+    expect book.outcome(opening) == "inconclusive: ann"
+    expect book.outcome(each("didn't", "Zo\u{eb}", "harbour it")) == "no_match: "
   })
 }
 

@@ -73,7 +73,7 @@ fn check_text(take template: Template) -> CheckedText {
 
   if template.find_unclear_spot() is some(index) {
     unclear = error.bad_request(
-      "must read differently before the next spot, by more than spacing",
+      "must read differently before the next spot, by more than spacing or what pasting may change",
       code: "unclear_spot",
     )
 

@@ -1,7 +1,8 @@
 // A book's text as its publisher approved it, from which each copy is assembled.
 part proofs/templates
 
-import ./combinations { Combination }
+import ./combinations { Choice, Combination }
+import ./pasting
 import ./spaces
 import ./spacing
 
@@ -103,19 +104,38 @@ pub fn Template.byte_count(self) -> Int {
 }
 
 // Finds a spot where a reader couldn't tell which variant was chosen by the time that the next spot
-// begins. With such a spot, different combinations could give copies that read the same.
+// begins, in a copy or in a pasted one. With such a spot, different combinations could read the
+// same.
 pub fn Template.find_unclear_spot(self) -> Size? {
-  claim (result is none) == @is_clear()
-  claim if result is some(index) { index < @spots.size and not @is_clear_at(index) }
+  claim (result is none)
+    == (@is_clear() and every index in 0..@spots.size { @survives_pasting(index) })
 
-  for index, spot in @spots {
-    before = if index == 0 { @opening[..] } else { @spots[index - 1].then[..] }
-    first = spacing.collapse(spaces.make_plain("{before}{spot.variants[0]}{spot.then}"))
-    second = spacing.collapse(spaces.make_plain("{before}{spot.variants[1]}{spot.then}"))
-    if first.starts_with(second) or second.starts_with(first) { return index }
+  claim if result is some(index) {
+    index < @spots.size and not (@is_clear_at(index) and @survives_pasting(index))
+  }
+
+  for index in 0..@spots.size {
+    if not can_tell_apart(@in_context(index, 0), @in_context(index, 1)) { return index }
+    if not @survives_pasting(index) { return index }
   }
 
   none
+}
+
+fn Template.survives_pasting(self, index: Size) -> Bool {
+  can_tell_apart(pasting.tidy(@in_context(index, 0)), pasting.tidy(@in_context(index, 1)))
+}
+
+// One of a spot's variants, with the fixed text on each side.
+fn Template.in_context(self, index: Size, choice: Choice) -> Text {
+  before = if index == 0 { @opening[..] } else { @spots[index - 1].then[..] }
+  "{before}{@spots[index].variants[choice]}{@spots[index].then}"
+}
+
+fn can_tell_apart(a: Str, b: Str) -> Bool {
+  first = spacing.collapse(spaces.make_plain(a))
+  second = spacing.collapse(spaces.make_plain(b))
+  not first.starts_with(second) and not second.starts_with(first)
 }
 
 pub spec fn Template.is_clear(self) -> Bool {

@@ -112,3 +112,15 @@ test "variants within a word are unclear just if they'd be pasted alike" {
     }
   }
 }
+
+test "a spot is pasted along with the fixed text around it" {
+  expect template("[x|y] a \u{200b}[ b|b]").find_unclear_spot() == 1
+  expect template("[x|y] caf[e|\u{e9}]\u{301}").find_unclear_spot() == 1
+}
+
+test "the first unclear spot is named, whichever way it's unclear" {
+  expect template(each("[x|y] [’|'] [a|a]", "[x|y] [a|a] [’|']")).find_unclear_spot() == 1
+}
+
+// Composing the accent makes these differ, but the next spot could undo that.
+expect template("[e|e\u{301}]").find_unclear_spot() == 0
