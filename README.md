@@ -54,10 +54,10 @@ post $sam $prize/trace '{"excerpt": "rang a bell"}'  # inconclusive: ann and bo
 | `POST /join`, `/login`, `/logout` | anyone | The first two take `name` and `password`, and return a bearer `token` |
 | `POST`, `GET /prizes` | any member | Starts a prize, or lists the caller's |
 | `POST`, `GET /prizes/:prize/seats` | secretary | Appoints a `judge` or a `publisher`, or lists them |
-| `DELETE /prizes/:prize/seats/:id` | secretary | Dismisses one. Their copies stay traceable |
+| `DELETE /prizes/:prize/seats/:id` | secretary | Dismisses one. Their copies stay traceable, and their books stay on offer |
 | `POST /prizes/:prize/manuscripts` | publisher | Uploads a book, which can't be edited afterward |
 | `GET /prizes/:prize/manuscripts` | all three | Lists the books. A publisher sees only their own |
-| `POST …/manuscripts/:id/withdraw` | its publisher | Ends the judges' access. The book stays traceable |
+| `POST …/manuscripts/:id/withdraw` | its uploader, even if dismissed | Ends the judges' access. The book stays traceable |
 | `POST …/manuscripts/:id/copy` | judge | Accepts tracing, and has a copy issued |
 | `GET …/manuscripts/:id/copy` | judge | Downloads that copy, or a byte `Range` of it |
 | `POST /prizes/:prize/trace` | secretary | Says which copies, of any of the prize's books, fit an `excerpt` |
@@ -117,8 +117,9 @@ minutes. Books are kept in memory, about 10 MB for the largest.
 
 *What's saved,* by every route, including any that's added later:
 - A saved text or an issued copy is never changed or removed.
-- A manuscript is saved only by its own publisher, along with a text that has as many spots as it
-  says and no unclear spot. No text is saved otherwise. The only later change is its withdrawal.
+- A manuscript is saved only by one of the prize's publishers, in their own name, along with a text
+  that has as many spots as it says and no unclear spot. No text is saved otherwise. The only later
+  change is its withdrawal, by the member who uploaded it.
 - A copy is only issued to a judge of the prize who asks for it, of a book that isn't withdrawn. It
   has that book's length, and the name of that judge's account. No route calls the library's
   functions that rename or remove an account.

@@ -53,6 +53,28 @@ pub fn Viewer.manuscript(self, state: State, id: Str, action: Action) -> Manuscr
   manuscript
 }
 
+// Whoever uploaded a book may withdraw it, with any seat or none.
+pub fn manuscript_to_withdraw(state: State, member: Str, prize: Str, id: Str) -> Manuscript {
+  claim succeeds
+    == (state.manuscripts.row((prize, id))?.owner == prize
+      and state.saved_manuscript(prize, id)?.publisher == member)
+
+  claim if succeeds { state.saved_manuscript(prize, id) == result }
+
+  if own_upload(state, member, prize, id) is some(manuscript) { return manuscript }
+
+  // Anyone else's refusal goes by their seat, so it doesn't say whether the book exists.
+  viewer_for(state, member, prize).permit(:withdraw)
+  fail error.not_found()
+}
+
+// The only row of a prize that's opened for someone with no seat in it.
+fn own_upload(state: State, member: Str, prize: Str, id: Str) -> Manuscript? {
+  stored = try state.manuscripts.get((prize, id))
+  manuscript = try stored.read(private_rows.read_as(prize))
+  if manuscript.publisher == member { manuscript } else { none }
+}
+
 pub fn Viewer.own_loan(self, state: State, id: Str) -> Loan? {
   @open(try state.loans.get((@prize(), id, @member)))
 }

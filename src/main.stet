@@ -19,16 +19,23 @@ import ./prizes
 import ./secrets
 import ./state { database }
 
-// A prize's private rows are only opened for someone who has a seat in it, or to check a change.
-claim never uses private_rows.read_as except [access.viewer_for, state.State.rules]
+// A prize's private rows are only opened for someone who has a seat in it, for a book's uploader
+// to withdraw it, or to check a change.
+claim never uses private_rows.read_as except [
+  access.viewer_for,
+  access.manuscript_to_withdraw,
+  state.State.rules,
+]
 
 // A text or a loan is only opened for the three replies that secrets.stet covers, or to check a
-// change. `read_manuscript` and the index can only open a manuscript's row, which holds no secret.
+// change. The other two functions, and the index, only open a manuscript's row, which holds no
+// secret.
 claim never uses private_rows.Private.read except [
   copies.lend,
   copies.copy_for,
   leaks.report_for,
   access.Viewer.read_manuscript,
+  access.manuscript_to_withdraw,
   state.State.rules,
 ]
 

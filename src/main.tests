@@ -454,6 +454,47 @@ test "a withdrawn book can't be read, but can still be traced" with scenarios {
   })
 }
 
+fn Jury.dismiss(self, name: Str) { expect @secretary.delete(@seat_path(name)).status() == 204 }
+
+fn Book.withdraw_as(self, member: TestClient) -> Reply { member.post("{@path}/withdraw", "") }
+
+test "a dismissed publisher can withdraw their own book, and do nothing else" with scenarios {
+  with_server(() => {
+    Editions { first, second, ann, cy, .. } = lend_editions()
+    (jury, pia, fog) = (first.jury, first.publisher, first.jury.lend_fog())
+    jury.dismiss("pia")
+    leak = first.text_for(ann)
+
+    unknown = Book { ..first, path: "{jury.path}/manuscripts/x" }.withdraw_as(pia)
+    for refusal in [
+      pia.get("{jury.path}/manuscripts"),
+      pia.get("{jury.path}/seats"),
+      jury.upload(pia),
+      jury.trace_as(pia, leak),
+      first.borrow(pia),
+      first.download(pia),
+      fog.withdraw_as(pia),
+    ] {
+      expect refusal.status() == 404 and refusal.body == unknown.body
+    }
+
+    for _ in 0..2 { expect first.withdraw_as(pia).status() == 204 }
+    expect first.download(ann).status() == 410 and second.download(cy).status() == 200
+    expect summary(first.investigate(leak)).contains("ann Salt {first.id()}")
+  })
+}
+
+test "nobody but its uploader can withdraw a book, even once they've left" with scenarios {
+  with_server(() => {
+    book = lend_book()
+    (ann, rex) = (book.add_reader("ann"), book.jury.add("rex", "publisher"))
+    book.jury.dismiss(book.publisher.name)
+    for member in [book.jury.secretary, ann] { expect book.withdraw_as(member).status() == 403 }
+    for member in [rex, sign_up("eve")] { expect book.withdraw_as(member).status() == 404 }
+    expect book.download(ann).status() == 200
+  })
+}
+
 test "a book can be withdrawn, and a judge dismissed, once the disk is full" with scenarios {
   with_server(() => {
     book = lend_book()

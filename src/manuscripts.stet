@@ -97,7 +97,7 @@ fn list(caller: SignedIn<Text>, request: Request, prize: Str, query: PageQuery) 
 // Ends the judges' access. The text and the loans are kept, since a leak may surface later.
 fn withdraw(caller: SignedIn<Text>, request: Request, prize: Str, id: Str) -> Response {
   database.write(request, caller, (state, tx) => {
-    var manuscript = access.viewer_for(state, tx.user_id, prize).manuscript(state, id, :withdraw)
+    var manuscript = access.manuscript_to_withdraw(state, tx.user_id, prize, id)
     if not manuscript.is_withdrawn {
       tx.allow_when_full()  // Only the first time, so that repeats can't use up the reserve.
       manuscript.is_withdrawn = true

@@ -221,12 +221,15 @@ pub State is saved_state.Stored {
       starts_seated and one_secretary,
     )
 
-    by_its_publisher = manuscripts.all_changes(before.manuscripts, ((prize, _), _, new_row) => {
-      new_row is some(stored)
-        and stored.owner == prize
-        and open(stored).publisher == tx.user_id
-        and before.role(prize, tx.user_id) == :publisher
-    })
+    by_its_publisher = manuscripts.all_changes(
+      before.manuscripts,
+      ((prize, _), old_row, new_row) => {
+        new_row is some(stored)
+          and stored.owner == prize
+          and open(stored).publisher == tx.user_id
+          and (old_row is not none or before.role(prize, tx.user_id) == :publisher)
+      },
+    )
 
     kept_publishers = tx.keeps_rule(
       "only its own publisher saves a manuscript, and nobody removes one",

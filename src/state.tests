@@ -34,7 +34,10 @@ fn id_of(name: Str) -> Text {
 }
 
 fn is_allowed(user: Str, make_edit: fn(edit State)) -> Bool {
-  before = sample_state()
+  is_allowed_from(sample_state(), user, make_edit)
+}
+
+fn is_allowed_from(before: State, user: Str, make_edit: fn(edit State)) -> Bool {
   var after = copy before, tx = saved_state.fake_tx(id_of(user), Moment.epoch())
   tx.members = accounts()
   make_edit(edit after)
@@ -118,6 +121,18 @@ test "only its own publisher saves a manuscript, and nobody removes one" {
   expect is_allowed(user, state => change_manuscript(edit state, "m", it => it.is_withdrawn = true))
     == (user == "pia")
   expect not is_allowed(user, state => state.manuscripts.remove(("p", "m")))
+}
+
+test "a former publisher, with any seat or none, can withdraw a book but not upload one" {
+  var before = sample_state()
+  before.seats.remove(("p", id_of("pia")))
+  if each(false, true) { add_seat(edit before, "pia", :judge) }
+  expect is_allowed_from(
+    before,
+    "pia",
+    state => change_manuscript(edit state, "m", it => it.is_withdrawn = true),
+  )
+  expect not is_allowed_from(before, "pia", state => add_manuscript(edit state, "n"))
 }
 
 test "a rival can't take over a manuscript, even by withdrawing it" {
