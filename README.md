@@ -53,7 +53,7 @@ post $sam $prize/trace '{"excerpt": "rang a bell"}'  # inconclusive: ann and bo
 |-|-|-|
 | `POST /join`, `/login`, `/logout` | anyone | The first two take `name` and `password`, and return a bearer `token` |
 | `POST`, `GET /prizes` | any member | Starts a prize, or lists the caller's |
-| `POST`, `GET /prizes/:prize/seats` | secretary | Appoints a `judge` or a `publisher`, or lists them |
+| `POST`, `GET /prizes/:prize/seats` | secretary | Appoints a `judge` or a `publisher`, or lists them. Anyone who has uploaded to the prize gets 409 `was_publisher` as a judge |
 | `DELETE /prizes/:prize/seats/:id` | secretary | Dismisses one. Their copies stay traceable, and their books stay on offer |
 | `POST /prizes/:prize/manuscripts` | publisher | Uploads a book, which can't be edited afterward |
 | `GET /prizes/:prize/manuscripts` | all three | Lists the books. A publisher sees only their own |
@@ -89,7 +89,7 @@ excerpt wouldn't tell its variants apart, as when it ends at "toward" and the ot
 An unedited excerpt that covers 15 spots normally tells all copies apart, unless the book repeats
 the passage. A fit is evidence about a copy, and not proof of who leaked it: an excerpt whose variants
 were changed, or mixed from several copies, may fit another copy by chance. That's less likely the
-more `spots` it covers. The secretary is trusted, since they can appoint anyone as a judge.
+more `spots` it covers. The secretary is trusted, since they choose the judges.
 
 Apart from spacing, matching is exact. An upload is checked against the commonest changes that pasting
 makes (see Limits), but other edits can still mislead a trace, such as correcting spelling, changing
@@ -120,6 +120,8 @@ minutes. Books are kept in memory, about 10 MB for the largest.
 - A manuscript is saved only by one of the prize's publishers, in their own name, along with a text
   that has as many spots as it says and no unclear spot. No text is saved otherwise. The only later
   change is its withdrawal, by the member who uploaded it.
+- Nobody is made a judge of a prize to which they've uploaded a book, so nobody has a copy of their
+  own book. That goes by their account, and a person could sign up for another.
 - A copy is only issued to a judge of the prize who asks for it, of a book that isn't withdrawn. It
   has that book's length, and the name of that judge's account. No route calls the library's
   functions that rename or remove an account.

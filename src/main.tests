@@ -495,6 +495,45 @@ test "nobody but its uploader can withdraw a book, even once they've left" with 
   })
 }
 
+test "whoever has uploaded to a prize can't judge it, but may publish again or judge another"
+    with scenarios {
+  with_server(() => {
+    book = lend_book()
+    (jury, name) = (book.jury, book.publisher.name)
+    if each(false, true) { expect book.withdraw_as(book.publisher).status() == 204 }
+    expect jury.appoint(name, "judge").text_at("error") == "was_publisher"
+    jury.dismiss(name)
+    refusal = jury.appoint(name, "judge")
+    expect refusal.status() == 409 and refusal.text_at("error") == "was_publisher"
+    expect start_prize("eve").appoint(name, "judge").status() == 201
+    expect jury.appoint(name, "publisher").status() == 201
+
+    _ = jury.add("rex", "publisher")
+    expect jury.appoint("rex", "judge").text_at("error") == "already_seated"
+    jury.dismiss("rex")
+    expect jury.appoint("rex", "judge").status() == 201
+  })
+}
+
+test "an upload that races its publisher's move to the jury never lets them judge it"
+    with scenarios {
+  with_server(() => {
+    jury = start_prize("sam")
+    pia = jury.add("pia", "publisher")
+    seat = jury.seat_path("pia")
+    _ = simulate(() => tasks.map_index(2, i => {
+      if i == 0 { return jury.upload(pia, salt) }
+      _ = jury.secretary.delete(seat)
+      jury.appoint("pia", "judge")
+    }))
+
+    prizes = pia.get("/prizes")
+    if prizes.int_at("prizes.size") > 0 and prizes.text_at("prizes.0.role") == "judge" {
+      expect pia.get("{jury.path}/manuscripts").int_at("manuscripts.size") == 0
+    }
+  })
+}
+
 test "a book can be withdrawn, and a judge dismissed, once the disk is full" with scenarios {
   with_server(() => {
     book = lend_book()

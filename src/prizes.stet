@@ -58,6 +58,10 @@ fn appoint(caller: SignedIn<Text>, request: Request, prize: Str, new: Appointmen
     member = tx.members.any_by_name(new.name)
       else fail error.new(422, "nobody has signed up with that name", code: "unknown_member")
 
+    if new.role is :judge and state.has_uploaded(prize, member.id) {
+      fail error.conflict("that member has uploaded a book to this prize", code: "was_publisher")
+    }
+
     if state.seats.has((prize, member.id)) {
       fail error.conflict("that member already has a seat in this prize", code: "already_seated")
     }

@@ -95,6 +95,14 @@ pub fn State.book_ids(self, prize: Str) -> List<Text> {
   @manuscripts.all().under(prize).keys().map(key => key.1)
 }
 
+// Withdrawn books count too.
+pub fn State.has_uploaded(self, prize: Str, member: Str) -> Bool {
+  // The rules and the routes both call this, so only this claim would notice a mistake in it.
+  claim result == any id: Text { @saved_manuscript(prize, id)?.publisher == member }
+
+  @manuscripts.all_with_key(it => it.publisher, member).keys().any(key => key.0 == prize)
+}
+
 // The id of each judge who has ever borrowed a book, once, and nobody else's.
 pub fn State.borrowers(self, prize: Str, id: Str) -> List<Text> {
   claim result.size == @loans.count_under((prize, id))
@@ -127,7 +135,24 @@ pub spec fn State.is_valid(self) -> Bool {
   @books_have_texts() and @texts_are_clear() and @copies_fit_their_books() and @copies_are_apart()
 }
 
-pub proof fn new_state_is_valid() { claim State {}.is_valid() }
+pub proof fn new_state_is_valid() {
+  claim State {}.is_valid() and State {}.nobody_judges_their_own()
+}
+
+// No book's publisher is a judge of its prize, or has a copy of it. A new server starts so, and
+// every change keeps it. It's apart from `is_valid`, since an older server's seats may break it and
+// stay.
+spec fn State.nobody_judges_their_own(self) -> Bool {
+  every key: (Text, Text) {
+    if @manuscripts.row(key) is some(stored) {
+      @seats.row((key.0, open(stored).publisher))?.role != :judge
+        and @loans.row((key.0, key.1, open(stored).publisher)) is none
+    }
+  }
+    and every key: (Text, Text, Text) {
+      if @loans.row(key) is not none { @manuscripts.row((key.0, key.1)) is not none }
+    }
+}
 
 // No two judges are ever sent the same words, however they're spaced.
 pub proof fn saved_copies_read_apart(
@@ -221,6 +246,14 @@ pub State is saved_state.Stored {
       starts_seated and one_secretary,
     )
 
+    judges_are_new = seats.all_changes(before.seats, ((prize, member), _, new_seat) => {
+      new_seat?.role != :judge or not after.has_uploaded(prize, member)
+    })
+
+    kept_impartial =
+      tx.keeps_rule("nobody becomes a judge of a prize to which they've uploaded", judges_are_new)
+    proved require kept_impartial
+
     by_its_publisher = manuscripts.all_changes(
       before.manuscripts,
       ((prize, _), old_row, new_row) => {
@@ -313,6 +346,7 @@ pub State is saved_state.Stored {
 
     if not tx.skips_proof {
       proved require if before.is_valid() { after.is_valid() }
+      proved require if before.nobody_judges_their_own() { after.nobody_judges_their_own() }
     }
 
     guard_quotas(before, after, edit tx)

@@ -85,6 +85,18 @@ test "the member who started a prize has its one secretary's seat" {
   })
 }
 
+test "nobody becomes a judge of a prize to which they've uploaded" {
+  expect not is_allowed("sam", state => add_seat(edit state, "pia", :judge))
+  expect is_allowed("sam", state => add_seat(edit state, "rex", :judge))
+}
+
+test "a former publisher whose judge's seat is already saved keeps it, and can borrow" {
+  var before = sample_state()
+  add_seat(edit before, "pia", :judge)
+  expect is_allowed_from(before, "sam", state => add_seat(edit state, "eve", :judge))
+  expect is_allowed_from(before, "pia", state => add_loan(edit state, "pia", 0b1111))
+}
+
 test "a prize has at most 1,000 seats" {
   seat = Seat { name: "A judge", role: :judge }
   expect is_allowed("sam", state => for i in 5..1_000 { state.seats.put(("p", "{i}"), seat) })
