@@ -25,6 +25,7 @@
 
 ## Other rules
 - Anyone may sign up. A secretary appoints members by name, without asking them.
+- A repeated request to start a prize needs the current `key` too.
 - A judge has to accept the notice about tracing for each copy.
 - A member has one role in a prize, and its secretary can't be replaced or dismissed.
 - An account can't be renamed or deleted, so a name in a report always means the same person.

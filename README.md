@@ -10,6 +10,10 @@ variants that its publisher approved, and works out which copies could explain a
 
 It listens on `HOST` and `PORT` (127.0.0.1:8080), and keeps its data, unencrypted, in `DATA` (data/).
 
+**On a public server, set `PRIZE_KEY`** to a long random text, and give it to your secretaries.
+`POST /prizes` then needs it in `key`, and otherwise gets 403 `key_needed`. If it's unset or empty,
+`key` is ignored, and any stranger can start a prize and fill the server, which stops everyone's loans.
+
 ## A leak, from start to finish
 
 ```sh
@@ -52,7 +56,7 @@ post $sam $prize/trace '{"excerpt": "rang a bell"}'  # inconclusive: ann and bo
 | Route | Who | What |
 |-|-|-|
 | `POST /join`, `/login`, `/logout` | anyone | The first two take `name` and `password`, and return a bearer `token` |
-| `POST`, `GET /prizes` | any member | Starts a prize, or lists the caller's |
+| `POST`, `GET /prizes` | any member | Starts a prize, given its `name` and any `key` that the server needs, or lists the caller's |
 | `POST`, `GET /prizes/:prize/seats` | secretary | Appoints a `judge` or a `publisher`, or lists them. Anyone who has uploaded to the prize gets 409 `was_publisher` as a judge |
 | `DELETE /prizes/:prize/seats/:id` | secretary | Dismisses one. Their copies stay traceable, and their books stay on offer |
 | `POST /prizes/:prize/manuscripts` | publisher | Uploads a book, which can't be edited afterward |
@@ -168,6 +172,7 @@ secretary, that only the secretary changes seats, and the quotas.
 - That what the proofs call a space is just Unicode's white space, which is tried on every character.
 - That a spot is refused if pasting would make it unclear. Where the proofs say "unclear", they
   mean the text as it was sent.
+- That starting a prize needs `PRIZE_KEY` once it's set, and that it isn't saved, logged or sent back.
 - That a fair upload, loan or download is accepted, and that each stored rule refuses a bad change.
 - The HTTP around it all: that the upload is what's saved, that the lists are for their own caller,
   that each route sends what it's given, ranges, the notice, and keeping prizes and rival publishers

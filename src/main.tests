@@ -4,7 +4,8 @@ import tasks
 import server/access_test { Customer }
 import server/request_search
 import server/scenarios {
-  Reply, TestClient, anonymous, as_user, kill, main_host, power_loss, start,
+  Reply, TestClient, anonymous, as_user, checkpoint, count_writes_containing, kill, main_host,
+  power_loss, start,
 }
 import server/two_worlds
 import ./samples
@@ -34,6 +35,68 @@ test "a prize needs a name, and a member to start it" with scenarios {
   with_server(() => {
     expect sign_up("sam").post("/prizes", `{"name":" "}`).status() == 400
     expect anonymous().post("/prizes", `{"name":"The Quill"}`).status() == 401
+  })
+}
+
+fn start_with_key(member: TestClient, key: Str) -> Reply {
+  member.post("/prizes", json.object().put("name", "The Quill").put("key", key).finish())
+}
+
+test "once the operator sets a key, only starting a prize needs it" with scenarios {
+  with_server(() => {
+    book = lend_book()
+    sam = book.jury.secretary
+    start(["PRIZE_KEY=quill-2027"])
+    wrong = ["quill-2026", "", "quill-202", "quill-2027 ", "Quill-2027"].map(
+      key => start_with_key(sam, key)
+    )
+    missing = [`{"name":"Q"}`, `{"name":"Q","key":null}`, `{"name":"Q","key":["quill-2027"]}`]
+    for refusal in wrong + missing.map(body => sam.post("/prizes", body)) {
+      expect refusal.status() == 403 and refusal.text_at("error") == "key_needed"
+    }
+
+    expect sam.get("/prizes").int_at("prizes.size") == 1
+    expect start_with_key(sam, "quill-2027").status() == 201
+    expect start_with_key(anonymous(), "quill-2027").status() == 401
+    expect book.outcome(book.text_for(book.add_reader("ann"))) == "identified: ann"
+  })
+}
+
+test "a key is ignored if the operator's is unset or empty" with scenarios {
+  with_server(() => {
+    if each(false, true) { start(["PRIZE_KEY="]) }
+    sam = sign_up("sam")
+    for rest in ["", `,"key":"quill-2026"`, `,"key":null`, `,"key":7`] {
+      expect sam.post("/prizes", `{"name":"Q"` + rest + "}").status() == 201
+    }
+  })
+}
+
+test "the key is never saved, logged or sent back, even to know a repeat" with scenarios {
+  with_server(() => {
+    since = checkpoint()
+    start(["PRIZE_KEY=quill-2027"])
+    sam = sign_up("sam").with_header("idempotency-key", "k")
+    first = start_with_key(sam, "quill-2027")
+    expect start_with_key(sam, "quill-2027").text_at("id") == first.text_at("id")
+
+    wrong = start_with_key(sam, "quill-2027?")
+    expect wrong.status() == 403
+    invalid = [
+      `{"name":" ","key":"quill-2027"}`,
+      `{"name":"Q","key":"quill-2027`,
+      `{"key":quill-2027}`,
+    ]
+    for reply in [first, wrong, sam.get("/prizes")]
+        + invalid.map(body => sam.post("/prizes", body)) {
+      expect not reply.contains("quill-2027")
+    }
+
+    // It's still a repeat under a new key, so the saved hash of the request left the key out.
+    start(["PRIZE_KEY= plume é "])
+    expect start_with_key(sam, " plume é ").text_at("id") == first.text_at("id")
+    expect count_writes_containing("quill-2027") == 0
+      and since.places_reached("quill-2027").is_empty()
   })
 }
 

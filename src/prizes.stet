@@ -1,10 +1,12 @@
 // The routes for prizes, and for the people who have a seat in them.
 import error
 import json { Json }
+import settings
 import server/http { Created, Reply, Request, Response, SignedIn }
 import server/verbs { Verbs }
 import ./access
 import ./paging { PageQuery }
+import ./prize_key { PrizeKey }
 import ./state { database, Prize, Role, Seat, Title }
 
 pub fn add_routes(edit router: http.Router<Text>) {
@@ -15,14 +17,20 @@ pub fn add_routes(edit router: http.Router<Text>) {
   router.write("DELETE /prizes/:prize/seats/:id", dismiss)
 }
 
-data NewPrize is Json { name: Title }
+// `key` may be any JSON, since it's ignored unless the operator has set one.
+data NewPrize is Json { name: Title, key: json.RawJson? = none }
 
 // `role` is the caller's own.
 data PrizeView is Json { id: Text, name: Text, role: Role }
 data PrizePage is Json { prizes: List<PrizeView>, next: Text? }
 
 fn create(caller: SignedIn<Text>, request: Request, new: NewPrize) -> Response {
-  database.write(request, caller, (state, tx) => {
+  settings.Given<PrizeKey>.get().check(json.try_decode<Text>(new.key?.text() else "null"))
+
+  // The store saves a hash of the request to know its repeats, and guesses could be tried on that.
+  keyless_body = json.encode(NewPrize { ..new, key: none })
+  keyless = if new.key is none { request } else { request.with_body(keyless_body) }
+  database.write(keyless, caller, (state, tx) => {
     secretary = tx.members.get(tx.user_id) else panic("accounts are never removed")
     id = tx.new_id()
     state.prizes.insert(id, Prize { name: new.name, secretary: tx.user_id })
