@@ -149,7 +149,7 @@ their kind of space. A trace treats those as the same.
 - With several it's always inconclusive, and it's no match only with none. With one it's identified,
   unless that's its book's only copy and the excerpt also fits with the other variant at every spot.
 - If an excerpt is a piece of a copy, that copy is listed, and no other is singled out. Words that
-  any copy of a book would have never identify anyone.
+  any copy of a book would have never identify a copy of it.
 - Each passage is the first place in that copy with the excerpt's words, and its `line`, `spots` and
   `appears_again` are right.
 

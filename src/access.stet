@@ -1,4 +1,6 @@
 // Who may do what. Handlers ask here, and don't test the caller or open a private row themselves.
+part proofs/access
+
 import error
 import server/private_rows { Private, Reader }
 import ./combinations { Combination }
@@ -122,16 +124,20 @@ pub fn Viewer.investigate(self, state: State, named: Str?, excerpt: Excerpt) -> 
   }
 
   claim if succeeds {
-    result.fits.size == state.book_ids(prize).sum(id => {
-      state.borrowers(prize, id).count(judge => copy_fits(state, prize, id, judge, excerpt))
-    })
+    result.fits.size == state.book_ids(prize).sum(id => fit_count(state, prize, id, excerpt))
   }
 
   claim if succeeds and result.fits.size > 1 { result.verdict is :inconclusive }
 
   @permit(:investigate)
   if named is some(id) { _ = @manuscript(state, id, :investigate) }
-  tracing.investigate(@books(state), excerpt)
+  books = @books(state)
+  proof fits_add_up(state, prize, books, state.book_ids(prize), excerpt)
+  tracing.investigate(books, excerpt)
+}
+
+spec fn fit_count(state: State, prize: Str, id: Str, excerpt: Excerpt) -> Int {
+  state.borrowers(prize, id).count(judge => copy_fits(state, prize, id, judge, excerpt))
 }
 
 spec fn copy_fits(state: State, prize: Str, id: Str, judge: Str, excerpt: Excerpt) -> Bool {
@@ -166,15 +172,11 @@ pub fn Viewer.draw_combination(self, state: State, id: Str) -> Combination? {
   combinations.draw(manuscript.spot_count, @loans(state, id).map(loan => loan.combination))
 }
 
-// Each of the prize's books once, with its own title and text, and each of its saved loans once.
+// Each of the prize's books once.
 fn Viewer.books(self, state: State) -> List<Book> {
   spec ids = state.book_ids(@prize())
-  claim result.size == ids.size and every i, book in result {
-    book.id == ids[i]
-      and state.saved_manuscript(@prize(), book.id)?.title == book.title
-      and state.saved_text(@prize(), book.id) == book.template
-      and book.loans == @loans(state, book.id)
-  }
+  claim result.size == ids.size
+    and every i, book in result { book.id == ids[i] and is_as_saved(state, @prize(), book) }
 
   state.book_ids(@prize()).map(id => {
     stored = state.manuscripts.get((@prize(), id)) else panic("a book has a manuscript")
@@ -185,6 +187,15 @@ fn Viewer.books(self, state: State) -> List<Book> {
       loans: @loans(state, id),
     }
   })
+}
+
+// The book has its own title and text, and each of its saved loans once.
+spec fn is_as_saved(state: State, prize: Str, book: Book) -> Bool {
+  judges = state.borrowers(prize, book.id)
+  state.saved_manuscript(prize, book.id)?.title == book.title
+    and state.saved_text(prize, book.id) == book.template
+    and book.loans.size == judges.size
+    and every i, judge in judges { state.saved_loan(prize, book.id, judge) == book.loans[i] }
 }
 
 fn Viewer.loans(self, state: State, id: Str) -> List<Loan> {

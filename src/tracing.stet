@@ -123,6 +123,16 @@ pub fn investigate(books: [Book], excerpt: Excerpt) -> Report {
     }
   }
 
+  prove every book in books {
+    every loan in book.loans {
+      if book.template.copy_text(loan.combination).contains(excerpt.trim().bytes) {
+        book.fitting(excerpt).has(loan)
+      }
+    }
+  } by {
+    spacing.pieces_survive(book.template.copy_text(loan.combination), excerpt)
+  }
+
   wanted = spacing.collapse(spaces.make_plain(excerpt).trim())
   if wanted.is_empty() { panic("an excerpt isn't blank") }
   proof excerpt_is_trimmed(excerpt)
