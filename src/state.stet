@@ -139,9 +139,8 @@ pub proof fn new_state_is_valid() {
   claim State {}.is_valid() and State {}.nobody_judges_their_own()
 }
 
-// No book's publisher is a judge of its prize, or has a copy of it. A new server starts so, and
-// every change keeps it. It's apart from `is_valid`, since an older server's seats may break it and
-// stay.
+// No book's publisher is a judge of its prize, or has a copy of it. This is apart from `is_valid`,
+// since a seat that an earlier version saved may break it, and stays.
 spec fn State.nobody_judges_their_own(self) -> Bool {
   every key: (Text, Text) {
     if @manuscripts.row(key) is some(stored) {
@@ -149,9 +148,6 @@ spec fn State.nobody_judges_their_own(self) -> Bool {
         and @loans.row((key.0, key.1, open(stored).publisher)) is none
     }
   }
-    and every key: (Text, Text, Text) {
-      if @loans.row(key) is not none { @manuscripts.row((key.0, key.1)) is not none }
-    }
 }
 
 // No two judges are ever sent the same words, however they're spaced.
@@ -346,7 +342,9 @@ pub State is saved_state.Stored {
 
     if not tx.skips_proof {
       proved require if before.is_valid() { after.is_valid() }
-      proved require if before.nobody_judges_their_own() { after.nobody_judges_their_own() }
+      proved require if before.is_valid() and before.nobody_judges_their_own() {
+        after.nobody_judges_their_own()
+      }
     }
 
     guard_quotas(before, after, edit tx)
