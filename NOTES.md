@@ -31,8 +31,8 @@
 - An account can't be renamed or deleted, so a name in a report always means the same person.
 - Someone with no seat in a prize gets 404 for it, and someone with the wrong role gets 403.
   A body that isn't valid is refused before that, and before a prize's `key` is checked.
-- The one exception is that whoever uploaded a book may withdraw it, with any seat or none.
-  Dismissing them withdraws nothing.
+- Whoever uploaded a book may still withdraw it, with any seat or none, but that opens nothing else
+  to them. Dismissing them withdraws nothing.
 - A former publisher may be a publisher again, or judge another prize. One whose judge's seat is
   already saved keeps it.
 - A judge who borrows again, even after being dismissed and reappointed, gets the same copy.

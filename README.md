@@ -90,10 +90,11 @@ excerpt wouldn't tell its variants apart, as when it ends at "toward" and the ot
 | `inconclusive` | Several fit, even if they're one judge's, and all are listed. Or the one fit is its book's only copy, and the excerpt would also fit that book with the other variant at every spot |
 | `no_match` | None fits. If the leak was retyped, try a part that has no mistakes |
 
-An unedited excerpt that covers 15 spots normally tells all copies apart, unless the book repeats
-the passage. A fit is evidence about a copy, and not proof of who leaked it: an excerpt whose variants
-were changed, or mixed from several copies, may fit another copy by chance. That's less likely the
-more `spots` it covers. The secretary is trusted, since they choose the judges.
+An unedited excerpt that covers 15 spots normally tells one book's copies apart, unless the book
+repeats the passage. Each upload draws its own combinations, so telling editions apart may take more.
+A fit is evidence about a copy, and not proof of who leaked it: an excerpt whose variants were changed,
+or mixed from several copies, may fit another copy by chance. That's less likely the more `spots` it
+covers. The secretary is trusted, since they choose the judges.
 
 Apart from spacing, matching is exact. An upload is checked against the commonest changes that pasting
 makes (see Limits), but other edits can still mislead a trace, such as correcting spelling, changing
@@ -110,10 +111,10 @@ a check, and the book is saved as it was sent.
 
 A member may start 100 prizes and upload 200 books, and a prize has up to 1,000 seats.
 
-A trace's time grows in proportion to the total size of the prize's copies, at about 4 seconds for each
-GB. A prize with 150 books of 100,000 words, and seven copies of each, took 2 to 3 seconds, and the
-largest book with 128 copies took under 2. A trace is stopped when its caller hangs up, or after 40
-minutes. Books are kept in memory, about 10 MB for the largest.
+A trace's time grows in proportion to the total size of the prize's books and all their copies, at about
+4 seconds for each GB. A prize with 150 books of 100,000 words, and seven copies of each, took 2 to 3
+seconds, and 5 for a contrived text. The largest book with 128 copies took under 2. A trace is stopped
+when its caller hangs up, or after 40 minutes. Books are kept in memory, about 10 MB for the largest.
 
 ## What's proved, and what isn't
 
@@ -135,7 +136,8 @@ minutes. Books are kept in memory, about 10 MB for the largest.
 
 Those about all the saved rows together are proved from an empty store onward. Nothing rereads the
 rows that an earlier version saved, so an older book may have a spot whose variants differ only in
-their kind of space. A trace treats those as the same.
+their kind of space. A trace treats those as the same. And a former publisher who was already a judge
+keeps that seat, and can borrow their own book.
 
 *A download:*
 - It's only assembled for one of the prize's judges, while the book isn't withdrawn, and is the saved
