@@ -113,7 +113,7 @@ A member may start 100 prizes and upload 200 books, and a prize has up to 1,000 
 
 A trace's time grows in proportion to the total size of the prize's books and all their copies, at about
 4 seconds for each GB. A prize with 150 books of 100,000 words, and seven copies of each, took 2 to 3
-seconds, and 5 for a contrived text. The largest book with 128 copies took under 2. A trace is stopped
+seconds, and 5 for a contrived text. The largest book with 128 copies took 2 to 4. A trace is stopped
 when its caller hangs up, or after 40 minutes. Books are kept in memory, about 10 MB for the largest.
 
 ## What's proved, and what isn't
