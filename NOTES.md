@@ -1,8 +1,7 @@
 # Notes
 
 ## Open questions about the spec
-- **Which refusal does a seated publisher get, when appointed as a judge?** Taken as: `was_publisher`
-  if they've uploaded a book there, since dismissing them wouldn't help, and else `already_seated`.
+None.
 
 ## Rules that must always hold
 1. A judge gets the same bytes on every download.
@@ -13,8 +12,9 @@
    them listed. A trace shows nothing of another prize.
 5. A trace in the prize that an excerpt came from always lists its copy, so nobody is blamed in
    another's place.
-6. A copy stays traceable, even after its judge has left or its book has been withdrawn.
-7. Only a prize's judges read its books, each in their own copy, and only its secretary traces.
+6. A copy is still traced and examined after its judge has left or its book has been withdrawn.
+7. Only a prize's judges read its books, each in their own copy, and only its secretary traces or
+   examines.
 8. A report names the judge who borrowed the copy, and what it says of a passage is true of that copy.
 9. Only a prize's publishers upload to it. Only the member who uploaded a book withdraws it, and
    nothing else about it ever changes.
@@ -22,6 +22,11 @@
     variants. None shows either of them another member's combination.
 11. Nobody becomes a judge of a prize to which they've uploaded a book, even a withdrawn one.
 12. While `PRIZE_KEY` is set, no prize is started without it. It's never saved, logged or sent back.
+13. No copy is `likely` while another in the prize is within two clues of it.
+14. An unedited passage of a judge's copy never makes another copy `likely`. One that fits several
+    copies is inconclusive, with all of them listed in the examination's `trace`.
+15. An examination shows nothing of another prize, and none of a book's text beyond what's in the
+    excerpt.
 
 ## Other rules
 - Anyone may sign up. A secretary appoints members by name, without asking them.
@@ -33,6 +38,7 @@
   A body that isn't valid is refused before that, and before a prize's `key` is checked.
 - Whoever uploaded a book may still withdraw it, with any seat or none, but that opens nothing else
   to them. Dismissing them withdraws nothing.
+- A publisher who has uploaded gets `was_publisher` when appointed as a judge, even while seated.
 - A former publisher may be a publisher again, or judge another prize. One whose judge's seat is
   already saved keeps it.
 - A judge who borrows again, even after being dismissed and reappointed, gets the same copy.
@@ -43,4 +49,6 @@
 - Whether a spot is unclear depends only on its variants and the fixed text on each side, and the
   first such spot is named. Books that are already saved aren't checked again.
 - A request for several ranges at once gets the whole copy.
-- A trace isn't saved.
+- Neither a trace nor an examination is saved.
+- A book that nobody has borrowed still gives clues, which count against a copy that lacks them.
+- An excerpt of nothing but invisible characters isn't blank. It's examined, and has no clues.
