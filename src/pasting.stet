@@ -20,3 +20,29 @@ expect tidy("“Zoe\u{200b}\u{308} didn’t ‘har\u{ad}bour’ it.”")
   == "\"Zo\u{eb} didn't 'harbour' it.\""
 
 expect tidy("«ﬁne» – „so“…") == "«ﬁne» – „so\"…"
+
+// Tidies a text, and turns each run of white space into one space, even at either end.
+pub fn read_loosely(text: Str) -> Text {
+  var out = ""
+  for char in tidy(text).chars {
+    if not char.is_space() {
+      out.push_char(char)
+    } else if not out.ends_with(" ") {
+      out.push(' ')
+    }
+  }
+
+  out
+}
+
+expect read_loosely("\n\tZoe\u{308} \u{200b}\u{a0}didn’t\u{2028}\r\n") == " Zo\u{eb} didn't "
+
+// Given pieces that have each been read loosely, returns how they read together. A run of spaces
+// may cross from one to the next, and an accent may belong to an earlier piece's letter.
+pub fn join_loose(pieces: [Str]) -> Text {
+  var out = ""
+  for piece in pieces { out.add(if out.ends_with(" ") { piece.trim_prefix(" ") } else { piece }) }
+  unicode.nfc(out)
+}
+
+expect join_loose([" a ", "", " e", "\u{301}"]) == " a \u{e9}"

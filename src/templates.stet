@@ -128,8 +128,12 @@ fn Template.survives_pasting(self, index: Size) -> Bool {
 
 // One of a spot's variants, with the fixed text on each side.
 fn Template.in_context(self, index: Size, choice: Choice) -> Text {
-  before = if index == 0 { @opening[..] } else { @spots[index - 1].then[..] }
-  "{before}{@spots[index].variants[choice]}{@spots[index].then}"
+  "{@fixed_text_up_to(index)}{@spots[index].variants[choice]}{@spots[index].then}"
+}
+
+// The text between a spot and the one before it, or the book's start.
+pub fn Template.fixed_text_up_to(self, index: Size) -> Str {
+  if index == 0 { @opening[..] } else { @spots[index - 1].then[..] }
 }
 
 fn can_tell_apart(a: Str, b: Str) -> Bool {
