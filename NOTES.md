@@ -51,4 +51,4 @@ None.
 - A request for several ranges at once gets the whole copy.
 - Neither a trace nor an examination is saved.
 - A book that nobody has borrowed still gives clues, which count against a copy that lacks them.
-- An excerpt of nothing but invisible characters isn't blank. It's examined, and has no clues.
+- An excerpt of only spaces and zero-width characters is blank. One of only soft hyphens has no clues.

@@ -12,6 +12,10 @@ pub const story = """
   [Someone|Somebody] rang a bell, [though|although] [no one|nobody] turned [round|around].
   """
 
+// It has 32 spots, whose marks are all different.
+pub const tide = "We didn’t like the "
+  + List.filled_by(32, day => "[grey|gray] sea on day {day.zero_pad(2)}, and we didn’t like the ").join("")
+
 // Every character that Unicode calls white space.
 pub const spaces: List<Char> = List
   .filled_by(0x3001, n => Char.of(u32(n)))

@@ -1,0 +1,117 @@
+// Weighs the evidence in a leak that may have been cut, retyped or altered.
+import bitset { BitSet }
+import json { Json }
+import ./marks { LooseBook }
+import ./pasting
+import ./searching { Needle }
+import ./tracing { Book, Excerpt, Report }
+
+const max_evidence = 100
+
+// How many clues a copy `has`. `manuscript` is its book's id.
+pub data Holder { manuscript: Text, title: Text, judge: Text, has: Int }
+
+// `held_by` has positions in the examination's `copies`.
+pub data Evidence { text: Text, held_by: List<Int> }
+
+// `likely` means the first of the copies.
+pub type Verdict = no_match | likely | inconclusive
+
+pub data Examination {
+  verdict: Verdict,
+  trace: Report,
+  clues: Size,
+  copies: List<Holder>,
+  evidence: List<Evidence>,
+}
+
+pub Examination is Json
+
+pub fn examine(books: [Book], excerpt: Excerpt) -> Examination {
+  report = tracing.investigate(books, excerpt)
+  clues = find_clues(books, pasting.read_loosely(excerpt))
+  tallies = rank(tally(books, clues))
+  copies = tallies.map(each => each.holder)
+  Examination {
+    verdict: weigh(report, clues.size, copies),
+    trace: report,
+    clues: clues.size,
+    copies,
+    evidence: list_evidence(clues, tallies),
+  }
+}
+
+// Returns the books' marks that the text contains, by where each first starts, and then shortest
+// first. They're cut from the text itself, so that a reply can't show any more of a book.
+fn find_clues(books: [Book], text: Str) -> List<Needle> {
+  var places = Set<(Size, Size)>()
+  for book in books {
+    needles = marks.of_book(book.template).map(mark => Needle(mark))
+    searching.each_batch(needles, searcher => {
+      searcher.each_found(text, (index, end) => places.add((end - needles[index].size, end)))
+    })
+  }
+
+  places.keys().sorted().map(((start, end)) => Needle(text[start..end]))
+}
+
+// `shown` has the indexes of a copy's clues that are listed as evidence.
+type Tally { holder: Holder, shown: BitSet }
+
+// A copy may have a clue from another book, or from another place in its own, so each is searched
+// in full.
+fn tally(books: [Book], clues: [Needle]) -> List<Tally> {
+  var tallies = books.flat_map(book => book.loans.map(loan => Tally {
+    holder: Holder { manuscript: book.id, title: book.title, judge: loan.judge_name, has: 0 },
+    shown: BitSet.new(),
+  }))
+
+  searching.each_batch(clues, searcher => {
+    var at = 0
+    for book in books {
+      loose_book = LooseBook(book.template)
+      for loan in book.loans {
+        searcher.each_found(loose_book.assemble(loan.combination), (index, _) => {
+          tallies[at].holder.has += 1
+          if index < max_evidence { tallies[at].shown.add(index) }
+        })
+
+        at += 1
+      }
+    }
+  })
+
+  tallies
+}
+
+fn rank(tallies: [Tally]) -> List<Tally> {
+  tallies
+    .filter(each => each.holder.has > 0)
+    .sorted_by(each => (-each.holder.has, each.holder.manuscript[..], each.holder.judge[..]))
+}
+
+fn list_evidence(clues: [Needle], tallies: [Tally]) -> List<Evidence> {
+  List.filled_by(min(clues.size, max_evidence), index => Evidence {
+    text: clues[index],
+    held_by: List.filled_by(tallies.size, at => at).filter(at => tallies[at].shown.has(index)),
+  })
+}
+
+const min_clues = 8
+const min_lead = 3
+
+fn weigh(report: Report, clues: Size, copies: [Holder]) -> Verdict {
+  first = copies.first() else return if report.fits.is_empty() { :no_match } else { :inconclusive }
+  is_only_fit = match report.fits {
+    [] => true
+    [fit] => fit.manuscript == first.manuscript and fit.judge == first.judge
+    else => false
+  }
+
+  is_likely = first.has >= min_clues
+    and copies[1..].all(other => first.has - other.has >= min_lead)
+    and 10 * (clues - first.has) <= clues
+    and is_only_fit
+
+  if is_likely { :likely } else { :inconclusive }
+}

@@ -1,0 +1,194 @@
+import random
+import unicode
+import ./combinations { Combination }
+import ./samples
+import ./state { Loan }
+import ./templates { Template }
+
+fn loan(judge: Str, take patterns: List<u8>) -> Loan {
+  Loan { judge_name: judge, combination: Combination { patterns }, issued_at: Moment.epoch() }
+}
+
+fn upload(id: Str, marked: Str, loans: [Loan]) -> Book {
+  Book { id, title: "Edition {id}", template: Frozen.of(samples.template(marked)), loans }
+}
+
+fn Book.text_for(self, loan: Loan) -> Text {
+  @template.assemble(loan.combination).into_text() else panic("not UTF-8")
+}
+
+fn summary(books: [Book], excerpt: Excerpt) -> Text {
+  Examination { verdict, clues, copies, .. } = examine(books, excerpt)
+  "{verdict.name} of {clues}: {copies.map(it => "{it.manuscript} {it.judge} {it.has}").join(", ")}"
+}
+
+fn verdict_for(clues: Size, counts: [Int]) -> Verdict {
+  copies = counts.map(has => Holder { manuscript: "1", title: "Tide", judge: "{has}", has })
+  weigh(Report { verdict: :no_match, copies_checked: counts.size, fits: [] }, clues, copies)
+}
+
+expect verdict_for(8, [8]) is :likely and verdict_for(7, [7]) is :inconclusive
+expect verdict_for(8, [8, 5, 5]) is :likely and verdict_for(8, [8, 6, 1]) is :inconclusive
+expect verdict_for(30, [27]) is :likely and verdict_for(29, [26]) is :inconclusive
+expect verdict_for(30, []) is :no_match
+
+test "copies that tie go by their book's id and then their judge's name, in byte order" {
+  loans = ["ann", "Émile", "Zed"].map(name => loan(name, [0, 0, 0, 0]))
+  books = ["b", "B"].map(id => upload(id, samples.tide, loans))
+  expect summary(books, "didn't like the grey sea on day 07, ")
+    == "inconclusive of 1: B Zed 1, B ann 1, B Émile 1, b Zed 1, b ann 1, b Émile 1"
+}
+
+test "a copy has a clue from another book, even in its fixed text" {
+  first = upload("1", samples.tide, [loan("ann", [0, 0, 0, 0])])
+  leak = first.text_for(first.loans[0])
+  second = upload("2", "{leak}[a|b]", [loan("ann", [0])])
+  expect summary([first, second], leak + "!") == "inconclusive of 32: 1 ann 32, 2 ann 32"
+}
+
+// Bo's copy has the passage, and then an accent that joins its last letter. So it lacks each of the
+// marks that end there, which an edition with no copies supplies.
+test "an unedited passage of one copy doesn't make another likely, though that has more clues" {
+  passage = "nobody had expected the ferry at the cafe"
+  endings = List.filled_by(8, from => "[{passage[from..]}|]").join("")
+  ann = upload("1", "“{passage.replace("fer", "fer\u{ad}")}[.|!]", [loan("ann", [0])])
+  bo = upload("2", "{passage}\u{301}[.|!]", [loan("bo", [0])])
+  expect summary([ann, upload("3", endings, [])], passage) == "likely of 8: 1 ann 8"
+  expect summary([ann, bo, upload("3", endings, [])], passage) == "inconclusive of 8: 1 ann 8"
+}
+
+test "clues go by where they first start, and then shortest first, and 100 are shown" {
+  numbers = List.filled_by(120, n => "mark number {n.zero_pad(4)}")
+  book = upload("1", numbers.map(mark => "[{mark}!|{mark}]").join(""), [])
+  found = examine([book], numbers.reversed().join("!") + "!" + numbers.join(""))
+  expect found.clues == 240
+  expect found.evidence.map(clue => clue.text)
+    == numbers.reversed()[..50].flat_map(mark => [mark, "{mark}!"])
+}
+
+test "an excerpt that reads as nothing has no clues" {
+  books = [upload("1", samples.tide, [loan("ann", [0, 0, 0, 0])])]
+  expect summary(books, "\u{ad}") == "no_match of 0: "
+}
+
+// The rest is a plain version of the ticket's rules. It shares only the tidying and the trace.
+fn plain_loose(text: Str) -> Text {
+  padded = unicode.words("<{pasting.tidy(text)}>").join(" ")
+  padded[1..padded.size - 1]
+}
+
+fn spell(chars: [Char]) -> Text { chars.map(char => "{char}").join("") }
+
+fn plain_marks(book: Template) -> List<Text> {
+  var all = List<Text>(), before = book.opening.char_list()
+  for spot in book.spots {
+    after = spot.then.char_list()
+    for variant in spot.variants {
+      all.push(plain_loose(spell(before.last_items(16)) + variant + spell(after.first_items(16))))
+    }
+
+    before = after
+  }
+
+  all.filter(mark => mark.char_list().size >= 16)
+}
+
+fn plain_examine(books: [Book], excerpt: Excerpt) -> Examination {
+  (leak, report) = (plain_loose(excerpt), tracing.investigate(books, excerpt))
+  clues = Set.of(books.flat_map(book => plain_marks(book.template)))
+    .keys()
+    .filter(mark => leak.contains(mark))
+    .sorted_by(mark => (leak.bytes.find_bytes(mark) else panic("it's there"), mark.size))
+
+  var rows = List<(Int, Text, Text, Text, Text)>()
+  for book in books {
+    for each in book.loans {
+      text = plain_loose(book.text_for(each))
+      has = clues.count(clue => text.contains(clue))
+      if has > 0 {
+        rows.push((-has, book.id, each.judge_name, book.title, text))
+      }
+    }
+  }
+
+  rows.sort()
+  copies = rows.map(row => Holder { manuscript: row.1, title: row.3, judge: row.2, has: -row.0 })
+  evidence = clues.first_items(100).map(text => {
+    var held_by = List<Int>()
+    for at, row in rows {
+      if row.4.contains(text) { held_by.push(at) }
+    }
+
+    Evidence { text, held_by }
+  })
+
+  verdict = plain_verdict(report, clues.size, copies)
+  Examination { verdict, trace: report, clues: clues.size, copies, evidence }
+}
+
+fn plain_verdict(report: Report, clues: Size, copies: [Holder]) -> Verdict {
+  if copies.is_empty() and report.fits.is_empty() { return :no_match }
+  first = copies.first() else return :inconclusive
+  if first.has < 8 or clues - first.has > clues / 10 { return :inconclusive }
+  if copies.count(each => each.has + 3 > first.has) > 1 { return :inconclusive }
+  for fit in report.fits {
+    if (fit.manuscript, fit.judge) != (first.manuscript, first.judge) { return :inconclusive }
+  }
+
+  :likely
+}
+
+const phrases: List<Text> = [
+  "",
+  " ",
+  "\n\u{a0}",
+  "\u{ad}",
+  "\u{301}",
+  "cafe",
+  "café",
+  " didn’t ",
+  " didn't ",
+  "the grey sea",
+  "the gray sea",
+  " and a ferry",
+  "\u{1f30a}",
+]
+
+fn draw_phrase(edit rng: random.Rng, max_parts: Size) -> Text {
+  List.filled_by(1 + rng.below(max_parts), _ => phrases[rng.below(phrases.size)]).join("")
+}
+
+fn draw_spot(edit rng: random.Rng) -> Text {
+  "[{draw_phrase(edit rng, 2)}|{draw_phrase(edit rng, 2)}]{draw_phrase(edit rng, 4)}"
+}
+
+// Editions of one book, which differ at a spot or so, and have up to three copies each.
+fn draw_prize(edit rng: random.Rng) -> List<Book> {
+  var spots = List.filled_by(8 + rng.below(120), _ => draw_spot(edit rng))
+  List.filled_by(1 + rng.below(3), edition => {
+    spots[rng.below(spots.size)] = draw_spot(edit rng)
+    loans = List.filled_by(if edition == 0 { 2 } else { rng.below(4) }, judge => {
+      loan("judge {9 - judge}", List.filled_by(16, _ => u8(rng.below(256))))
+    })
+
+    upload("{9 - edition}", spots.join(""), loans)
+  })
+}
+
+fn draw_passage(edit rng: random.Rng, text: Str) -> List<Char> {
+  chars = text.char_list()
+  chars[rng.below(chars.size / 2 + 1)..].first_items(1 + rng.below(2 * chars.size + 1))
+}
+
+test "an examination agrees with a plain reading of the rules" (seed: u64) {
+  var rng = random.new(seed)
+  books = draw_prize(edit rng)
+  var leak = draw_passage(edit rng, books[0].text_for(books[0].loans[0]))
+  for _ in 0..rng.below(4) { leak.insert(rng.below(leak.size + 1), '#') }
+  if rng.below(3) == 0 {
+    leak.extend(draw_passage(edit rng, books[0].text_for(books[0].loans[1])).first_items(150))
+  }
+
+  excerpt = Excerpt.of(spell(leak)) else return
+  expect examine(books, excerpt) == plain_examine(books, excerpt)
+}
