@@ -4,6 +4,7 @@ part proofs/access
 import error
 import server/private_rows { Private, Reader }
 import ./combinations { Combination }
+import ./examining { Examination }
 import ./state { Loan, Manuscript, Role, State }
 import ./templates { Template }
 import ./tracing { Book, Excerpt, Report }
@@ -134,6 +135,15 @@ pub fn Viewer.investigate(self, state: State, named: Str?, excerpt: Excerpt) -> 
   books = @books(state)
   proof fits_add_up(state, prize, books, state.book_ids(prize), excerpt)
   tracing.investigate(books, excerpt)
+}
+
+// Covers the same copies as a trace.
+pub fn Viewer.examine(self, state: State, excerpt: Excerpt) -> Examination {
+  claim succeeds == (@role is :secretary)
+  claim if succeeds { result == examining.examine(@books(state), excerpt) }
+
+  @permit(:investigate)
+  examining.examine(@books(state), excerpt)
 }
 
 spec fn fit_count(state: State, prize: Str, id: Str, excerpt: Excerpt) -> Int {

@@ -1,8 +1,9 @@
-// The route by which a secretary traces a leak.
+// The routes by which a secretary traces or examines a leak.
 import json { Json }
 import server/http { Request, SignedIn }
 import server/verbs { Verbs }
 import ./access
+import ./examining { Examination }
 import ./manuscripts { book_sized }
 import ./state { database, State }
 import ./tracing { Excerpt, Report }
@@ -11,11 +12,12 @@ import ./tracing { Excerpt, Report }
 // server lets a read compute for 40 times its `cpu`, which can be no higher than this.
 const prize_sized = http.Options { ..book_sized, slow: :finish, cpu: 60s, time_limit: 40m }
 
-// It saves nothing, but is a POST because an excerpt may be a whole book, and mustn't be in a URL.
+// They save nothing, but are POSTs because an excerpt may be a whole book, and mustn't be in a URL.
 pub fn add_routes(edit router: http.Router<Text>) {
   router.with(prize_sized, group => {
     group.read("POST /prizes/:prize/trace", investigate)
     group.read("POST /prizes/:prize/manuscripts/:id/trace", investigate_at_book)
+    group.read("POST /prizes/:prize/examine", examine)
   })
 }
 
@@ -46,4 +48,16 @@ fn investigate_at_book(
 
 pub fn report_for(state: State, member: Str, prize: Str, id: Str?, excerpt: Excerpt) -> Report {
   access.viewer_for(state, member, prize).investigate(state, id, excerpt)
+}
+
+fn examine(caller: SignedIn<Text>, request: Request, prize: Str, leak: Leak) -> Examination {
+  claim before examination_for(_, member, in_prize, excerpt) {
+    member == caller.id and in_prize == prize and excerpt == leak.excerpt
+  }
+
+  database.read(request, state => examination_for(state, caller.id, prize, leak.excerpt))
+}
+
+pub fn examination_for(state: State, member: Str, prize: Str, excerpt: Excerpt) -> Examination {
+  access.viewer_for(state, member, prize).examine(state, excerpt)
 }

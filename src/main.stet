@@ -28,13 +28,14 @@ claim never uses private_rows.read_as except [
   state.State.rules,
 ]
 
-// A text or a loan is only opened for the three replies that secrets.stet covers, or to check a
+// A text or a loan is only opened for the four replies that secrets.stet covers, or to check a
 // change. The other two functions, and the index, only open a manuscript's row, which holds no
 // secret.
 claim never uses private_rows.Private.read except [
   copies.lend,
   copies.copy_for,
   leaks.report_for,
+  leaks.examination_for,
   access.Viewer.read_manuscript,
   access.manuscript_to_withdraw,
   state.State.rules,

@@ -534,6 +534,7 @@ test "a dismissed publisher can withdraw their own book, and do nothing else" wi
       pia.get("{jury.path}/seats"),
       jury.upload(pia),
       jury.trace_as(pia, leak),
+      jury.examine_as(pia, leak),
       first.borrow(pia),
       first.download(pia),
       fog.withdraw_as(pia),
@@ -617,6 +618,203 @@ fn Jury.book_from(self, publisher: TestClient, upload: Reply) -> Book {
   Book { jury: self, publisher, path: "{@path}/manuscripts/{upload.text_at("id")}" }
 }
 
+fn Jury.examine_as(self, member: TestClient, excerpt: Str) -> Reply {
+  member.post("{@path}/examine", json.object().put("excerpt", excerpt).finish())
+}
+
+fn Jury.examine(self, excerpt: Str) -> Reply { @examine_as(@secretary, excerpt) }
+
+// The verdict, the number of clues, and how many each copy has.
+fn findings(reply: Reply) -> Text {
+  copies = List.filled_by(reply.int_at("copies.size"), i => {
+    "{reply.text_at("copies.{i}.judge")} {reply.int_at("copies.{i}.has")}"
+  })
+
+  "{reply.text_at("verdict")} of {reply.int_at("clues")}: {copies.join(", ")}"
+}
+
+// Ann and Bo have borrowed "Tide". `same` and `different` are the days on which their copies agree
+// and differ.
+data Tide { book: Book, ann: TestClient, leak: Text, same: List<Int>, different: List<Int> }
+
+fn lend_tide() -> Tide {
+  jury = start_prize("sam")
+  pia = jury.add("pia", "publisher")
+  book = jury.book_from(pia, jury.upload(pia, samples.tide, "Tide"))
+  ann = book.add_reader("ann")
+  (leak, other) = (book.text_for(ann), book.text_for(book.add_reader("bo")))
+  same = days_agreed(leak, other)
+  different = List.filled_by(32, day => day).filter(day => not same.has(day))
+  Tide { book, ann, leak, same, different }
+}
+
+fn sea(variant: Str, day: Int) -> Text { "{variant} sea on day {day.zero_pad(2)}" }
+
+fn variant_on(text: Str, day: Int) -> Text {
+  if text.contains(sea("grey", day)) { "grey" } else { "gray" }
+}
+
+fn days_agreed(a: Str, b: Str) -> List<Int> {
+  List.filled_by(32, day => day).filter(day => variant_on(a, day) == variant_on(b, day))
+}
+
+fn mark_on(text: Str, day: Int) -> Text { "didn't like the {sea(variant_on(text, day), day)}, " }
+
+fn swap_variants(text: Str, days: [Int]) -> Text {
+  var swapped = copy text
+  for day in days {
+    variant = variant_on(text, day)
+    other = if variant == "grey" { "gray" } else { "grey" }
+    swapped = swapped.replace(sea(variant, day), sea(other, day))
+  }
+
+  swapped
+}
+
+test "a whole copy is likely its judge's, and each of its marks is evidence" with scenarios {
+  with_server(() => {
+    Tide { book, leak, same, .. } = lend_tide()
+    reply = book.jury.examine(leak)
+    expect findings(reply) == "likely of 32: ann 32, bo {same.size}" and same.size <= 24
+    expect reply.json_at("copies.0")
+      == json.object()
+        .put("manuscript", book.id())
+        .put("title", "Tide")
+        .put("judge", "ann")
+        .put("has", 32)
+        .finish()
+
+    expect reply.json_at("trace") == book.investigate(leak).body
+    expect reply.text_at("trace.verdict") == "identified" and reply.int_at("evidence.size") == 32
+    for day in 0..32 {
+      expect reply.text_at("evidence.{day}.text") == mark_on(leak, day)
+      expect reply.json_at("evidence.{day}.held_by") == if same.has(day) { "[0,1]" } else { "[0]" }
+    }
+  })
+}
+
+test "a leak that was retyped, cut and quoted is still likely its judge's" with scenarios {
+  with_server(() => {
+    Tide { book, leak, same, .. } = lend_tide()
+    var wrapped = ""
+    for i, word in leak.replace("’", "'").split(' ').list() {
+      wrapped.add(if i == 0 { word } else if i % 10 == 0 { "\n{word}" } else { " {word}" })
+    }
+
+    var messy = wrapped
+    for space in [" ", "\n"] {
+      messy = messy.replace("day{space}05", "dya{space}05").replace("day{space}20", "[...]")
+    }
+
+    reply = book.jury.examine("Look: \"{messy}\" Wow.")
+    expect findings(reply) == "likely of 30: ann 30, bo {same.count(day => day != 5 and day != 20)}"
+    expect reply.text_at("trace.verdict") == "no_match"
+  })
+}
+
+test "a copy is likely until over a tenth of its variants are swapped" with scenarios {
+  with_server(() => {
+    Tide { book, leak, same, .. } = lend_tide()
+    reply = book.jury.examine(swap_variants(leak, same[..3]))
+    expect findings(reply) == "likely of 32: ann 29, bo {same.size - 3}"
+    for day in same[..3] { expect reply.json_at("evidence.{day}.held_by") == "[]" }
+    expect findings(book.jury.examine(swap_variants(leak, same[..4])))
+      == "inconclusive of 32: ann 28, bo {same.size - 4}"
+  })
+}
+
+test "a likely copy needs eight different clues, and a lead of three" with scenarios {
+  with_server(() => {
+    Tide { book, leak, same, different, .. } = lend_tide()
+    for (agreed, telling, times, expected) in [
+      (5, 3, 1, "likely of 8: ann 8, bo 5"),
+      (6, 2, 1, "inconclusive of 8: ann 8, bo 6"),
+      (4, 3, 1, "inconclusive of 7: ann 7, bo 4"),
+      (4, 3, 2, "inconclusive of 7: ann 7, bo 4"),
+      (2, 0, 1, "inconclusive of 2: ann 2, bo 2"),
+    ] {
+      marks = (same[..agreed] + different[..telling]).map(day => mark_on(leak, day)).join("|")
+      expect findings(book.jury.examine(List.filled(times, marks).join("|"))) == expected
+    }
+  })
+}
+
+test "an excerpt with no clues is inconclusive if it fits, and otherwise no match" with scenarios {
+  with_server(() => {
+    jury = lend_tide().book.jury
+    reply = jury.examine("sea on day")
+    expect findings(reply) == "inconclusive of 0: " and reply.json_at("evidence") == "[]"
+    expect [0, 1].map(i => reply.text_at("trace.fits.{i}.judge")).sorted() == ["ann", "bo"]
+    expect findings(jury.examine("Nothing of the kind")) == "no_match of 0: "
+  })
+}
+
+test "an examination is refused just as a trace is, and saves nothing" with scenarios {
+  with_server(() => {
+    Tide { book, ann, leak, .. } = lend_tide()
+    jury = book.jury
+    for (member, excerpt, status) in [
+      (jury.secretary, " \n", 400),
+      (ann, leak, 403),
+      (book.publisher, leak, 403),
+      (sign_up("eve"), leak, 404),
+      (anonymous(), leak, 401),
+    ] {
+      refusal = jury.examine_as(member, excerpt)
+      expect refusal.status() == status and refusal.body == jury.trace_as(member, excerpt).body
+    }
+
+    expect jury.examine("{leak} Found on a forum.").status() == 200
+    expect count_writes_containing("Found on a forum") == 0
+  })
+}
+
+test "a withdrawn edition and a dismissed judge are weighed against the others" with scenarios {
+  with_server(() => {
+    jury = start_prize("sam")
+    pia = jury.add("pia", "publisher")
+    [first, second] = [0, 1].map(_ => jury.book_from(pia, jury.upload(pia, samples.tide, "Tide")))
+      else panic("there are two")
+
+    others = ["ann", "bo"].map(name => (name, first.text_for(first.add_reader(name))))
+    leak = second.text_for(second.add_reader("cy"))
+    expect second.withdraw_as(pia).status() == 204
+    jury.dismiss("cy")
+    kill()
+    start([])
+
+    reply = jury.examine(leak.replace("’", "'"))
+    rest = others.map(((name, text)) => (name, days_agreed(leak, text).size)).sorted_by(it => -it.1)
+    verdict = if rest[0].1 >= 30 { "inconclusive" } else { "likely" }
+    expect findings(reply)
+      == "{verdict} of 32: cy 32, {rest.map(((name, has)) => "{name} {has}").join(", ")}"
+
+    expect reply.text_at("copies.0.manuscript") == second.id()
+  })
+}
+
+test "an examination shows nothing of another prize, and ignores a short mark" with scenarios {
+  with_server(() => {
+    Tide { book, ann, leak, .. } = lend_tide()
+    (sam, pia) = (book.jury.secretary, book.publisher)
+    id = sam.post("/prizes", `{"name":"The Second"}`).text_at("id")
+    other = Jury { path: "/prizes/{id}", secretary: sam }
+    expect findings(other.examine(leak)) == "no_match of 0: "
+
+    expect other.appoint("pia", "publisher").status() == 201
+    expect other.upload(pia, samples.tide, "Tide").status() == 201
+    reply = other.examine(leak)
+    expect findings(reply) == "no_match of 32: "
+    for day in 0..32 { expect reply.json_at("evidence.{day}.held_by") == "[]" }
+
+    shortened = other.book_from(pia, other.upload(pia, salt.replace(" dawn, ", " "), "Salt"))
+    expect other.appoint("ann", "judge").status() == 201 and shortened.borrow(ann).status() == 201
+    whole = other.examine(shortened.text_for(ann))
+    expect findings(whole) == "inconclusive of 7: ann 7"
+    expect whole.text_at("trace.verdict") == "identified"
+  })
+}
+
 // two_worlds can't make up this request by itself.
 fn Jury.try_to_dismiss(self, outsiders: [TestClient], name: Str) {
   seat = @seat_path(name)
@@ -677,6 +875,7 @@ test "a judge is sent one variant of each spot, and never the other" with scenar
       book.download(ann.with_header("range", "bytes=5-")),
       book.download(ann.with_header("range", "bytes=9999-")),
       book.trace_as(ann, "sea"),
+      jury.examine_as(ann, book.text_for(ann)),
     ]
 
     for n in 0..16 {
@@ -692,6 +891,7 @@ fn set_up_customer(name: Str) -> Customer {
   Book { jury, publisher, .. } = book
   (judge, spare) = (book.add_reader("{name}_judge"), book.add_reader("{name}_spare"))
   _ = (book.investigate("By {name}."), jury.trace_as(jury.secretary, "By {name}."))
+  _ = jury.examine(book.text_for(judge))
 
   books = "/prizes/:prize/manuscripts"
   Customer {

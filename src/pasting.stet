@@ -25,11 +25,7 @@ expect tidy("«ﬁne» – „so“…") == "«ﬁne» – „so\"…"
 pub fn read_loosely(text: Str) -> Text {
   var out = ""
   for char in tidy(text).chars {
-    if not char.is_space() {
-      out.push_char(char)
-    } else if not out.ends_with(" ") {
-      out.push(' ')
-    }
+    if not char.is_space() { out.push_char(char) } else if not out.ends_with(" ") { out.push(' ') }
   }
 
   out
@@ -41,7 +37,10 @@ expect read_loosely("\n\tZoe\u{308} \u{200b}\u{a0}didn’t\u{2028}\r\n") == " Zo
 // may cross from one to the next, and an accent may belong to an earlier piece's letter.
 pub fn join_loose(pieces: [Str]) -> Text {
   var out = ""
-  for piece in pieces { out.add(if out.ends_with(" ") { piece.trim_prefix(" ") } else { piece }) }
+  for piece in pieces {
+    out.add(if out.ends_with(" ") { piece.trim_prefix(" ") } else { piece })
+  }
+
   unicode.nfc(out)
 }
 

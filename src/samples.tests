@@ -14,7 +14,9 @@ pub const story = """
 
 // It has 32 spots, whose marks are all different.
 pub const tide = "We didn’t like the "
-  + List.filled_by(32, day => "[grey|gray] sea on day {day.zero_pad(2)}, and we didn’t like the ").join("")
+  + List
+    .filled_by(32, day => "[grey|gray] sea on day {day.zero_pad(2)}, and we didn’t like the ")
+    .join("")
 
 // Every character that Unicode calls white space.
 pub const spaces: List<Char> = List

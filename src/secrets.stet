@@ -6,6 +6,7 @@
 import error
 import server/saved_state { Tx }
 import ./copies { Consent, Lent }
+import ./examining { Examination }
 import ./leaks
 import ./state { State }
 import ./tracing { Excerpt, Report }
@@ -40,6 +41,34 @@ fn trace_outcome(
   excerpt: Excerpt,
 ) -> Outcome<Report> {
   :replied(leaks.report_for(state, member, prize, id, excerpt) catch e { return :refused(e) })
+}
+
+// The same goes for an examination.
+pub fn examination_keeps_secrets(
+  state: State,
+  other: State,
+  member: Str,
+  prize: Str,
+  excerpt: Excerpt,
+) -> ProofOnly<Bool> fails nothing {
+  claim result
+
+  before = examination_outcome(state, member, prize, excerpt)
+  after = examination_outcome(other, member, prize, excerpt)
+  proof_only(
+    not differ_only_in_secrets(state, other)
+      or state.seats.row((prize, member))?.role == :secretary
+      or identical(before, after),
+  )
+}
+
+fn examination_outcome(
+  state: State,
+  member: Str,
+  prize: Str,
+  excerpt: Excerpt,
+) -> Outcome<Examination> {
+  :replied(leaks.examination_for(state, member, prize, excerpt) catch e { return :refused(e) })
 }
 
 // A download depends on the secrets only through the text of the member's own copy.
