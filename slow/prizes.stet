@@ -1,5 +1,5 @@
-// Times traces of whole prizes. That takes minutes and an optimized build, so the gate leaves it
-// out.
+// Times traces and examinations of whole prizes. That takes minutes and an optimized build, so the
+// gate leaves it out.
 //
 //     stet build
 //     PROGRAM=tmp/main DATA=$(mktemp -d) PORT=8081 URL=http://127.0.0.1:8081 stet run slow/prizes.stet
@@ -7,7 +7,9 @@ import exec
 import json
 import random
 import tasks
-import ../test/client { appoint, consent, sign_up, start, Fit, Leak, Made, Report, Spot, Upload }
+import ../test/client {
+  appoint, consent, sign_up, start, Examination, Fit, Holder, Leak, Made, Report, Spot, Upload,
+}
 
 const spot_count = 2_000
 const vocabulary = ["a", "of", "the", "rain", "ferry", "island", "harbour", "didn’t", "“nobody”,\n"]
@@ -22,15 +24,28 @@ fn novel(seed: Size, word_count: Size) -> Upload {
   Upload { title: "Novel {seed}", opening: "", spots }
 }
 
-// Lends each book to every judge of a new prize, and returns how long it takes to trace one copy.
-fn time_to_trace(name: Str, book_count: Size, word_count: Size, judge_count: Size) -> Duration {
+// Every edition has the same words, with its spots at different ones. So a copy has a clue at
+// nearly every word, and every other copy has most of them, which makes the slowest examination.
+fn edition(seed: Size, word_count: Size) -> Upload {
+  var rng = random.new(0)
+  words = List.filled_by(word_count + 50, _ => "{vocabulary[rng.below(5)]}{rng.below(1000)}")
+  spots = words[seed % 50..][..word_count].chunks(word_count / spot_count)
+    .map(run => Spot { variants: [run[0], "{run[0]}s"], then: " {run[1..].join(" ")} " })
+
+  Upload { title: "Edition {seed}", opening: "", spots }
+}
+
+data Times { to_trace: Duration, to_examine: Duration }
+
+// Lends each book to every judge of a new prize, and times a leak of one whole copy.
+fn time_leak(name: Str, book_count: Size, judge_count: Size, write: fn(Size) -> Upload) -> Times {
   secretary = sign_up("{name}_secretary")
   prize = secretary.post_json<Made>("/prizes", `{"name":"The Quill"}`).id
   publisher = appoint(secretary, prize, "{name}_publisher", "publisher")
   judges = List.filled_by(judge_count, n => appoint(secretary, prize, "{name}{n}", "judge"))
   var excerpt = ""
   for seed in 0..book_count {
-    book = json.encode(novel(seed, word_count))
+    book = json.encode(write(seed))
     id = publisher.post_json<Made>("/prizes/{prize}/manuscripts", book).id
     copy_path: Url = "/prizes/{prize}/manuscripts/{id}/copy"
     _ = tasks.map_index(judge_count, n => judges[n].post(copy_path, :json(consent)).status)
@@ -39,21 +54,33 @@ fn time_to_trace(name: Str, book_count: Size, word_count: Size, judge_count: Siz
 
   began = Clock.monotonic()
   report = secretary.post_json<Report>("/prizes/{prize}/trace", json.encode(Leak { excerpt }))
-  elapsed = Clock.monotonic() - began
+  to_trace = Clock.monotonic() - began
   fits = [Fit { judge: "{name}3" }]
   if report != Report { verdict: "identified", copies_checked: book_count * judge_count, fits } {
     panic("the leak wasn't traced to its judge")
   }
 
-  Log.line("{report.copies_checked} copies of {word_count} words were traced in {elapsed}")
-  elapsed
+  found = secretary.post_json<Examination>("/prizes/{prize}/examine", json.encode(Leak { excerpt }))
+  to_examine = Clock.monotonic() - began - to_trace
+  if found.verdict != "likely" or found.copies[0] != Holder { judge: "{name}3", has: found.clues } {
+    panic("the examination didn't point to the leak's judge")
+  }
+
+  Log.line("{name}: traced in {to_trace}, and {found.clues} clues examined in {to_examine}")
+  Times { to_trace, to_examine }
 }
 
 fn main() {
   server = start()
-  if time_to_trace("large", 150, 100_000, 7) > 10s { panic("a large prize took too long to trace") }
+  for times in [
+    time_leak("large", 150, 7, seed => novel(seed, 100_000)),
+    time_leak("editions", 150, 7, seed => edition(seed, 100_000)),
+  ] {
+    if times.to_trace > 10s { panic("a large prize took too long to trace") }
+    if times.to_examine > 30s { panic("a large prize took too long to examine") }
+  }
 
   // This one usually takes longer than the server would allow an ordinary request.
-  _ = time_to_trace("huge", 40, 600_000, 128)
+  _ = time_leak("huge", 40, 128, seed => novel(seed, 600_000))
   _ = exec.stop(server, :term, 10s)
 }

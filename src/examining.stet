@@ -8,6 +8,9 @@ import ./tracing { Book, Excerpt, Report }
 
 const max_evidence = 100
 
+// It's quicker to search a book's copies together, but each takes memory.
+const copies_at_once = 8
+
 // How many clues a copy `has`. `manuscript` is its book's id.
 pub data Holder { manuscript: Text, title: Text, judge: Text, has: Int }
 
@@ -43,16 +46,17 @@ pub fn examine(books: [Book], excerpt: Excerpt) -> Examination {
 
 // Returns the books' marks that the text contains, by where each first starts, and then shortest
 // first. They're cut from the text itself, so that a reply can't show any more of a book.
-fn find_clues(books: [Book], text: Str) -> List<Needle> {
+fn find_clues(books: [Book], take text: Text) -> List<Needle> {
+  texts = [text]
   var places = Set<(Size, Size)>()
   for book in books {
     needles = marks.of_book(book.template).map(mark => Needle(mark))
     searching.each_batch(needles, searcher => {
-      searcher.each_found(text, (index, end) => places.add((end - needles[index].size, end)))
+      searcher.each_found(texts, (_, index, end) => places.add((end - needles[index].size, end)))
     })
   }
 
-  places.keys().sorted().map(((start, end)) => Needle(text[start..end]))
+  places.keys().sorted().map(((start, end)) => Needle(texts[0][start..end]))
 }
 
 // `shown` has the indexes of a copy's clues that are listed as evidence.
@@ -67,16 +71,17 @@ fn tally(books: [Book], clues: [Needle]) -> List<Tally> {
   }))
 
   searching.each_batch(clues, searcher => {
-    var at = 0
+    var done = 0
     for book in books {
       loose_book = LooseBook(book.template)
-      for loan in book.loans {
-        searcher.each_found(loose_book.assemble(loan.combination), (index, _) => {
-          tallies[at].holder.has += 1
-          if index < max_evidence { tallies[at].shown.add(index) }
+      for loans in book.loans.chunks(copies_at_once) {
+        texts = loans.map(loan => loose_book.assemble(loan.combination))
+        searcher.each_found(texts, (which, index, _) => {
+          tallies[done + which].holder.has += 1
+          if index < max_evidence { tallies[done + which].shown.add(index) }
         })
 
-        at += 1
+        done += loans.size
       }
     }
   })

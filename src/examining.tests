@@ -57,6 +57,13 @@ test "an unedited passage of one copy doesn't make another likely, though that h
   expect summary([ann, bo, upload("3", endings, [])], passage) == "inconclusive of 8: 1 ann 8"
 }
 
+test "each of a large jury's copies has its own count" {
+  loans = List.filled_by(20, n => loan("{n}", copy u32((1 << n) - 1).le_bytes()[..]))
+  books = ["1", "2"].map(id => upload(id, samples.tide, loans))
+  expect examine(books, books[0].text_for(loans[0])).copies.map(it => "{it.judge} {it.has}")
+    == List.filled_by(40, at => "{at / 2} {32 - at / 2}")
+}
+
 test "clues go by where they first start, and then shortest first, and 100 are shown" {
   numbers = List.filled_by(120, n => "mark number {n.zero_pad(4)}")
   book = upload("1", numbers.map(mark => "[{mark}!|{mark}]").join(""), [])

@@ -36,12 +36,18 @@ expect read_loosely("\n\tZoe\u{308} \u{200b}\u{a0}didn’t\u{2028}\r\n") == " Zo
 // Given pieces that have each been read loosely, returns how they read together. A run of spaces
 // may cross from one to the next, and an accent may belong to an earlier piece's letter.
 pub fn join_loose(pieces: [Str]) -> Text {
-  var out = ""
+  // Nothing composes across a space, so only a word that's at a join needs composing again.
+  var out = "", word = ""
   for piece in pieces {
-    out.add(if out.ends_with(" ") { piece.trim_prefix(" ") } else { piece })
+    first_space = piece.bytes.find(' ') else piece.size
+    word.add(piece[..first_space])
+    last_space = piece.bytes.find_last(' ') else continue
+    out.add(unicode.nfc(word))
+    out.add(piece[first_space + Int(out.ends_with(" "))..last_space + 1])
+    word = copy piece[last_space + 1..]
   }
 
-  unicode.nfc(out)
+  out + unicode.nfc(word)
 }
 
 expect join_loose([" a ", "", " e", "\u{301}"]) == " a \u{e9}"

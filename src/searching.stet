@@ -6,9 +6,10 @@
 import bitset { BitSet }
 
 const window = 16
+const turn_bytes = 2048
 
-// A node takes 9 bytes, so this keeps a searcher well within a request's memory.
-const max_batch_bytes = 8 << 20
+// A node takes 9 bytes, so this keeps a searcher well within an examination's memory.
+const max_batch_bytes = 16 << 20
 
 // Few of a text's windows get through a filter that's this sparse.
 const filter_bits_per_needle = 128
@@ -33,6 +34,7 @@ pub type Searcher {
   // The nodes that one needle adds are a run, in which `next_byte[node]` leads to `node + 1`.
   next_byte: List<u8> = [end_of_run],
   branches: Map<(Node, u8), Node> = Map(),
+  has_branches: BitSet = BitSet.new(),  // Few do, and this is quicker to ask than the Map.
 
   // For each node, the longest other node that it ends with, and the longest needle.
   fallback: List<Node> = [],
@@ -54,22 +56,40 @@ pub fn each_batch(needles: [Needle], visit: fn(Searcher), max_bytes: Size = max_
   }
 }
 
-// Calls `found` once for each needle that the text contains, with its index among all the needles,
-// and where it first ends.
-pub fn Searcher.each_found(self, text: Str, found: fn(Size, Size)) {
-  var is_found = List.filled(@shorter.size, false), node = root
-  for end in window..=text.size {
-    node = @step(node, text.bytes, end)
+// Calls `found` once for each text and each needle that it contains, with the text's index, the
+// needle's index among all the needles, and where it first ends.
+//
+// The texts take turns, so that if they're alike, the nodes that one needs are cached for the rest.
+pub fn Searcher.each_found(self, texts: [Text], found: fn(Size, Size, Size)) {
+  var scans = texts.map(_ => Scan { is_found: List.filled(@shorter.size, false) })
+  longest_text = texts.map(text => text.size).max() else return
+  for from in window..=longest_text by turn_bytes {
+    for which, text in texts {
+      @advance(edit scans[which], text.bytes, from, (index, end) => found(which, index, end))
+    }
+  }
+}
+
+// How far the search of one text has got.
+type Scan { node: Node = root, is_found: List<Bool> }
+
+// Takes one turn, for the needles that end at `from` or soon after.
+fn Searcher.advance(self, edit scan: Scan, text: [u8], from: Size, found: fn(Size, Size)) {
+  var node = scan.node
+  for end in from..min(from + turn_bytes, text.size + 1) {
+    node = @step(node, text, end)
     if node == root { continue }
 
     // Once a needle has been found, so have all those that it ends with.
     var needle = @longest[node]
-    while needle != 0 and not is_found[needle] {
-      is_found[needle] = true
+    while needle != 0 and not scan.is_found[needle] {
+      scan.is_found[needle] = true
       found(@first_index + needle - 1, end)
       needle = @shorter[needle]
     }
   }
+
+  scan.node = node
 }
 
 // Returns the longest node that ends at `end`, given the one that ends a byte sooner.
@@ -85,7 +105,8 @@ inline fn Searcher.step(self, previous: Node, text: [u8], end: Size) -> Node {
 }
 
 inline fn Searcher.child(self, node: Node, byte: u8) -> Node? {
-  if @next_byte[node] == byte { node + 1 } else { @branches.get((node, byte)) }
+  if @next_byte[node] == byte { return node + 1 }
+  if @has_branches.has(node) { @branches.get((node, byte)) } else { none }
 }
 
 inline fn window_at(text: [u8], at: Size) -> Window { (text.load_le64(at), text.load_le64(at + 8)) }
@@ -121,6 +142,7 @@ fn Searcher.insert(edit self, needle: [u8]) -> Node {
     node = @child(node, needle[at]) else {
       run = @add_run(needle[at + 1..])
       @branches[(node, needle[at])] = run
+      @has_branches.add(node)
       break
     }
   }

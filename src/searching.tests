@@ -5,7 +5,7 @@ fn search(needles: [Needle], text: Str, max_bytes: Size = max_batch_bytes) -> Li
   var ends = List<(Size, Size)>()
   each_batch(
     needles,
-    searcher => searcher.each_found(text, (index, end) => ends.push((index, end))),
+    searcher => searcher.each_found([text], (_, index, end) => ends.push((index, end))),
     max_bytes,
   )
 
@@ -57,4 +57,15 @@ test "it agrees with searching for one needle at a time, whatever the batches" (
   for max_bytes in [0, 100, max_batch_bytes] {
     expect search(needles, text, max_bytes) == search_one_by_one(needles, text)
   }
+}
+
+test "texts that are searched together each keep their own place from turn to turn" {
+  needle: Needle = "the grey sea on day 07"
+  texts = List.filled_by(50, n => "-".repeat(turn_bytes - 20 + n) + needle) + ["", "sea on day 07"]
+  var ends = List<(Size, Size)>()
+  each_batch([needle], searcher => {
+    searcher.each_found(texts, (which, _, end) => ends.push((which, end)))
+  })
+
+  expect ends.sorted() == List.filled_by(50, n => (Size(n), Size(texts[n].size)))
 }

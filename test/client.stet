@@ -14,6 +14,8 @@ pub data Upload is Json { title: Text, opening: Text, spots: List<Spot> }
 pub data Leak is Json { excerpt: Text }
 pub data Fit { judge: Text }
 pub data Report is Json { verdict: Text, copies_checked: Int, fits: List<Fit> }
+pub data Holder { judge: Text, has: Int }
+pub data Examination is Json { verdict: Text, clues: Int, copies: List<Holder> }
 
 pub const consent = `{"accept_tracing":true}`
 

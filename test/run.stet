@@ -5,7 +5,9 @@ import json
 import tasks
 import unix
 import web
-import ./client { appoint, consent, sign_up, start, Fit, Leak, Made, Report, Spot, Upload }
+import ./client {
+  appoint, consent, sign_up, start, Examination, Fit, Holder, Leak, Made, Report, Spot, Upload,
+}
 
 const max_text_bytes = 4 << 20
 const max_spots = 50_000
@@ -14,7 +16,7 @@ const max_copies = 128
 fn book_of(byte_count: Size) -> Upload {
   spots = List.filled_by(max_spots, n => Spot {
     variants: ["grey", "gray"],
-    then: " was the sea on day {n.zero_pad(5)}, and nobody on the island saw the ferry come in.\n",
+    then: " on day {n.zero_pad(5)} was the sea, and nobody on the island saw the ferry come in.\n",
   })
 
   used = spots.sum(spot => "greygray".size + spot.then.size)
@@ -61,6 +63,19 @@ fn main() {
     if report.verdict != "identified" or report.fits != [Fit { judge: "judge77" }] {
       panic("the leak wasn't traced to its judge")
     }
+  }
+
+  examine_path: Url = "/prizes/{prize}/examine"
+  found =
+    secretary.post_json<Examination>(examine_path, json.encode(Leak { excerpt: whole.text() }))
+  if found.verdict != "likely" or found.copies[0] != Holder { judge: "judge77", has: max_spots } {
+    panic("the examination didn't point to the leak's judge")
+  }
+
+  // The longest excerpt, in the form that takes the most memory to read loosely.
+  accents = json.encode(Leak { excerpt: "\u{344}".repeat(2 * max_text_bytes - 10) })
+  if secretary.post_json<Examination>(examine_path, accents).verdict != "no_match" {
+    panic("the longest excerpt wasn't examined")
   }
 
   trace_began = Clock.monotonic()
