@@ -31,6 +31,27 @@ pub data Examination {
 pub Examination is Json
 
 pub fn examine(books: [Book], excerpt: Excerpt) -> Examination {
+  claim result.trace == tracing.investigate(books, excerpt)
+  claim (result.verdict is :no_match) == (result.copies.is_empty() and result.trace.fits.is_empty())
+  claim (result.verdict is :likely) == singles_out_first(result.trace, result.clues, result.copies)
+
+  // If a judge leaks part of their copy, they're listed, and no other copy is likely.
+  claim every book in books {
+    every leaker in book.loans {
+      if book.template.copy_text(leaker.combination).contains(excerpt.trim().bytes) {
+        result.trace.lists(book.id, leaker)
+          and if result.verdict is :likely {
+            result.copies[0].manuscript == book.id and result.copies[0].judge == leaker.judge_name
+          }
+      }
+    }
+  }
+
+  claim if books.sum(book => book.fitting(excerpt).size) > 1 { result.verdict is :inconclusive }
+
+  // It quotes nothing but the excerpt.
+  claim every clue in result.evidence { pasting.read_loosely(excerpt).contains(clue.text) }
+
   report = tracing.investigate(books, excerpt)
   clues = find_clues(books, pasting.read_loosely(excerpt))
   tallies = rank(tally(books, clues))
@@ -44,19 +65,42 @@ pub fn examine(books: [Book], excerpt: Excerpt) -> Examination {
   }
 }
 
+// The first copy has eight clues and nine tenths of them all, no other is within two clues of it,
+// and no other fits.
+spec fn singles_out_first(report: Report, clues: Int, copies: [Holder]) -> Bool {
+  first = copies.first() else return false
+  first.has >= 8
+    and 10 * first.has >= 9 * clues
+    and (every at in 1..copies.size { copies[at].has < first.has - 2 })
+    and report.fits.size <= 1
+    and every fit in report.fits {
+      fit.manuscript == first.manuscript and fit.judge == first.judge
+    }
+}
+
 // Returns the books' marks that the text contains, by where each first starts, and then shortest
 // first. They're cut from the text itself, so that a reply can't show any more of a book.
-fn find_clues(books: [Book], take text: Text) -> List<Needle> {
-  texts = [text]
+fn find_clues(books: [Book], text: Str) -> List<Needle> {
+  claim every clue in result { text.contains(clue) }
+
   var places = Set<(Size, Size)>()
   for book in books {
     needles = marks.of_book(book.template).map(mark => Needle(mark))
     searching.each_batch(needles, searcher => {
-      searcher.each_found(texts, (_, index, end) => places.add((end - needles[index].size, end)))
+      searcher.each_found([text], (_, index, end) => places.add((end - needles[index].size, end)))
     })
   }
 
-  places.keys().sorted().map(((start, end)) => Needle(texts[0][start..end]))
+  var clues = List<Needle>()
+  for (start, end) in places.keys().sorted() {
+    invariant every clue in clues { text.contains(clue) }
+
+    clue = text[start..end]
+    prove appears_at(text.bytes, clue.bytes, start)
+    clues.push(Needle(clue))
+  }
+
+  clues
 }
 
 // `shown` has the indexes of a copy's clues that are listed as evidence.
@@ -106,6 +150,9 @@ const min_clues = 8
 const min_lead = 3
 
 fn weigh(report: Report, clues: Size, copies: [Holder]) -> Verdict {
+  claim (result is :no_match) == (copies.is_empty() and report.fits.is_empty())
+  claim (result is :likely) == singles_out_first(report, clues, copies)
+
   first = copies.first() else return if report.fits.is_empty() { :no_match } else { :inconclusive }
   is_only_fit = match report.fits {
     [] => true

@@ -60,7 +60,7 @@ pub fn each_batch(needles: [Needle], visit: fn(Searcher), max_bytes: Size = max_
 // needle's index among all the needles, and where it first ends.
 //
 // The texts take turns, so that if they're alike, the nodes that one needs are cached for the rest.
-pub fn Searcher.each_found(self, texts: [Text], found: fn(Size, Size, Size)) {
+pub fn Searcher.each_found(self, texts: [Str], found: fn(Size, Size, Size)) {
   var scans = texts.map(_ => Scan { is_found: List.filled(@shorter.size, false) })
   longest_text = texts.map(text => text.size).max() else return
   for from in window..=longest_text by turn_bytes {
