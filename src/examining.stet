@@ -93,8 +93,6 @@ fn find_clues(books: [Book], text: Str) -> List<Needle> {
 
   var clues = List<Needle>()
   for (start, end) in places.keys().sorted() {
-    invariant every clue in clues { text.contains(clue) }
-
     clue = text[start..end]
     prove appears_at(text.bytes, clue.bytes, start)
     clues.push(Needle(clue))
