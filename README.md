@@ -51,6 +51,26 @@ post $sam $prize/trace "{\"excerpt\": \"$leak\"}"     # identified: ann
 post $sam $prize/trace '{"excerpt": "rang a bell"}'  # inconclusive: ann and bo
 ```
 
+A real leak is seldom word for word. This goes on in the same shell, with a longer book:
+
+```sh
+book=$prize/manuscripts/$(post $pia $prize/manuscripts "$(python3 -c '
+import json
+then = " sea on day %02d, and we didn’t like the "
+spots = [{"variants": ["grey", "gray"], "then": then % day} for day in range(32)]
+print(json.dumps({"title": "Tide", "opening": "We didn’t like the ", "spots": spots}))')" | field id)
+post $ann $book/copy '{"accept_tracing": true}'
+post $bo $book/copy '{"accept_tracing": true}'
+
+# Ann's copy turns up with straight apostrophes, a typo, a cut, and a remark on each side.
+leak=$(curl -s 127.0.0.1:8080$book/copy --oauth2-bearer $ann |
+  sed "s/’/'/g; s/day 05/dya 05/; s/day 20/[...]/")
+found='{"excerpt": "Look: \"'$leak'\" Wow."}'
+
+post $sam $prize/trace "$found"    # no_match
+post $sam $prize/examine "$found"  # likely: ann has all 30 clues, and bo about half
+```
+
 ## Routes
 
 | Route | Who | What |
@@ -66,6 +86,7 @@ post $sam $prize/trace '{"excerpt": "rang a bell"}'  # inconclusive: ann and bo
 | `GET …/manuscripts/:id/copy` | judge | Downloads that copy, or a byte `Range` of it |
 | `POST /prizes/:prize/trace` | secretary | Says which copies, of any of the prize's books, fit an `excerpt` |
 | `POST …/manuscripts/:id/trace` | secretary | Gives the same report, or 404 for an unknown book |
+| `POST /prizes/:prize/examine` | secretary | Weighs the evidence in an `excerpt` that may have been edited, against the same copies |
 | `GET /healthz` | anyone | Says whether the server is ready |
 
 Lists take `?limit=`, and `?from=` with the previous page's `next`.
@@ -88,7 +109,7 @@ excerpt wouldn't tell its variants apart, as when it ends at "toward" and the ot
 |-|-|
 | `identified` | Just one of the `copies_checked` fits |
 | `inconclusive` | Several fit, even if they're one judge's, and all are listed. Or the one fit is its book's only copy, and the excerpt would also fit that book with the other variant at every spot |
-| `no_match` | None fits. If the leak was retyped, try a part that has no mistakes |
+| `no_match` | None fits. If the leak was retyped or cut, examine it |
 
 An unedited excerpt that covers 15 spots normally tells one book's copies apart, unless the book
 repeats the passage. Each upload draws its own combinations, so telling editions apart may take more.
@@ -100,6 +121,39 @@ Apart from spacing, matching is exact. An upload is checked against the commones
 makes (see Limits), but other edits can still mislead a trace, such as correcting spelling, changing
 dashes or removing accents. So can any edit that turns one variant into the other in a book that was
 saved before that check.
+
+## Reading an examination
+
+Trace a passage that you know is word for word, or to find where it is in a copy. Examine a leak that
+may have been retyped, cut, quoted or altered, and any leak before you accuse someone. Paste it in as
+you found it, but examine passages from different books separately, since each book's clues count
+against the other's copies.
+
+Texts are read *loosely*: tidied as in the upload's check for pasting (see Limits), and with each run
+of white space as one space. Case matters. Each variant of each spot has a *mark*, which is the variant
+with up to 16 characters of fixed text on each side. One that reads as under 16 characters is ignored.
+A *clue* is a mark, from any of the prize's books, that's in the excerpt, and equal marks are one clue.
+A copy has a clue if it contains it anywhere. So a typo only costs the marks that it falls in.
+
+| Field | What |
+|-|-|
+| `trace` | The report that a trace gives. Every copy that fits is listed there, even if it has no clue |
+| `clues` | How many there are |
+| `copies` | Each copy that has a clue: its `manuscript`, `title`, `judge`, and how many it `has`. Most comes first, and ties go by id and then name |
+| `evidence` | The first 100 clues in the excerpt. Each has its `text`, and is `held_by` the copies at those positions in `copies`, from 0 |
+
+| `verdict` | Meaning |
+|-|-|
+| `likely` | The first of `copies` has at least 8 clues, has 3 more than any other copy, and lacks at most a tenth of them. And the trace lists no other copy |
+| `inconclusive` | Some copy has a clue or fits, but that isn't enough |
+| `no_match` | No copy has a clue, and none fits |
+
+A leak needs at least 8 spots whose marks are intact. With seven judges, 12 in a row are nearly always
+enough, which is about 600 words if there's a spot every 50. With 128 it takes about 20. Allow more for
+several editions, or for a book that repeats itself.
+
+**`likely` isn't proof.** It can be wrong if several variants were changed, if copies were mixed, or if
+the leak came from outside the jury, such as from the publisher or another prize.
 
 ## Limits
 
@@ -115,6 +169,12 @@ A trace's time grows in proportion to the total size of the prize's books and al
 4 seconds for each GB. A prize with 150 books of 100,000 words, and seven copies of each, took 2 to 3
 seconds, and 5 for a contrived text. The largest book with 128 copies took 2 to 4. A trace is stopped
 when its caller hangs up, or after 40 minutes. Books are kept in memory, about 10 MB for the largest.
+
+An examination has a trace's limits, and may use 1 GiB of memory. Its time grows in the same way, at
+about 10 seconds for each GB, and the excerpt counts as one more copy of each book. That prize of 150
+books took 5 to 9 seconds with a whole copy as the excerpt, and 23 when all were editions of one book in
+Devanagari. The largest book with 128 copies took 4 to 8. The copies are searched again for each further
+16 MiB of clues, which is about 400,000 of them.
 
 ## What's proved, and what isn't
 
@@ -155,15 +215,26 @@ keeps that seat, and can borrow their own book.
 - Each passage is the first place in that copy with the excerpt's words, and its `line`, `spots` and
   `appears_again` are right.
 
+*An examination:*
+- Only the prize's secretary is given one. It's made from the excerpt and the books and copies that a
+  trace searches, and nothing else. Its `trace` is that trace's report.
+- The verdict follows the table, from the numbers in the reply. So no copy is likely while another
+  that's listed is within two clues of it. Finding the clues, counting them for each copy and listing
+  the copies are only tested.
+- If an excerpt is a piece of a copy, that copy is in the trace, and no other is likely. If it fits
+  several, it's inconclusive.
+- Each clue that it quotes is a piece of the loosely read excerpt. That reading is only tested.
+
 *The secrets* (src/secrets.stet), which are the variants and the other judges' combinations:
-- Only borrowing, downloading and tracing open a text or a combination, besides the stored rules.
-- For anyone but the secretary, what those three answer, including each refusal, depends on the
+- Only borrowing, downloading, tracing and examining open a text or a combination, besides the stored
+  rules.
+- For anyone but the secretary, what those four answer, including each refusal, depends on the
   secrets only through the text of the caller's own copy.
 - That says nothing of timing or panics. A judge can also work out from their own copy that others
   differ from it, and judges who compare copies learn the variants where they differ.
 
-The download and trace routes are proved to pass on their own caller, book and excerpt. The proofs
-stop at the value that a handler gets back.
+The download, trace and examine routes are proved to pass on their own caller, book and excerpt. The
+proofs stop at the value that a handler gets back.
 
 **Checked on every change,** which is otherwise not saved: that whoever started a prize stays its one
 secretary, that only the secretary changes seats, and the quotas.
@@ -174,6 +245,7 @@ secretary, that only the secretary changes seats, and the quotas.
 - That what the proofs call a space is just Unicode's white space, which is tried on every character.
 - That a spot is refused if pasting would make it unclear. Where the proofs say "unclear", they
   mean the text as it was sent.
+- An examination's marks, clues, counts and their order, against a plain version of the rules.
 - That starting a prize needs `PRIZE_KEY` once it's set, and that it isn't saved, logged or sent back.
 - That a fair upload, loan or download is accepted, and that each stored rule refuses a bad change.
 - The HTTP around it all: that the upload is what's saved, that the lists are for their own caller,
@@ -183,4 +255,4 @@ secretary, that only the secretary changes seats, and the quotas.
   judge's combination is, and sends those with no copy the same whatever the variants are.
 - Crashes, disk faults, a withdrawal on a full disk, judges who borrow at the same moment and how long
   that takes, and the largest book.
-- How long a whole prize takes to trace, by slow/prizes.stet, which the gate doesn't run.
+- How long a whole prize takes to trace or examine, by slow/prizes.stet, which the gate doesn't run.
