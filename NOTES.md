@@ -1,7 +1,12 @@
 # Notes
 
 ## Open questions about the spec
-None.
+- **May a book be corrected once a judge has borrowed it?** The ticket for corrections doesn't rule
+  that out, but it would change that judge's bytes, and a leak of what they'd already read would no
+  longer fit their copy (rules 1 and 5). Correcting only the later copies would make them differ away
+  from the spots (rule 3). So for now it gets 409 `already_borrowed`, and the publisher still has to
+  withdraw the book and upload it again. Allowing it means giving up rule 1 or rule 3, and keeping
+  each version for tracing.
 
 ## Rules that must always hold
 1. A judge gets the same bytes on every download.
@@ -16,8 +21,8 @@ None.
 7. Only a prize's judges read its books, each in their own copy, and only its secretary traces or
    examines.
 8. A report names the judge who borrowed the copy, and what it says of a passage is true of that copy.
-9. Only a prize's publishers upload to it. Only the member who uploaded a book withdraws it, and
-   nothing else about it ever changes.
+9. Only a prize's publishers upload to it. Only the member who uploaded a book withdraws or corrects
+   it, and nothing else about it ever changes.
 10. No reply shows a judge a variant that isn't in their copy, or shows a publisher a rival's
     variants. None shows either of them another member's combination.
 11. Nobody becomes a judge of a prize to which they've uploaded a book, even a withdrawn one.
@@ -27,6 +32,8 @@ None.
     copies is inconclusive, with all of them listed in the examination's `trace`.
 15. An examination shows nothing of another prize, and none of a book's text beyond what's in the
     excerpt.
+16. A correction changes only the words that it names, and never a variant or another book.
+17. A refused correction changes nothing.
 
 ## Other rules
 - Anyone may sign up. A secretary appoints members by name, without asking them.
@@ -44,10 +51,13 @@ None.
 - A judge who borrows again, even after being dismissed and reappointed, gets the same copy.
 - A download gets 409 before the judge has borrowed the book, and 410 once it's withdrawn.
 - A withdrawal is final. The text is kept for tracing, and still counts toward the quota.
-- Once memory or the disk is full, uploads and new loans get 507. Withdrawals and dismissals still
-  work, while the store's reserve lasts.
+- Once memory or the disk is full, uploads, corrections and new loans get 507. Withdrawals and
+  dismissals still work, while the store's reserve lasts.
 - Whether a spot is unclear depends only on its variants and the fixed text on each side, and the
-  first such spot is named. Books that are already saved aren't checked again.
+  first such spot is named. A saved book is only checked again when it's corrected, and then in full.
+- `already_borrowed` is a correction's last refusal, and only for one that would change the text. A
+  loan counts even if it was never downloaded, or its judge has left.
+- Corrections that arrive together take effect one after another, each on the text that the last left.
 - A request for several ranges at once gets the whole copy.
 - Neither a trace nor an examination is saved.
 - A book that nobody has borrowed still gives clues, which count against a copy that lacks them.
