@@ -287,18 +287,52 @@ pub State is saved_state.Stored {
       tx.keeps_rule("a new manuscript has a text, with as many spots as it says", has_its_text)
     proved require kept_spot_counts
 
-    with_its_manuscript = templates.all_changes(before.templates, ((prize, id), _, new_row) => {
-      new_row is some(text)
-        and text.owner == prize
-        and manuscripts.has((prize, id))
-        and not before.manuscripts.has((prize, id))
-    })
+    with_its_manuscript = templates.all_changes(
+      before.templates,
+      ((prize, id), old_row, new_row) => {
+        new_row is some(text)
+          and text.owner == prize
+          and manuscripts.has((prize, id))
+          and (old_row is not none or not before.manuscripts.has((prize, id)))
+      },
+    )
 
-    kept_uploads = tx.keeps_rule("a text is only saved with a new manuscript", with_its_manuscript)
+    kept_uploads = tx.keeps_rule(
+      "a text is first saved with a new manuscript, and nobody removes one",
+      with_its_manuscript,
+    )
     proved require kept_uploads
 
-    text_is_fixed = templates.all_old_rows(before.templates, _ => false)
-    kept_text = tx.keeps_rule("a manuscript's text is never changed or removed", text_is_fixed)
+    corrected_by_its_publisher = templates.all_changes(
+      before.templates,
+      ((prize, id), old_row, _) => {
+        if old_row is none { return true }
+        before.role(prize, tx.user_id) == :publisher
+          and before.manuscripts.get((prize, id)) is some(stored)
+          and open(stored).publisher == tx.user_id
+          and not open(stored).is_withdrawn
+      },
+    )
+
+    kept_correctors = tx.keeps_rule(
+      "only its own seated publisher corrects a text, until it's withdrawn",
+      corrected_by_its_publisher,
+    )
+    proved require kept_correctors
+
+    has_its_variants = templates.all_changes(before.templates, (_, old_row, new_row) => {
+      old_text = old_row else return true
+      new_row is some(text) and open(text).has_variants_of(open(old_text))
+    })
+
+    kept_variants = tx.keeps_rule("a text's variants never change", has_its_variants)
+    proved require kept_variants
+
+    lent_text_is_fixed = templates.all_changes(before.templates, (key, old_row, _) => {
+      old_row is none or loans.count_under(key) == 0
+    })
+
+    kept_text = tx.keeps_rule("a text never changes once it's been borrowed", lent_text_is_fixed)
     proved require kept_text
 
     loan_is_fixed = loans.all_old_rows(before.loans, _ => false)

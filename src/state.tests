@@ -179,8 +179,9 @@ test "a new manuscript has a text, with as many spots as it says" {
   })
 }
 
-test "a text is only saved with a new manuscript" {
+test "a text is first saved with a new manuscript, and nobody removes one" {
   expect not is_allowed(each("sam", "pia", "eve"), state => set_text(edit state, "n", "Once"))
+  expect not is_allowed("pia", state => state.templates.remove(("p", each("m", "u"))))
 }
 
 test "a manuscript and its text can't be given to another prize" {
@@ -189,15 +190,32 @@ test "a manuscript and its text can't be given to another prize" {
     set_text(edit state, "n", "Once", owner: "q")
   })
 
+  expect not is_allowed("pia", state => set_text(edit state, "u", "Twice", owner: "q"))
   expect not is_allowed("pia", state => {
     stored = state.manuscripts.get(("p", "w")) else panic("no such manuscript")
     state.manuscripts.put(("p", "w"), Private("q", open(stored)))
   })
 }
 
-test "a manuscript's text is never changed or removed" {
+test "only its own seated publisher corrects a text, until it's withdrawn" {
+  user = each("sam", "pia", "rex", "ann", "eve")
+  expect is_allowed(user, state => set_text(edit state, "u", "Twice")) == (user == "pia")
+  expect not is_allowed(user, state => set_text(edit state, "w", "Twice"))
+
+  var before = sample_state()
+  before.seats.remove(("p", id_of("pia")))
+  if each(false, true) { add_seat(edit before, "pia", :judge) }
+  expect not is_allowed_from(before, "pia", state => set_text(edit state, "u", "Twice"))
+}
+
+test "a text's variants never change" {
+  last_spots = each("", " [gray|grey]", " [grey|green]", " [grey|gray] [grey|gray]")
+  template = Frozen.of(samples.template("Once" + " [grey|gray]".repeat(7) + last_spots))
+  expect not is_allowed("pia", state => state.templates.put(("p", "u"), Private("p", template)))
+}
+
+test "a text never changes once it's been borrowed" {
   expect not is_allowed("pia", state => set_text(edit state, "m", "Twice"))
-  expect not is_allowed("pia", state => state.templates.remove(("p", "m")))
 }
 
 test "a publisher has at most 200 manuscripts" {

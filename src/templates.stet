@@ -103,6 +103,11 @@ pub fn Template.byte_count(self) -> Int {
   @opening.size + @spots.sum(spot => spot.variants[0].size + spot.variants[1].size + spot.then.size)
 }
 
+pub fn Template.has_variants_of(self, other: Template) -> Bool {
+  @spots.size == other.spots.size
+    and every index, spot in @spots { spot.variants == other.spots[index].variants }
+}
+
 // Finds a spot where a reader couldn't tell which variant was chosen by the time that the next spot
 // begins, in a copy or in a pasted one. With such a spot, different combinations could read the
 // same.
