@@ -9,13 +9,13 @@ import ./state { Loan, Manuscript, Role, State }
 import ./templates { Template }
 import ./tracing { Book, Excerpt, Report }
 
-pub type Action = manage_seats | upload | withdraw | borrow | investigate
+pub type Action = manage_seats | upload | correct | withdraw | borrow | investigate
 
 table may(role: Role, action: Action) -> Bool {
-  :secretary | :manage_seats or :investigate => true
-  :publisher | :upload or :withdraw          => true
-  :judge     | :borrow                       => true
-  _          | _                             => false
+  :secretary | :manage_seats or :investigate    => true
+  :publisher | :upload or :correct or :withdraw => true
+  :judge     | :borrow                          => true
+  _          | _                                => false
 }
 
 // A member who has a seat in a prize at this moment. `reader` opens that prize's private rows.
@@ -49,7 +49,7 @@ pub fn Viewer.manuscript(self, state: State, id: Str, action: Action) -> Manuscr
   @permit(action)
   stored = error.found(state.manuscripts.get((@prize(), id)))
   manuscript = error.found(@read_manuscript(stored))
-  if action is :borrow and manuscript.is_withdrawn {
+  if action is :borrow | :correct and manuscript.is_withdrawn {
     fail error.new(410, "the publisher has withdrawn this manuscript", code: "withdrawn")
   }
 
@@ -82,7 +82,7 @@ pub fn Viewer.own_loan(self, state: State, id: Str) -> Loan? {
   @open(try state.loans.get((@prize(), id, @member)))
 }
 
-// The only way to a book's text.
+// A judge's only way to a book's text.
 pub fn Viewer.own_copy(self, state: State, id: Str) -> List<u8> {
   claim if succeeds { @role is :judge }
   claim if succeeds { state.saved_manuscript(@prize(), id)?.is_withdrawn == false }
@@ -97,6 +97,12 @@ pub fn Viewer.own_copy(self, state: State, id: Str) -> List<u8> {
     else fail error.conflict("first accept that your copy is traceable", code: "not_borrowed")
 
   @template(state, id).assemble(loan.combination)
+}
+
+// A publisher's only way to a book's text.
+pub fn Viewer.text_to_correct(self, state: State, id: Str) -> Frozen<Template> {
+  _ = @manuscript(state, id, :correct)
+  @template(state, id)
 }
 
 // Covers every copy that the prize has ever issued, including those of withdrawn books and of

@@ -28,7 +28,7 @@ claim never uses private_rows.read_as except [
   state.State.rules,
 ]
 
-// A text or a loan is only opened for the four replies that secrets.stet covers, or to check a
+// A text or a loan is only opened for the five replies that secrets.stet covers, or to check a
 // change. The other two functions, and the index, only open a manuscript's row, which holds no
 // secret.
 claim never uses private_rows.Private.read except [
@@ -36,6 +36,8 @@ claim never uses private_rows.Private.read except [
   copies.copy_for,
   leaks.report_for,
   leaks.examination_for,
+  manuscripts.draft_for,
+  manuscripts.save_draft,
   access.Viewer.read_manuscript,
   access.manuscript_to_withdraw,
   state.State.rules,

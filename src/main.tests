@@ -5,9 +5,10 @@ import server/access_test { Customer }
 import server/request_search
 import server/scenarios {
   Reply, TestClient, anonymous, as_user, checkpoint, count_writes_containing, kill, main_host,
-  power_loss, start,
+  power_loss, start, wait,
 }
 import server/two_worlds
+import ./combinations { Combination }
 import ./samples
 import ./templates { Spot }
 
@@ -537,6 +538,7 @@ test "a dismissed publisher can withdraw their own book, and do nothing else" wi
       jury.examine_as(pia, leak),
       first.borrow(pia),
       first.download(pia),
+      first.correct_as(pia, "ferry", "boat"),
       fog.withdraw_as(pia),
     ] {
       expect refusal.status() == 404 and refusal.body == unknown.body
@@ -815,10 +817,171 @@ test "an examination shows nothing of another prize, and ignores a short mark" w
   })
 }
 
+fn Book.correct_as(self, member: TestClient, find: Str, replace: Str) -> Reply {
+  member.post("{@path}/correct", json.object().put("find", find).put("replace", replace).finish())
+}
+
+// The reply's status, and the code of a refusal.
+fn Book.correct(self, find: Str, replace: Str) -> Text {
+  reply = @correct_as(@publisher, find, replace)
+  if reply.status() == 204 { "204" } else { "{reply.status()} {reply.text_at("error")}" }
+}
+
+// With its line breaks where README has them.
+const exact_salt = salt.replace("wall,\n", "wall, ")
+
+fn upload_salt(marked: Str = exact_salt) -> Book {
+  jury = start_prize("sam")
+  pia = jury.add("pia", "publisher")
+  jury.book_from(pia, jury.upload(pia, marked, "Salt"))
+}
+
+// Whether the text is exactly one of the book's 256 copies.
+fn is_copy_of(text: Str, marked: Str) -> Bool {
+  book = samples.template(marked)
+  any n in 0..256 {
+    book.assemble(Combination { patterns: [u8(n)] }) == text.bytes
+  }
+}
+
+test "typos are corrected in place, and judges and traces get the corrected text" with scenarios {
+  with_server(() => {
+    jury = start_prize("sam")
+    pia = jury.add("pia", "publisher")
+    upload = jury.upload(pia, exact_salt.replace("ferry", "fery").replace("boats", "baots"), "Salt")
+    book = jury.book_from(pia, upload)
+    wait(1h)
+    expect book.correct("fery", "ferry") == "204" and book.correct("baots", "boats") == "204"
+    power_loss()
+    start([])
+
+    expect pia.get("{jury.path}/manuscripts").json_at("manuscripts") == "[{upload.body}]"
+    for name in ["ann", "bo"] {
+      expect is_copy_of(book.text_for(book.add_reader(name)), exact_salt)
+    }
+
+    expect book.outcome("painted boats") == "inconclusive: ann bo"
+    expect book.outcome("painted baots") == "no_match: "
+  })
+}
+
+test "a correction may remove words, and an examination's marks follow it" with scenarios {
+  with_server(() => {
+    book = upload_salt()
+    expect book.correct("patched, ", "") == "204"
+    text = book.text_for(book.add_reader("ann"))
+    expect text.contains("among tarred") or text.contains("amongst tarred")
+
+    reply = book.jury.examine("the tarred, and painted boats.")
+    expect reply.int_at("evidence.size") == 1
+    expect reply.text_at("evidence.0.text") == " tarred, and painted boa"
+  })
+}
+
+test "a correction has to name just one place in the fixed text" with scenarios {
+  with_server(() => {
+    book = upload_salt()
+    for find in ["grey", "Ferry", "a grey dawn", "a gray dawn", "of a  dawn"] {
+      expect book.correct(find, "x") == "409 text_not_found"
+    }
+
+    expect book.correct("ed", "x") == "409 text_repeated"
+    expect book.correct_as(book.publisher, "", "x").status() == 400
+    expect book.publisher.post("{book.path}/correct", `{"find":"ferry"}`).status() == 400
+    expect is_copy_of(book.text_for(book.add_reader("ann")), exact_salt)
+  })
+}
+
+test "places that overlap are several, and a correction isn't made twice" with scenarios {
+  with_server(() => {
+    book = upload_salt(exact_salt + "..")
+    expect book.correct("..", ".") == "409 text_repeated"
+    expect book.correct("...", ".") == "204"
+    expect book.correct("...", ".") == "409 text_not_found"
+  })
+}
+
+test "a corrected book has to pass an upload's checks" with scenarios {
+  with_server(() => {
+    book = upload_salt()
+    unclear = book.correct_as(book.publisher, " the ", "")
+    expect unclear.status() == 400 and unclear.text_at("error") == "unclear_spot"
+    expect unclear.text_at("field") == "spots[1].variants"
+    expect book.correct("ferry", "x".repeat(4 << 20)) == "413 too_large"
+    expect is_copy_of(book.text_for(book.add_reader("ann")), exact_salt)
+  })
+}
+
+test "only its own publisher corrects a book, while they're seated and it's on offer"
+    with scenarios {
+  with_server(() => {
+    book = upload_salt()
+    Book { jury, publisher, .. } = book
+    for member in [jury.add("ann", "judge"), jury.secretary] {
+      expect book.correct_as(member, "ferry", "boat").status() == 403
+    }
+
+    outsiders = [jury.add("quin", "publisher"), sign_up("eve")]
+    for member in outsiders {
+      expect book.correct_as(member, "ferry", "boat").status() == 404
+    }
+
+    jury.dismiss("pia")
+    expect book.correct_as(publisher, "ferry", "boat").status() == 404
+    expect jury.appoint("pia", "publisher").status() == 201
+    expect book.correct("ferry", "boat") == "204"
+
+    expect book.withdraw_as(publisher).status() == 204
+    expect book.correct("dawn", "dusk") == "410 withdrawn"
+    for member in outsiders {
+      expect book.correct_as(member, "dawn", "dusk").status() == 404
+    }
+  })
+}
+
+test "a borrowed book isn't corrected, so its copy stays the same and is still traced"
+    with scenarios {
+  with_server(() => {
+    book = upload_salt()
+    ann = book.add_reader("ann")
+    expect book.correct("ferry", "boat") == "409 already_borrowed"
+    leak = book.text_for(ann)
+    expect is_copy_of(leak, exact_salt)
+
+    // Nothing else would change her copy, so it's answered as for any other book.
+    expect book.correct("ferry", "ferry") == "204"
+    expect book.correct("fery", "ferry") == "409 text_not_found"
+    expect book.correct(" the ", "") == "400 unclear_spot"
+    expect book.text_for(ann) == leak
+
+    book.jury.dismiss("ann")
+    expect book.correct("ferry", "boat") == "409 already_borrowed"
+    expect book.outcome(leak) == "identified: ann"
+  })
+}
+
+test "a correction leaves another edition alone, and isn't stopped by its loans" with scenarios {
+  with_server(() => {
+    first = upload_salt()
+    second = first.jury.book_from(first.publisher, first.jury.upload(first.publisher, exact_salt))
+    ann = first.add_reader("ann")
+    expect second.correct("ferry", "boat") == "204" and second.borrow(ann).status() == 201
+    expect is_copy_of(first.text_for(ann), exact_salt)
+    expect is_copy_of(second.text_for(ann), exact_salt.replace("ferry", "boat"))
+  })
+}
+
 // two_worlds can't make up this request by itself.
 fn Jury.try_to_dismiss(self, outsiders: [TestClient], name: Str) {
   seat = @seat_path(name)
   for outsider in outsiders { expect outsider.delete(seat).status() == 403 }
+}
+
+// Nor this one.
+fn Book.try_to_correct(self, outsiders: [TestClient]) {
+  for outsider in outsiders {
+    for find in ["a", "b", "bb", " "] { _ = @correct_as(outsider, find, "x") }
+  }
 }
 
 // two_worlds tries every three words of a scene as a trace's inputs, so these books have very few.
@@ -840,6 +1003,7 @@ test "neither a judge nor the publisher can tell another judge's combination" wi
     )
 
     jury.try_to_dismiss([ann, pia], "bo")
+    book.try_to_correct([ann, pia])
   })
 }
 
@@ -856,7 +1020,9 @@ test "nobody without a copy can tell a book's variants" with scenarios {
       () => jury.upload(pia, "[bb|a] ".repeat(9)),
     )
 
-    expect jury.book_from(pia, upload).borrow(ann).status() == 201
+    book = jury.book_from(pia, upload)
+    book.try_to_correct(outsiders)
+    expect book.borrow(ann).status() == 201
     jury.try_to_dismiss(outsiders, "ann")
   })
 }
@@ -889,6 +1055,7 @@ test "a judge is sent one variant of each spot, and never the other" with scenar
 fn set_up_customer(name: Str) -> Customer {
   book = lend_book(name)
   Book { jury, publisher, .. } = book
+  expect book.correct("island", "island of {name}") == "204"
   (judge, spare) = (book.add_reader("{name}_judge"), book.add_reader("{name}_spare"))
   _ = (book.investigate("By {name}."), jury.trace_as(jury.secretary, "By {name}."))
   _ = jury.examine(book.text_for(judge))
@@ -900,8 +1067,9 @@ fn set_up_customer(name: Str) -> Customer {
     refused: [
       (jury.secretary, "POST {books}"),
       (jury.secretary, "{books}/:id/copy"),
+      (jury.secretary, "{books}/:id/correct"),
       (jury.secretary, "{books}/:id/withdraw"),
-      (publisher, "/prizes/:prize/* except {books} {books}/:id/withdraw"),
+      (publisher, "/prizes/:prize/* except {books} {books}/:id/correct {books}/:id/withdraw"),
       (judge, "/prizes/:prize/* except {books} {books}/:id/copy"),
       (judge, "POST {books}"),
     ],

@@ -3,11 +3,13 @@ import error
 import json { Json }
 import server/http { Created, Reply, Request, Response, SignedIn }
 import server/private_rows { Private }
+import server/saved_state { Tx }
 import server/verbs { Verbs }
 import ./access
 import ./copies { tracing_notice }
+import ./correcting { Correction }
 import ./paging { PageQuery }
-import ./state { database, Manuscript, SpotCount, Title }
+import ./state { database, Manuscript, SpotCount, State, Title }
 import ./templates { Spot, Template }
 
 const max_text_bytes = 4 << 20
@@ -16,7 +18,11 @@ const max_text_bytes = 4 << 20
 pub const book_sized = http.Options { max_body: 4 * max_text_bytes, cpu: 1s }
 
 pub fn add_routes(edit router: http.Router<Text>) {
-  router.with(book_sized, group => group.write("POST /prizes/:prize/manuscripts", upload))
+  router.with(book_sized, group => {
+    group.write("POST /prizes/:prize/manuscripts", upload)
+    group.write("POST /prizes/:prize/manuscripts/:id/correct", correct)
+  })
+
   router.read("GET /prizes/:prize/manuscripts", list)
   router.write("POST /prizes/:prize/manuscripts/:id/withdraw", withdraw)
 }
@@ -92,6 +98,68 @@ fn list(caller: SignedIn<Text>, request: Request, prize: Str, query: PageQuery) 
 
     ManuscriptPage { notice: tracing_notice, manuscripts: page.items, next: page.next }
   })
+}
+
+fn correct(
+  caller: SignedIn<Text>,
+  request: Request,
+  prize: Str,
+  id: Str,
+  correction: Correction,
+) -> Response {
+  loop {
+    draft = database.read(
+      request,
+      state => draft_for(state, caller.id, prize, id, correction),
+    ) catch e {
+      // This may be a repeat of a correction that was made, which only a write can tell.
+      return database.write(request, caller, (_, _) => fail e)
+    }
+
+    response = database.write(request, caller, (state, tx) => {
+      if save_draft(edit state, tx, prize, id, draft) { return http.empty(204) }
+      tx.rollback()  // so that this request may write again
+      http.empty(outdated)
+    })
+
+    if response.status != outdated { return response }
+  }
+}
+
+// The status of a try that another correction overtook. It's never sent.
+const outdated: u16 = 412
+
+// Like an upload, a correction is checked before the change that saves it.
+pub type Draft { original: Frozen<Template>, corrected: CheckedText }
+
+pub fn draft_for(state: State, member: Str, prize: Str, id: Str, correction: Correction) -> Draft {
+  original = access.viewer_for(state, member, prize).text_to_correct(state, id)
+  corrected = correction.apply(original) catch mismatch {
+    fail match mismatch {
+      :not_found => error.conflict("the fixed text doesn't have that", code: "text_not_found")
+      :repeated => error.conflict("the fixed text has that more than once", code: "text_repeated")
+    }
+  }
+
+  Draft { original, corrected: check_text(corrected) }
+}
+
+// Returns false if the book's text has changed since the draft was made.
+pub fn save_draft(edit state: State, tx: Tx, prize: Str, id: Str, draft: Draft) -> Bool {
+  text = access.viewer_for(state, tx.user_id, prize).text_to_correct(state, id)
+  if text != draft.original { return false }
+  if text == draft.corrected.template { return true }
+
+  // A judge's copy is assembled from this text for each download and each trace.
+  if state.loans.count_under((prize, id)) > 0 {
+    fail error.conflict(
+      "a judge has borrowed this book, and their copy can't change",
+      code: "already_borrowed",
+    )
+  }
+
+  state.templates.put((prize, id), Private(prize, draft.corrected.clear_template()))
+  true
 }
 
 // Ends the judges' access. The text and the loans are kept, since a leak may surface later.

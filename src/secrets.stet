@@ -6,8 +6,10 @@
 import error
 import server/saved_state { Tx }
 import ./copies { Consent, Lent }
+import ./correcting { Correction }
 import ./examining { Examination }
 import ./leaks
+import ./manuscripts { Draft }
 import ./state { State }
 import ./tracing { Excerpt, Report }
 
@@ -132,6 +134,74 @@ fn borrow_outcome(
   consent: Consent,
 ) -> Outcome<Lent> {
   :replied(copies.lend(edit state, tx, prize, id, consent) catch e { return :refused(e) })
+}
+
+// A correction is drafted from the member's own book, and no other text or any loan.
+pub fn drafting_keeps_secrets(
+  state: State,
+  other: State,
+  member: Str,
+  prize: Str,
+  id: Str,
+  correction: Correction,
+) -> ProofOnly<Bool> fails nothing {
+  claim result
+
+  before = draft_outcome(state, member, prize, id, correction)
+  after = draft_outcome(other, member, prize, id, correction)
+  proof_only(
+    not look_alike_to_publisher(state, other, member, prize, id) or identical(before, after)
+  )
+}
+
+fn draft_outcome(
+  state: State,
+  member: Str,
+  prize: Str,
+  id: Str,
+  correction: Correction,
+) -> Outcome<Draft> {
+  :replied(manuscripts.draft_for(state, member, prize, id, correction) catch e {
+    return :refused(e)
+  })
+}
+
+// Saving it also tells the book's publisher whether anyone has borrowed it.
+pub fn correcting_keeps_secrets(
+  edit state: State,
+  edit other: State,
+  tx: Tx,
+  prize: Str,
+  id: Str,
+  draft: Draft,
+) -> ProofOnly<Bool> fails nothing {
+  claim result
+
+  spec are_alike = look_alike_to_publisher(state, other, tx.user_id, prize, id)
+    and if is_its_publisher(state, tx.user_id, prize, id) {
+      (state.loans.count_under((prize, id)) == 0) == (other.loans.count_under((prize, id)) == 0)
+    }
+
+  before = save_outcome(edit state, tx, prize, id, draft)
+  after = save_outcome(edit other, tx, prize, id, draft)
+  proof_only(not are_alike or identical(before, after))
+}
+
+fn save_outcome(edit state: State, tx: Tx, prize: Str, id: Str, draft: Draft) -> Outcome<Bool> {
+  :replied(manuscripts.save_draft(edit state, tx, prize, id, draft) catch e { return :refused(e) })
+}
+
+// Every secret may be different, except for this book's text if the member is its publisher.
+spec fn look_alike_to_publisher(a: State, b: State, member: Str, prize: Str, id: Str) -> Bool {
+  differ_only_in_secrets(a, b)
+    and if is_its_publisher(a, member, prize, id) {
+      identical(a.saved_text(prize, id), b.saved_text(prize, id))
+    }
+}
+
+spec fn is_its_publisher(state: State, member: Str, prize: Str, id: Str) -> Bool {
+  state.seats.row((prize, member))?.role == :publisher
+    and state.saved_manuscript(prize, id)?.publisher == member
 }
 
 // Every text and every loan may be different.
