@@ -5,7 +5,7 @@ import server/access_test { Customer }
 import server/request_search
 import server/scenarios {
   Reply, TestClient, anonymous, as_user, checkpoint, count_writes_containing, kill, main_host,
-  power_loss, start, wait,
+  power_loss, set_disk_fault, start, wait,
 }
 import server/two_worlds
 import ./combinations { Combination }
@@ -960,6 +960,16 @@ test "a borrowed book isn't corrected, so its copy stays the same and is still t
   })
 }
 
+test "a correction that the disk has no room for changes nothing" with scenarios {
+  with_server(() => {
+    book = upload_salt()
+    set_disk_fault(:full)
+    expect book.correct_as(book.publisher, "ferry", "boat").status() == 507
+    set_disk_fault(:ok)
+    expect is_copy_of(book.text_for(book.add_reader("ann")), exact_salt)
+  })
+}
+
 test "a correction leaves another edition alone, and isn't stopped by its loans" with scenarios {
   with_server(() => {
     first = upload_salt()
@@ -968,6 +978,65 @@ test "a correction leaves another edition alone, and isn't stopped by its loans"
     expect second.correct("ferry", "boat") == "204" and second.borrow(ann).status() == 201
     expect is_copy_of(first.text_for(ann), exact_salt)
     expect is_copy_of(second.text_for(ann), exact_salt.replace("ferry", "boat"))
+  })
+}
+
+test "a correction that's repeated under its idempotency key is made once" with scenarios {
+  with_server(() => {
+    book = upload_salt()
+    pia = book.publisher.with_header("idempotency-key", "k")
+    replace = each("boat", "old ferry")
+    for _ in 0..2 {
+      expect book.correct_as(pia, "ferry", replace).status() == 204
+    }
+
+    expect is_copy_of(book.text_for(book.add_reader("ann")), exact_salt.replace("ferry", replace))
+    expect book.correct_as(pia, "ferry", replace).status() == 204
+  })
+}
+
+test "corrections that arrive together are each made once, through any fault" with scenarios {
+  with_server(() => {
+    book = upload_salt()
+    words = ["ferry", "dawn", "bell"]
+    keyed = words.map(word => book.publisher.with_header("idempotency-key", word))
+    _ = simulate(
+      () => tasks.map_index(3, i => book.correct_as(keyed[i], words[i], "big {words[i]}"))
+    )
+
+    var expected = copy exact_salt
+    for i, word in words {
+      expect book.correct_as(keyed[i], word, "big {word}").status() == 204
+      expected = expected.replace(word, "big {word}")
+    }
+
+    expect is_copy_of(book.text_for(book.add_reader("ann")), expected)
+  })
+}
+
+test "of two corrections at once that are only unclear together, one is refused" with scenarios {
+  with_server(() => {
+    book = upload_salt(exact_salt.replace("] the [", "]&+["))
+    outcomes = tasks.map_index(2, i => book.correct(["&", "+"][i], ""))
+    expect outcomes.sorted() == ["204", "400 unclear_spot"]
+  })
+}
+
+test "a correction that races a loan never changes the judge's copy" with scenarios {
+  with_server(() => {
+    book = upload_salt()
+    ann = book.jury.add("ann", "judge")
+    replies = simulate(() => tasks.map_index(2, i => {
+      if i == 0 { return book.correct_as(book.publisher, "ferry", "boat") }
+      _ = book.borrow(ann)
+      book.download(ann)
+    }))
+
+    _ = book.borrow(ann)
+    text = book.text_for(ann)
+    if replies[1].end is :status(200) { expect replies[1].body == text }
+    if replies[0].end is :status(204) { expect text.starts_with("The boat ") }
+    if replies[0].end is :status(409) { expect text.starts_with("The ferry ") }
   })
 }
 

@@ -11,6 +11,7 @@ pub data Made is Json { id: Text }
 data Appointment is Json { name: Text, role: Text }
 pub data Spot { variants: List<Text>, then: Text }
 pub data Upload is Json { title: Text, opening: Text, spots: List<Spot> }
+pub data Correction is Json { find: Text, replace: Text }
 pub data Leak is Json { excerpt: Text }
 pub data Fit { judge: Text }
 pub data Report is Json { verdict: Text, copies_checked: Int, fits: List<Fit> }

@@ -6,12 +6,14 @@ import tasks
 import unix
 import web
 import ./client {
-  appoint, consent, sign_up, start, Examination, Fit, Holder, Leak, Made, Report, Spot, Upload,
+  appoint, consent, sign_up, start, Correction, Examination, Fit, Holder, Leak, Made, Report, Spot,
+  Upload,
 }
 
 const max_text_bytes = 4 << 20
 const max_spots = 50_000
 const max_copies = 128
+const typo_count = 4
 
 fn book_of(byte_count: Size) -> Upload {
   spots = List.filled_by(max_spots, n => Spot {
@@ -40,6 +42,22 @@ fn main() {
     panic("a book that's over the limit wasn't refused")
   }
 
+  // Each is checked against the whole book, and all but one are overtaken by another.
+  correct_path: Url = "/prizes/{prize}/manuscripts/{id}/correct"
+  _ = tasks.map_index(typo_count, n => {
+    correction = Correction { find: "0000{n} was the sea", replace: "0000{n} was the bay" }
+    publisher.post(correct_path, :json(json.encode(correction))).status
+  })
+
+  for replace in ["49999!", "x".repeat(4 * max_text_bytes - 100)] {
+    if not is_refused(413, publisher, correct_path, json.encode(Correction {
+      find: "49999",
+      replace,
+    })) {
+      panic("a correction that takes the book over the limit wasn't refused")
+    }
+  }
+
   copy_path: Url = "/prizes/{prize}/manuscripts/{id}/copy"
   judges = List.filled_by(max_copies + 1, n => appoint(secretary, prize, "judge{n}", "judge"))
   borrowing_began = Clock.monotonic()
@@ -50,6 +68,7 @@ fn main() {
   }
 
   whole = judges[77].get(copy_path)
+  if whole.text().count("was the bay") != typo_count { panic("a correction was lost") }
   _ = exec.stop(server, :kill, 0s)
   server = start()
   if judges[77].get(copy_path).body != whole.body { panic("a restart changed the copy") }
