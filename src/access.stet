@@ -101,6 +101,15 @@ pub fn Viewer.own_copy(self, state: State, id: Str) -> List<u8> {
 
 // A publisher's only way to a book's text.
 pub fn Viewer.text_to_correct(self, state: State, id: Str) -> Frozen<Template> {
+  claim succeeds
+    == (@role is :publisher
+      and state.manuscripts.row((@prize(), id))?.owner == @prize()
+      and state.saved_manuscript(@prize(), id) is some(manuscript)
+      and manuscript.publisher == @member
+      and not manuscript.is_withdrawn)
+
+  claim if succeeds { state.saved_text(@prize(), id) == result }
+
   _ = @manuscript(state, id, :correct)
   @template(state, id)
 }

@@ -100,6 +100,7 @@ fn list(caller: SignedIn<Text>, request: Request, prize: Str, query: PageQuery) 
   })
 }
 
+// If another correction is saved while this one is being checked, it starts again from that text.
 fn correct(
   caller: SignedIn<Text>,
   request: Request,
@@ -107,6 +108,10 @@ fn correct(
   id: Str,
   correction: Correction,
 ) -> Response {
+  claim before draft_for(_, member, in_prize, book, asked) {
+    member == caller.id and in_prize == prize and book == id and asked == correction
+  }
+
   loop {
     draft = database.read(
       request,
@@ -131,8 +136,12 @@ const outdated: u16 = 412
 
 // Like an upload, a correction is checked before the change that saves it.
 pub type Draft { original: Frozen<Template>, corrected: CheckedText }
+  claim @corrected.template.has_variants_of(@original)
 
 pub fn draft_for(state: State, member: Str, prize: Str, id: Str, correction: Correction) -> Draft {
+  claim if succeeds { correction.turns(result.original, result.corrected.template) }
+  claim if succeeds { result.corrected.template.byte_count() <= 4 << 20 }
+
   original = access.viewer_for(state, member, prize).text_to_correct(state, id)
   corrected = correction.apply(original) catch mismatch {
     fail match mismatch {
@@ -146,6 +155,21 @@ pub fn draft_for(state: State, member: Str, prize: Str, id: Str, correction: Cor
 
 // Returns false if the book's text has changed since the draft was made.
 pub fn save_draft(edit state: State, tx: Tx, prize: Str, id: Str, draft: Draft) -> Bool {
+  claim if succeeds and result {
+    (old state).saved_text(prize, id) == draft.original
+      and state.saved_text(prize, id) == draft.corrected.template
+  } else {
+    identical(state, old state)
+  }
+
+  // No other book changes, and nothing else about this one.
+  claim identical(state, State { ..old state, templates: state.templates })
+  claim every key: (Text, Text) {
+    if key.0 != prize or key.1 != id {
+      identical(state.templates.row(key), (old state).templates.row(key))
+    }
+  }
+
   text = access.viewer_for(state, tx.user_id, prize).text_to_correct(state, id)
   if text != draft.original { return false }
   if text == draft.corrected.template { return true }

@@ -177,10 +177,10 @@ pub fn correcting_keeps_secrets(
 ) -> ProofOnly<Bool> fails nothing {
   claim result
 
+  is_borrowed = state.loans.count_under((prize, id)) > 0
+  is_other_borrowed = other.loans.count_under((prize, id)) > 0
   spec are_alike = look_alike_to_publisher(state, other, tx.user_id, prize, id)
-    and if is_its_publisher(state, tx.user_id, prize, id) {
-      (state.loans.count_under((prize, id)) == 0) == (other.loans.count_under((prize, id)) == 0)
-    }
+    and if is_its_publisher(state, tx.user_id, prize, id) { is_borrowed == is_other_borrowed }
 
   before = save_outcome(edit state, tx, prize, id, draft)
   after = save_outcome(edit other, tx, prize, id, draft)

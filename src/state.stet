@@ -150,6 +150,16 @@ spec fn State.nobody_judges_their_own(self) -> Bool {
   }
 }
 
+// Every copy that had been issued still has the same text and the same combination.
+spec fn State.keeps_copies_of(self, before: State) -> Bool {
+  every key: (Text, Text, Text) {
+    if before.saved_loan(key.0, key.1, key.2) is some(loan)
+        and before.saved_text(key.0, key.1) is some(text) {
+      @saved_loan(key.0, key.1, key.2) == loan and @saved_text(key.0, key.1) == text
+    }
+  }
+}
+
 // No two judges are ever sent the same words, however they're spaced.
 pub proof fn saved_copies_read_apart(
   state: State,
@@ -376,6 +386,7 @@ pub State is saved_state.Stored {
 
     if not tx.skips_proof {
       proved require if before.is_valid() { after.is_valid() }
+      proved require after.keeps_copies_of(before)
       proved require if before.is_valid() and before.nobody_judges_their_own() {
         after.nobody_judges_their_own()
       }

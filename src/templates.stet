@@ -161,7 +161,7 @@ spec fn Template.is_clear_at(self, index: Int) -> Bool {
   )
 }
 
-spec fn Template.fixed_text_before(self, index: Int) -> [u8] {
+pub spec fn Template.fixed_text_before(self, index: Int) -> [u8] {
   if @spots.get(index - 1) is some(previous) { previous.then.bytes } else { @opening.bytes }
 }
 
