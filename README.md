@@ -71,6 +71,40 @@ post $sam $prize/trace "$found"    # no_match
 post $sam $prize/examine "$found"  # likely: ann has all 30 clues, and bo about half
 ```
 
+## Correcting a typo
+
+A publisher can correct a book **until a judge borrows it.** After that its text is fixed, since a
+judge's copy never changes, and a leak of it has to stay traceable. Still in the same shell:
+
+```sh
+book=$prize/manuscripts/$(post $pia $prize/manuscripts "$(python3 -c '
+import json
+spots = [{"variants": ["Mist", "Haze"], "then": " fell. "}] * 8
+print(json.dumps({"title": "Fog", "opening": "Fog hid the fery. ", "spots": spots}))')" | field id)
+
+post $pia $book/correct '{"find": "fery", "replace": "ferry"}'  # 204, with no body
+post $pia $book/correct '{"find": "fell", "replace": "rose"}'   # text_repeated
+
+post $ann $book/copy '{"accept_tracing": true}'
+curl -s 127.0.0.1:8080$book/copy --oauth2-bearer $ann --range 0-17; echo  # Fog hid the ferry.
+post $pia $book/correct '{"find": "hid", "replace": "took"}'    # already_borrowed
+```
+
+`find` is sought byte for byte within the opening and within each spot's `then`, and not in a variant
+or across a spot. If there's just one such place, `replace`, which may be empty, goes there. The book
+keeps its id, title and upload time. A refusal changes nothing, and is the first of these that applies:
+
+| Refusal | Why |
+|-|-|
+| 400 | `find` is empty, or either text is missing |
+| 403 `not_allowed` | The caller is a judge or the secretary |
+| 404 | The caller has no seat, or didn't upload such a book |
+| 410 `withdrawn` | The book has been withdrawn |
+| 409 `text_not_found` | There's no such place |
+| 409 `text_repeated` | There are several, even if they overlap. Put more words in `find` |
+| 413 `too_large`, 400 `unclear_spot` | The corrected book doesn't pass an upload's checks (see Limits) |
+| 409 `already_borrowed` | It would change a copy that's been issued. Withdraw the book and upload it again |
+
 ## Routes
 
 | Route | Who | What |
@@ -79,8 +113,9 @@ post $sam $prize/examine "$found"  # likely: ann has all 30 clues, and bo about 
 | `POST`, `GET /prizes` | any member | Starts a prize, given its `name` and any `key` that the server needs, or lists the caller's |
 | `POST`, `GET /prizes/:prize/seats` | secretary | Appoints a `judge` or a `publisher`, or lists them. Anyone who has uploaded to the prize gets 409 `was_publisher` as a judge |
 | `DELETE /prizes/:prize/seats/:id` | secretary | Dismisses one. Their copies stay traceable, and their books stay on offer |
-| `POST /prizes/:prize/manuscripts` | publisher | Uploads a book, which can't be edited afterward |
+| `POST /prizes/:prize/manuscripts` | publisher | Uploads a book |
 | `GET /prizes/:prize/manuscripts` | all three | Lists the books. A publisher sees only their own |
+| `POST …/manuscripts/:id/correct` | its uploader, while a seated publisher | Puts `replace` in place of `find`, until a judge has borrowed the book |
 | `POST …/manuscripts/:id/withdraw` | its uploader, even if dismissed | Ends the judges' access. The book stays traceable |
 | `POST …/manuscripts/:id/copy` | judge | Accepts tracing, and has a copy issued |
 | `GET …/manuscripts/:id/copy` | judge | Downloads that copy, or a byte `Range` of it |
@@ -165,6 +200,11 @@ a check, and the book is saved as it was sent.
 
 A member may start 100 prizes and upload 200 books, and a prize has up to 1,000 seats.
 
+A correction's body may be as large as an upload's, and it doesn't count as one. It checks and saves
+the whole book again, which took 0.1 to 0.4 seconds for the largest. Send one book's corrections one at
+a time, since each starts again if another overtakes it: 30 at once took 8 to 30 seconds for the
+largest, and any that's unfinished after 30 gets 503.
+
 A trace's time grows in proportion to the total size of the prize's books and all their copies, at about
 4 seconds for each GB. A prize with 150 books of 100,000 words, and seven copies of each, took 2 to 3
 seconds, and 5 for a contrived text. The largest book with 128 copies took 2 to 4. A trace is stopped
@@ -181,10 +221,13 @@ Devanagari. The largest book with 128 copies took 4 to 8. The copies are searche
 **Proved,** for calls that return, and trusting the server library's store, accounts and sign-in:
 
 *What's saved,* by every route, including any that's added later:
-- A saved text or an issued copy is never changed or removed.
+- An issued copy is never changed or removed, and nor is the text that it's assembled from.
+- No text is removed, and its variants never change. Its fixed text is only changed by the member who
+  uploaded it, while they're a seated publisher and it's neither withdrawn nor borrowed, and that
+  leaves no unclear spot.
 - A manuscript is saved only by one of the prize's publishers, in their own name, along with a text
-  that has as many spots as it says and no unclear spot. No text is saved otherwise. The only later
-  change is its withdrawal, by the member who uploaded it.
+  that has as many spots as it says and no unclear spot. No text is added otherwise. Besides a
+  correction, the only later change is its withdrawal, by the member who uploaded it.
 - Nobody is made a judge of a prize to which they've uploaded a book, so nobody has a copy of their
   own book. That goes by their account, and a person could sign up for another.
 - A copy is only issued to a judge of the prize who asks for it, of a book that isn't withdrawn. It
@@ -198,6 +241,13 @@ Those about all the saved rows together are proved from an empty store onward. N
 rows that an earlier version saved, so an older book may have a spot whose variants differ only in
 their kind of space. A trace treats those as the same. And a former publisher who was already a judge
 keeps that seat, and can borrow their own book.
+
+*A correction:*
+- It finds no place, one or several just as described above. With one, the corrected text has
+  `replace` there and no other change, and is only accepted within 4 MiB.
+- It's only saved over the very text that it was made from, so none undoes another. Saving it changes
+  no other book and no other table, and a refusal changes nothing. That the route saves the text that
+  it made, and starts again when it's overtaken, is only tested.
 
 *A download:*
 - It's only assembled for one of the prize's judges, while the book isn't withdrawn, and is the saved
@@ -226,15 +276,17 @@ keeps that seat, and can borrow their own book.
 - Each clue that it quotes is a piece of the loosely read excerpt. That reading is only tested.
 
 *The secrets* (src/secrets.stet), which are the variants and the other judges' combinations:
-- Only borrowing, downloading, tracing and examining open a text or a combination, besides the stored
-  rules.
-- For anyone but the secretary, what those four answer, including each refusal, depends on the
+- Only borrowing, downloading, tracing, examining and correcting open a text or a combination, besides
+  the stored rules.
+- For anyone but the secretary, what the first four answer, including each refusal, depends on the
   secrets only through the text of the caller's own copy.
+- A correction depends on them only for the book's own publisher, and then only through that book's
+  text and whether anyone has borrowed it.
 - That says nothing of timing or panics. A judge can also work out from their own copy that others
   differ from it, and judges who compare copies learn the variants where they differ.
 
-The download, trace and examine routes are proved to pass on their own caller, book and excerpt. The
-proofs stop at the value that a handler gets back.
+The download, trace, examine and correct routes are proved to pass on their own caller, book, and
+excerpt or correction. The proofs stop at the value that a handler gets back.
 
 **Checked on every change,** which is otherwise not saved: that whoever started a prize stays its one
 secretary, that only the secretary changes seats, and the quotas.
@@ -247,12 +299,12 @@ secretary, that only the secretary changes seats, and the quotas.
   mean the text as it was sent.
 - An examination's marks, clues, counts and their order, against a plain version of the rules.
 - That starting a prize needs `PRIZE_KEY` once it's set, and that it isn't saved, logged or sent back.
-- That a fair upload, loan or download is accepted, and that each stored rule refuses a bad change.
+- That a fair upload, correction, loan or download is accepted, and that each stored rule refuses a bad change.
 - The HTTP around it all: that the upload is what's saved, that the lists are for their own caller,
   that each route sends what it's given, ranges, the notice, and keeping prizes and rival publishers
   apart.
 - That the whole server, headers included, sends a judge and the publisher the same whatever another
   judge's combination is, and sends those with no copy the same whatever the variants are.
 - Crashes, disk faults, a withdrawal on a full disk, judges who borrow at the same moment and how long
-  that takes, and the largest book.
+  that takes, corrections that race each other or a loan, and the largest book.
 - How long a whole prize takes to trace or examine, by slow/prizes.stet, which the gate doesn't run.
