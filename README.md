@@ -154,8 +154,8 @@ covers. The secretary is trusted, since they choose the judges.
 
 Apart from spacing, matching is exact. An upload is checked against the commonest changes that pasting
 makes (see Limits), but other edits can still mislead a trace, such as correcting spelling, changing
-dashes or removing accents. So can any edit that turns one variant into the other in a book that was
-saved before that check.
+dashes or removing accents. So can pasting itself, if it makes one edition read like another, and any
+edit that turns one variant into the other in a book that was saved before that check.
 
 ## Reading an examination
 
@@ -218,75 +218,76 @@ Devanagari. The largest book with 128 copies took 4 to 8. The copies are searche
 
 ## What's proved, and what isn't
 
-**Proved,** for calls that return, and trusting the server library's store, accounts and sign-in:
+**Proved,** trusting the server library's store, accounts and sign-in. The proofs say that an answer
+is right, but not that one arrives: a request can still run out of time or memory.
 
 *What's saved,* by every route, including any that's added later:
 - An issued copy is never changed or removed, and nor is the text that it's assembled from.
-- No text is removed, and its variants never change. Its fixed text is only changed by the member who
-  uploaded it, while they're a seated publisher and it's neither withdrawn nor borrowed, and that
-  leaves no unclear spot.
-- A manuscript is saved only by one of the prize's publishers, in their own name, along with a text
-  that has as many spots as it says and no unclear spot. No text is added otherwise. Besides a
-  correction, the only later change is its withdrawal, by the member who uploaded it.
+- Only a prize's publishers upload to it, each in their own name.
+- A book is never removed, and its title and variants never change. Only its uploader withdraws it.
+- Only its uploader corrects it, while they're a seated publisher and it's neither withdrawn nor
+  borrowed.
+- No book is uploaded or corrected with a spot whose two readings differ only in spacing. The further
+  check for pasting is only tested.
 - Nobody is made a judge of a prize to which they've uploaded a book, so nobody has a copy of their
   own book. That goes by their account, and a person could sign up for another.
-- A copy is only issued to a judge of the prize who asks for it, of a book that isn't withdrawn. It
-  has that book's length, and the name of that judge's account. No route calls the library's
-  functions that rename or remove an account.
-- Any two saved combinations for a book differ at two or more spots of every full group of eight,
-  and their copies read differently, however they're spaced.
-- A draw always finds room while a book has fewer than 128 copies.
+- A copy is only issued to a judge of the prize, at their own request, and not of a withdrawn book.
+  That they have to accept tracing first is only tested.
+- A copy is saved with its judge's name, and no account is ever renamed or removed.
+- Any two copies of a book differ at two or more spots of every full group of eight, and read
+  differently however they're spaced. There's always room for 128 such copies.
 
-Those about all the saved rows together are proved from an empty store onward. Nothing rereads the
-rows that an earlier version saved, so an older book may have a spot whose variants differ only in
-their kind of space. A trace treats those as the same. And a former publisher who was already a judge
-keeps that seat, and can borrow their own book.
+Data that an earlier version saved isn't checked again. So an older book may have a spot whose variants
+differ only in their kind of space, which a trace can't tell apart. And a former publisher who was
+already a judge keeps that seat, and can borrow their own book.
 
 *A correction:*
-- It finds no place, one or several just as described above. With one, the corrected text has
-  `replace` there and no other change, and is only accepted within 4 MiB.
-- It's only saved over the very text that it was made from, so none undoes another. Saving it changes
-  no other book and no other table, and a refusal changes nothing. That the route saves the text that
-  it made, and starts again when it's overtaken, is only tested.
+- It's only made if `find` is in just one place in the fixed text, and the result is within 4 MiB. The
+  result has `replace` there, and no other change.
+- It's only saved over the very text that it was made from, so none undoes another.
+- Saving it changes nothing but that book's text, and a refusal changes nothing.
 
 *A download:*
-- It's only assembled for one of the prize's judges, while the book isn't withdrawn, and is the saved
-  fixed text with the variant that their own combination picks at each spot. So it's the same each
-  time, and copies differ only at those spots.
+- Only one of the prize's judges gets one, and only while the book isn't withdrawn.
+- It's the book's fixed text, with that judge's own variant at each spot. So it's the same each time,
+  and copies differ only at those spots.
 
 *A trace:*
-- Only the prize's secretary is given one. It searches each of the prize's books, and no others, in
-  every copy that was ever issued. It lists exactly those that fit, book by book, each with its
-  book's id and title.
-- With several it's always inconclusive, and it's no match only with none. With one it's identified,
-  unless that's its book's only copy and the excerpt also fits with the other variant at every spot.
-- If an excerpt is a piece of a copy, that copy is listed, and no other is singled out. Words that
-  any copy of a book would have never identify a copy of it.
+- Only the prize's secretary gets one. It searches every copy that the prize has ever issued, and no
+  others.
+- It lists exactly the copies that fit, each with its judge and book, and its verdict follows the table
+  in "Reading a trace".
+- If an excerpt is word for word from one of those copies, that copy is listed, and no other is
+  `identified`.
+- Words that any copy of a book would have never make a copy of it `identified`.
 - Each passage is the first place in that copy with the excerpt's words, and its `line`, `spots` and
   `appears_again` are right.
 
 *An examination:*
-- Only the prize's secretary is given one. It's made from the excerpt and the books and copies that a
-  trace searches, and nothing else. Its `trace` is that trace's report.
-- The verdict follows the table, from the numbers in the reply. So no copy is likely while another
-  that's listed is within two clues of it. Finding the clues, counting them for each copy and listing
-  the copies are only tested.
-- If an excerpt is a piece of a copy, that copy is in the trace, and no other is likely. If it fits
-  several, it's inconclusive.
-- Each clue that it quotes is a piece of the loosely read excerpt. That reading is only tested.
+- Only the prize's secretary gets one. It uses just the excerpt and the books and copies that a trace
+  searches, and its `trace` is that trace's report.
+- Its verdict follows the table in "Reading an examination", given the numbers in the reply. So no copy
+  is `likely` while another that's listed is within two clues of it. Finding the clues, counting them
+  for each copy and listing the copies are only tested.
+- If an excerpt is word for word from one of the prize's copies, no other is `likely`. If it fits
+  several, it's `inconclusive`.
+- It only quotes from the loosely read excerpt. Reading loosely is only tested.
 
-*The secrets* (src/secrets.stet), which are the variants and the other judges' combinations:
-- Only borrowing, downloading, tracing, examining and correcting open a text or a combination, besides
-  the stored rules.
-- For anyone but the secretary, what the first four answer, including each refusal, depends on the
-  secrets only through the text of the caller's own copy.
-- A correction depends on them only for the book's own publisher, and then only through that book's
-  text and whether anyone has borrowed it.
+*The secrets* (src/secrets.stet), which are the variants and which of them each other judge has:
+- The only replies that draw on them are to borrowing, downloading, correcting, tracing and examining.
+- Apart from the secretary, all that those replies tell a member of them is the text of their own copy.
+- The one exception is that a correction may tell a book's publisher about that book's text, and
+  whether anyone has borrowed it.
 - That says nothing of timing or panics. A judge can also work out from their own copy that others
   differ from it, and judges who compare copies learn the variants where they differ.
 
-The download, trace, examine and correct routes are proved to pass on their own caller, book, and
-excerpt or correction. The proofs stop at the value that a handler gets back.
+**Where the proofs stop:**
+- **They don't protect an innocent judge from an excerpt that was changed, even just by pasting.** If
+  one edition has curly apostrophes and another straight ones, a pasted leak of the first can be
+  `identified` as another judge's copy of the second. REVIEWS.md has this and other such cases.
+- They cover the functions that work out an answer, and that the download, trace, examine and correct
+  routes ask about their own caller and request. That the answer reaches the caller unaltered is only
+  tested. So is that a correction's route saves the text that it made, and starts again if it's overtaken.
 
 **Checked on every change,** which is otherwise not saved: that whoever started a prize stays its one
 secretary, that only the secretary changes seats, and the quotas.
@@ -295,8 +296,7 @@ secretary, that only the secretary changes seats, and the quotas.
 - That copies typically differ far more than the minimum: at half of the spots for five judges, and
   over a third for 128. That one copy doesn't settle the next.
 - That what the proofs call a space is just Unicode's white space, which is tried on every character.
-- That a spot is refused if pasting would make it unclear. Where the proofs say "unclear", they
-  mean the text as it was sent.
+- That a spot is refused if pasting would make it unclear. Each spot is checked by itself.
 - An examination's marks, clues, counts and their order, against a plain version of the rules.
 - That starting a prize needs `PRIZE_KEY` once it's set, and that it isn't saved, logged or sent back.
 - That a fair upload, correction, loan or download is accepted, and that each stored rule refuses a bad change.
