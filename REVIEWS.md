@@ -57,3 +57,87 @@ Rates are for seven judges and a spot every 50 words.
 8. **A huge prize can't be traced.** With 341 books of 50,000 spots, and 128 copies of each, a trace gets
    507 `over_memory`, though 321 worked. No stated limit rules that out. An examination still works,
    and includes the trace.
+
+## 2027-01-09, a second review, at 6eef024
+
+### What was tried
+All against the built server, and mostly where the first review didn't look.
+- Filling its memory, under `STET_MEMORY` of 512M to 2G, and then restarting it.
+- Its data cut short, damaged, removed, replaced while in use, reached by a link and opened twice. Apart
+  from gap 4 below, it kept everything, refused to start or refused to write.
+- Idempotency keys across members and books, conditional downloads, a publisher's page cursors, and an
+  upload that took 75 seconds to arrive.
+- 200 of a stranger's largest uploads at once and 40 examinations at once, which held up nobody else.
+  512 loans at once were all issued, and distinct.
+- Prizes of 150 books in Japanese, Thai, Tamil and Burmese script, which took at most 3 seconds to trace
+  and 13 to examine. Texts with 1.8 million accents in a row, or that triple in size when composed.
+- README.md's numbers of spots that a leak needs, with 7 to 128 judges. They held for a single upload.
+- Not tried: a disk that's really full. Under a limit on file size, traces and downloads still worked.
+  Loans, a sign-in and a withdrawal got 507 until a restart, but the store's reserve can't help there.
+
+### Bug 1: uploads that nobody borrowed make an innocent judge `likely`, on three spots
+**Input.** Pia uploads README's "Tide", and ann and bo borrow it. Take three days in a row of ann's copy,
+from `we didn’t` to `and `, in which she and bo differ at just one spot, and change that one variant.
+Examine it. Pia then uploads "Tide" twice more with other line breaks, and withdraws both unborrowed.
+One has CR LF for the space before each `day`, and the other for the space before each `like`. Examine
+the same excerpt again.
+
+**Right answer.** `inconclusive` both times, since the leak and the copies are the same. README.md says
+that a leak needs at least 8 spots, or more with several editions, and only warns of "several" changed
+variants. One changed variant is among the cases that examinations were added for.
+
+**What it did.** First `inconclusive`, with 3 clues. Then `likely` bo's, with 9 clues to ann's 6, for all
+7 such passages. `evidence` has each spot three times, as in `didn't like the grey sea on day 03, `, the
+same without its last space, and the same without its first letter.
+
+With seven judges and a spot every 50 words, I changed one variant in leaks of 200 words:
+
+| The prize's uploads of the book, of which only the last was borrowed | An innocent judge was `likely` |
+|-|-|
+| One, or two | 0 of 1,000 |
+| Three: wrapped with CR LF at 72 columns, at 65, and not wrapped | 6 of 1,000 |
+| Three, whose variants take in the word before, the word after, or neither | 43 of 200 |
+
+A rival publisher can also do it with one upload, once a leak is public. Quin's book had a spot for each
+20 characters in a row of such a leak, with `#` as the other variant and no fixed text. Nobody borrowed
+it, but the leak went from `inconclusive` to `likely` an innocent judge's, with 1,087 clues. Eight such
+spots from the remark before a quoted leak turned a right `likely` into `inconclusive`. Withdrawing that
+book didn't undo it, and the reply doesn't say which book a clue came from.
+
+Each answer does follow the ticket of d5f1777, so the owner may have to change what counts as one clue.
+
+### Bug 2: once books have filled its memory, a restart locks everyone out
+**Input.** Run it with `STET_MEMORY=2G` and a `PRIZE_KEY`. One publisher uploads a book of 50,000 spots
+and nearly 4 MiB until it's refused, which was after 164 of their 200. Seven judges have borrowed the
+first. Stop the server with SIGTERM, start it with the same settings, and sign in as anyone.
+
+**Right answer.** 200, as it was just before the restart. NOTES.md says that it's uploads, corrections
+and new loans that stop when memory is full, that withdrawals and dismissals still work, and that copies
+stay traceable. All of those need a sign-in.
+
+**What it did.** Every `POST /login` got 507 `memory`, and still did two minutes later, while `/healthz`
+gave 200. With a token from before, a trace of that prize got 503, though it had worked before the
+restart. Its examination got 503 both before and after. Tokens from before still worked for downloads,
+withdrawals and a small prize's trace. Withdrawing all 164 books and restarting again didn't bring
+sign-in back, and only raising `STET_MEMORY` did.
+
+At 1G it was the same after 78 books, and the upload that didn't fit got 500 `unsure`, where NOTES.md
+says 507. Filling it with books of 2,000 spots ended in a 503, and locked nobody out.
+
+### For the owner to decide
+1. **A passage of the publisher's own text can be blamed on a judge.** With the first variant at every
+   spot, as the published book may have, 78 of 200 passages of 200 words were `identified` as one of
+   seven judges'. At 400 words 8 of 200 were `likely`, and at 600 words 4 were. README.md warns of this.
+2. **Corrections have no quota, and take disk.** With seven books and 26 MB of data, 1,620 corrections
+   of the largest, one at a time over 200 seconds, took the data folder to 7.7 GB. It was still 4.8 GB
+   after an idle minute. So a publisher could fill a small disk, which stops everyone's loans.
+3. **Corrections sent together time out on an ordinary book too.** Of 200 at once to a book of 2,000
+   spots and 600 KB, 67 got 503 after 30 seconds. One at a time, all 200 took 3 seconds. On the largest
+   book 189 got 503, and none of those had changed it. README.md only gives times for the largest.
+4. **A journal that loses its end forgets loans, and only the log says so.** After a kill, I cut 100
+   bytes from its last entries. The server started, and the last judge borrowed again and got different
+   bytes. Of 95 four-spot passages of her first copy, 9 were `identified` as another judge's. Restoring an
+   older backup would presumably do the same, and README.md says nothing of backups.
+5. **A password can't be changed or reset, and a secretary can't be replaced.** So if theirs is lost, the
+   prize's leaks can't be traced once their session ends. If it's stolen, the thief can appoint a second
+   account as a judge, and can't be shut out: logging out ends only the caller's own session.
