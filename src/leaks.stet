@@ -17,6 +17,9 @@ const for_examining = http.Options { ..prize_sized, memory: 1 << 30 }
 
 // They save nothing, but are POSTs because an excerpt may be a whole book, and mustn't be in a URL.
 pub fn add_routes(edit router: http.Router<Text>) {
+  // They all have the same limits, so none stops a trace where an examination would answer.
+  claim before http.Router.with(_, options, _) { options == prize_sized }
+
   router.with(prize_sized, group => {
     group.read("POST /prizes/:prize/trace", investigate)
     group.read("POST /prizes/:prize/manuscripts/:id/trace", investigate_at_book)
