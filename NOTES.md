@@ -59,6 +59,6 @@
   loan counts even if it was never downloaded, or its judge has left.
 - Corrections that arrive together take effect one after another, each on the text that the last left.
 - A request for several ranges at once gets the whole copy.
-- Neither a trace nor an examination is saved.
+- Neither a trace nor an examination is saved. A trace answers wherever an examination does.
 - A book that nobody has borrowed still gives clues, which count against a copy that lacks them.
 - An excerpt of only spaces and zero-width characters is blank. One of only soft hyphens has no clues.

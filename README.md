@@ -210,7 +210,7 @@ A trace's time grows in proportion to the total size of the prize's books and al
 seconds, and 5 for a contrived text. The largest book with 128 copies took 2 to 4. A trace is stopped
 when its caller hangs up, or after 40 minutes. Books are kept in memory, about 10 MB for the largest.
 
-An examination has a trace's limits, and may use 1 GiB of memory. Its time grows in the same way, at
+An examination has a trace's limits, and only the server's memory limits theirs. Its time grows in the same way, at
 about 10 seconds for each GB, and the excerpt counts as one more copy of each book. That prize of 150
 books took 5 to 9 seconds with a whole copy as the excerpt, and 23 when all were editions of one book in
 Devanagari. The largest book with 128 copies took 4 to 8. The copies are searched again for each further

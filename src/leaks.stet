@@ -1,5 +1,6 @@
 // The routes by which a secretary traces or examines a leak.
 import json { Json }
+import system
 import server/http { Request, SignedIn }
 import server/verbs { Verbs }
 import ./access
@@ -10,10 +11,15 @@ import ./tracing { Excerpt, Report }
 
 // A trace's time grows with its prize, so the usual 30 s would make a large one untraceable. The
 // server lets a read compute for 40 times its `cpu`, which can be no higher than this.
-const prize_sized = http.Options { ..book_sized, slow: :finish, cpu: 60s, time_limit: 40m }
-
-// Reading the longest excerpt loosely can take more than the usual memory, and so can its clues.
-const for_examining = http.Options { ..prize_sized, memory: 1 << 30 }
+//
+// Its memory grows with its prize too, so that's only limited by the server's.
+const prize_sized = http.Options {
+  ..book_sized,
+  slow: :finish,
+  cpu: 60s,
+  time_limit: 40m,
+  memory: system.no_limit,
+}
 
 // They save nothing, but are POSTs because an excerpt may be a whole book, and mustn't be in a URL.
 pub fn add_routes(edit router: http.Router<Text>) {
@@ -23,9 +29,8 @@ pub fn add_routes(edit router: http.Router<Text>) {
   router.with(prize_sized, group => {
     group.read("POST /prizes/:prize/trace", investigate)
     group.read("POST /prizes/:prize/manuscripts/:id/trace", investigate_at_book)
+    group.read("POST /prizes/:prize/examine", examine)
   })
-
-  router.with(for_examining, group => group.read("POST /prizes/:prize/examine", examine))
 }
 
 data Leak is Json { excerpt: Excerpt }
