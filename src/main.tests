@@ -1,6 +1,7 @@
 // These tests run the real server on a simulated network, disk and clock.
 import json
 import tasks
+import unicode
 import server/access_test { Customer }
 import server/request_search
 import server/scenarios {
@@ -814,6 +815,63 @@ test "an examination shows nothing of another prize, and ignores a short mark" w
     whole = other.examine(shortened.text_for(ann))
     expect findings(whole) == "inconclusive of 7: ann 7"
     expect whole.text_at("trace.verdict") == "identified"
+  })
+}
+
+// The judges in a report's `fits` or `near`, in its order.
+fn judges_in(report: Reply, list: Str) -> List<Text> {
+  List.filled_by(report.int_at("{list}.size"), i => report.text_at("{list}.{i}.judge"))
+}
+
+fn straighten(text: Str) -> Text { text.replace("’", "'") }
+
+test "a straightened passage lists its copy as near, and names no judge of a straight edition"
+    with scenarios {
+  with_server(() => {
+    jury = start_prize("sam")
+    (sam, pia) = (jury.secretary, jury.add("pia", "publisher"))
+    straight = jury.book_from(pia, jury.upload(pia, straighten(samples.tide), "Tide"))
+    others = ["ann", "bo"].map(name => (name, straight.text_for(straight.add_reader(name))))
+    expect straight.withdraw_as(pia).status() == 204
+    curly = jury.book_from(pia, jury.upload(pia, samples.tide, "Tide"))
+    whole = curly.text_for(curly.add_reader("cy"))
+    just_cy =
+      json.object().put("manuscript", curly.id()).put("title", "Tide").put("judge", "cy").finish()
+
+    for day in 1..32 {
+      leak = "we didn't like the {sea(variant_on(whole, day), day)}"
+      report = jury.trace_as(sam, leak)
+      fitting = others.filter(it => it.1.contains(leak)).map(it => copy it.0)
+      expect report.text_at("verdict")
+        == if fitting.is_empty() { "no_match" } else { "inconclusive" }
+      expect judges_in(report, "fits").sorted() == fitting
+        and report.json_at("near") == "[{just_cy}]"
+      expect straight.investigate(leak).body == report.body
+      expect jury.examine(leak).json_at("trace") == report.body
+    }
+
+    for (leak, verdict, near) in [
+      (copy whole, "identified", copy "[]"),
+      (straighten(whole), "no_match", "[{just_cy}]"),
+      (copy "\u{ad}", "no_match", copy "[]"),
+    ] {
+      report = jury.trace_as(sam, leak)
+      expect report.text_at("verdict") == verdict and report.json_at("near") == near
+    }
+  })
+}
+
+test "a copy whose accents were composed across two spots is never taken for another"
+    with scenarios {
+  set_time_limit(120s)
+  with_server(() => {
+    book = upload_salt("caf" + "[e|\u{e9}][\u{301} x| x] and so on ".repeat(4))
+    for judge in List.filled_by(128, n => book.add_reader("judge{n}")) {
+      report = book.investigate(unicode.nfc(book.text_for(judge)))
+      fits = judges_in(report, "fits")
+      expect report.text_at("verdict") != "identified" or fits == [judge.name]
+      expect (fits + judges_in(report, "near")).has(judge.name)
+    }
   })
 }
 
