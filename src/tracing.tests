@@ -1,4 +1,5 @@
 import codec
+import random
 import unicode
 import ./samples
 
@@ -179,6 +180,49 @@ test "a piece of a copy is traced to just the copies that have its words, howeve
 
   Passage { start, end, .. } = report.fits[0].passage
   expect words_of(texts[0][start..end]) == words_of(excerpt)
+}
+
+// One of the changes that loose reading ignores, or none.
+fn restyle(text: Str, style: Int) -> Text {
+  match style {
+    0 => text.replace("’", "'").replace("“", "\"")
+    1 => text.replace("'", "’").replace("\"", "”")
+    2 => unicode.nfc(text)
+    3 => unicode.nfd(text)
+    4 => text.replace("\u{ad}", "")
+    5 => text.replace("e", "e\u{200b}")
+    6 => text.replace(" ", "\u{a0}\u{ad}\r\n")
+    else => text
+  }
+}
+
+const style_count = 8
+
+const styled = """
+  “Zoe\u{308} didn’t [see|spot] the har\u{ad}[bour|bor], or the caf[e|\u{e9}][\u{301} by| by] it.
+  It's \"[grey|gray] 바[다|닥][\u{11ab} | ]now, and [Zo\u{eb}’s|she's] gone.
+  """
+
+test "words that were only restyled list their copy, and never identify another" (seed: u64) {
+  var rng = random.new(seed)
+  books = List.filled_by(1 + rng.below(3), edition => {
+    loans = List.filled_by(1 + rng.below(3), n => loan("{edition}/{n}", [u8(rng.below(256))]))
+    upload("{edition}", samples.template(restyle(styled, rng.below(style_count))), loans)
+  })
+
+  for book in books {
+    for leaker in book.loans {
+      words =
+        unicode.words(text_of(book.template, leaker.combination.patterns[0])).map(it => copy it)
+      passage = words[rng.below(words.size)..].first_items(1 + rng.below(12)).join(" ")
+      leak = restyle(restyle(passage, rng.below(style_count)), rng.below(style_count))
+      if not leak.chars.any(char => unicode.is_letter(char)) { continue }
+
+      report = investigate(books, Excerpt(leak))
+      expect report.verdict is not :identified or report.fits[0].judge == leaker.judge_name
+      expect json.encode(report).contains("\"judge\":\"{leaker.judge_name}\"")
+    }
+  }
 }
 
 test "a passage is placed by the bytes and lines of the copy as it was downloaded" {
