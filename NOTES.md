@@ -34,6 +34,8 @@
     excerpt.
 16. A correction changes only the words that it names, and never a variant or another book.
 17. A refused correction changes nothing.
+18. A passage of whole words from a judge's copy, changed only in ways that loose reading ignores,
+    always has that copy listed in `fits` or `near`, and never has another `identified`.
 
 ## Other rules
 - Anyone may sign up. A secretary appoints members by name, without asking them.
@@ -62,3 +64,4 @@
 - Neither a trace nor an examination is saved. A trace answers wherever an examination does.
 - A book that nobody has borrowed still gives clues, which count against a copy that lacks them.
 - An excerpt of only spaces and zero-width characters is blank. One of only soft hyphens has no clues.
+- A `near` copy doesn't change an examination's verdict, which only goes by the trace's `fits`.

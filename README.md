@@ -140,11 +140,17 @@ the `line` that it starts on (counting line feeds), how many `spots` are wholly 
 whether it `appears_again`, even overlapping itself. A spot at either edge counts even if the
 excerpt wouldn't tell its variants apart, as when it ends at "toward" and the other is "towards".
 
+`near` has each copy that doesn't fit, but contains the excerpt when both are read *loosely*: tidied as
+in the upload's check for pasting (see Limits), and with each run of white space as one space. So it has
+the copy that a leak came from, if a website straightened its quotes. Each has its `manuscript`, `title`
+and `judge`, and they go by id and then name. Space at the excerpt's ends is ignored, and an excerpt
+that reads as nothing has no near copies.
+
 | `verdict` | Meaning |
 |-|-|
-| `identified` | Just one of the `copies_checked` fits |
-| `inconclusive` | Several fit, even if they're one judge's, and all are listed. Or the one fit is its book's only copy, and the excerpt would also fit that book with the other variant at every spot |
-| `no_match` | None fits. If the leak was retyped or cut, examine it |
+| `identified` | Just one of the `copies_checked` fits, and none is near |
+| `inconclusive` | Several fit, even if they're one judge's, and all are listed. Or one fits and another is near. Or the one fit is its book's only copy, and the excerpt would also fit that book with the other variant at every spot |
+| `no_match` | None fits, though some may be near. If the leak was retyped or cut, examine it |
 
 An unedited excerpt that covers 15 spots normally tells one book's copies apart, unless the book
 repeats the passage. Each upload draws its own combinations, so telling editions apart may take more.
@@ -152,10 +158,8 @@ A fit is evidence about a copy, and not proof of who leaked it: an excerpt whose
 or mixed from several copies, may fit another copy by chance. That's less likely the more `spots` it
 covers. The secretary is trusted, since they choose the judges.
 
-Apart from spacing, matching is exact. An upload is checked against the commonest changes that pasting
-makes (see Limits), but other edits can still mislead a trace, such as correcting spelling, changing
-dashes or removing accents. So can pasting itself, if it makes one edition read like another, and any
-edit that turns one variant into the other in a book that was saved before that check.
+Apart from spacing, a fit is exact, and `near` only allows for the commonest changes that pasting makes.
+Other edits can still mislead a trace, such as correcting spelling, changing dashes or removing accents.
 
 ## Reading an examination
 
@@ -164,8 +168,7 @@ may have been retyped, cut, quoted or altered, and any leak before you accuse so
 you found it, but examine passages from different books separately, since each book's clues count
 against the other's copies.
 
-Texts are read *loosely*: tidied as in the upload's check for pasting (see Limits), and with each run
-of white space as one space. Case matters. Each variant of each spot has a *mark*, which is the variant
+Texts are read loosely, as for a trace's `near`. Case matters. Each variant of each spot has a *mark*, which is the variant
 with up to 16 characters of fixed text on each side. One that reads as under 16 characters is ignored.
 A *clue* is a mark, from any of the prize's books, that's in the excerpt, and equal marks are one clue.
 A copy has a clue if it contains it anywhere. So a typo only costs the marks that it falls in.
@@ -179,7 +182,7 @@ A copy has a clue if it contains it anywhere. So a typo only costs the marks tha
 
 | `verdict` | Meaning |
 |-|-|
-| `likely` | The first of `copies` has at least 8 clues, has 3 more than any other copy, and lacks at most a tenth of them. And the trace lists no other copy |
+| `likely` | The first of `copies` has at least 8 clues, has 3 more than any other copy, and lacks at most a tenth of them. And no other copy fits |
 | `inconclusive` | Some copy has a clue or fits, but that isn't enough |
 | `no_match` | No copy has a clue, and none fits |
 
@@ -282,9 +285,8 @@ already a judge keeps that seat, and can borrow their own book.
   differ from it, and judges who compare copies learn the variants where they differ.
 
 **Where the proofs stop:**
-- **They don't protect an innocent judge from an excerpt that was changed, even just by pasting.** If
-  one edition has curly apostrophes and another straight ones, a pasted leak of the first can be
-  `identified` as another judge's copy of the second. REVIEWS.md has this and other such cases.
+- **They don't protect an innocent judge from an excerpt that was changed.** That's only tested for the
+  changes that loose reading ignores, and other edits can get the wrong judge `identified`.
 - They cover the functions that work out an answer, and that the download, trace, examine and correct
   routes ask about their own caller and request. That the answer reaches the caller unaltered is only
   tested. So is that a correction's route saves the text that it made, and starts again if it's overtaken.
@@ -297,6 +299,8 @@ secretary, that only the secretary changes seats, and the quotas.
   over a third for 128. That one copy doesn't settle the next.
 - That what the proofs call a space is just Unicode's white space, which is tried on every character.
 - That a spot is refused if pasting would make it unclear. Each spot is checked by itself.
+- That a passage of whole words, changed only in ways that loose reading ignores, has its copy in `fits`
+  or `near`, and no other `identified`. A trace's `near` is also tested against a plain version.
 - An examination's marks, clues, counts and their order, against a plain version of the rules.
 - That starting a prize needs `PRIZE_KEY` once it's set, and that it isn't saved, logged or sent back.
 - That a fair upload, correction, loan or download is accepted, and that each stored rule refuses a bad change.

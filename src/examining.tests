@@ -24,7 +24,11 @@ fn summary(books: [Book], excerpt: Excerpt) -> Text {
 
 fn verdict_for(clues: Size, counts: [Int]) -> Verdict {
   copies = counts.map(has => Holder { manuscript: "1", title: "Tide", judge: "{has}", has })
-  weigh(Report { verdict: :no_match, copies_checked: counts.size, fits: [] }, clues, copies)
+  weigh(
+    Report { verdict: :no_match, copies_checked: counts.size, fits: [], near: [] },
+    clues,
+    copies,
+  )
 }
 
 expect verdict_for(8, [8]) is :likely and verdict_for(7, [7]) is :inconclusive

@@ -1,4 +1,4 @@
-// A book as an examination reads it, which is loosely: its marks, and the text of its copies.
+// A book as it's read loosely: its marks, and the text of its copies.
 import ./combinations { Combination }
 import ./pasting { read_loosely }
 import ./templates { Spot, Template }
@@ -49,4 +49,9 @@ pub fn LooseBook.assemble(self, combination: Combination) -> Text {
   }
 
   pasting.join_loose(chosen)
+}
+
+// Whether the copy contains this loosely read text. None has an empty one.
+pub fn LooseBook.has(self, combination: Combination, text: Str) -> Bool {
+  not text.is_empty() and @assemble(combination).contains(text)
 }

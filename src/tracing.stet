@@ -6,6 +6,8 @@ part proofs/tracing
 
 import json { Json }
 import ./combinations { Combination }
+import ./marks { LooseBook }
+import ./pasting
 import ./spaces { plain }
 import ./spacing
 import ./state { Loan }
@@ -22,8 +24,12 @@ pub data Book { id: Text, title: Text, template: Frozen<Template>, loans: List<L
 
 // `manuscript` is the book's id.
 pub data Fit { manuscript: Text, title: Text, judge: Text, passage: Passage }
+
+// A copy that doesn't fit, but has the excerpt once both are read loosely.
+pub data Near { manuscript: Text, title: Text, judge: Text }
+
 pub type Verdict = no_match | identified | inconclusive
-pub data Report { verdict: Verdict, copies_checked: Int, fits: List<Fit> }
+pub data Report { verdict: Verdict, copies_checked: Int, fits: List<Fit>, near: List<Near> }
 pub Report is Json
 
 // A copy explains an excerpt if it has the same words in a row, however they're spaced.
@@ -103,7 +109,7 @@ pub fn investigate(books: [Book], excerpt: Excerpt) -> Report {
   claim if result.fits.size > 1 { result.verdict is :inconclusive }
   claim every book in books {
     if result.fits.size == 1 and book.fitting(excerpt).size > 0 {
-      (result.verdict is :inconclusive) == book.is_in_doubt(excerpt)
+      (result.verdict is :inconclusive) == (book.is_in_doubt(excerpt) or result.near.size > 0)
     }
   }
 
@@ -136,22 +142,27 @@ pub fn investigate(books: [Book], excerpt: Excerpt) -> Report {
   wanted = spacing.collapse(spaces.make_plain(excerpt).trim())
   if wanted.is_empty() { panic("an excerpt isn't blank") }
   proof excerpt_is_trimmed(excerpt)
-  var report = Report { verdict: :no_match, copies_checked: 0, fits: [] }
+  loose_excerpt = pasting.read_loosely(excerpt)
+  var report = Report { verdict: :no_match, copies_checked: 0, fits: [], near: [] }
   for book in books {
-    Report { verdict, copies_checked, fits } = book.search(excerpt, wanted)
+    Report { verdict, copies_checked, fits, near } =
+      book.search(excerpt, wanted, loose_excerpt.trim())
     if not fits.is_empty() {
       report.verdict = if report.fits.is_empty() { verdict } else { :inconclusive }
     }
 
     report.copies_checked += copies_checked
     report.fits.extend(fits)
+    report.near.extend(near)
   }
 
+  report.near.sort_by(each => (each.manuscript[..], each.judge[..]))
+  if report.verdict is :identified and not report.near.is_empty() { report.verdict = :inconclusive }
   report
 }
 
-// What the report would be if this were the only book.
-fn Book.search(self, excerpt: Str, wanted: [u8]) -> Report {
+// This book's part of the report. Its verdict only goes by its own fits.
+fn Book.search(self, excerpt: Str, wanted: [u8], loosely_wanted: Str) -> Report {
   proved require wanted == spacing.words(excerpt) and is_trimmed(wanted)
 
   spec fitting = @fitting(excerpt)
@@ -162,8 +173,13 @@ fn Book.search(self, excerpt: Str, wanted: [u8]) -> Report {
   claim (result.verdict is :no_match) == result.fits.is_empty()
   claim (result.verdict is :identified) == (result.fits.size == 1 and not @is_in_doubt(excerpt))
 
+  if @loans.is_empty() {
+    return Report { verdict: :no_match, copies_checked: 0, fits: [], near: [] }
+  }
+
   plain_template = @template.with_plain_spaces()
-  var fits = List<Fit>()
+  loose_book = LooseBook(@template)
+  var fits = List<Fit>(), near = List<Near>()
   for done, loan in @loans {
     spec so_far =
       @loans[..done].filter(each => explains(@template.copy_text(each.combination), excerpt))
@@ -173,6 +189,8 @@ fn Book.search(self, excerpt: Str, wanted: [u8]) -> Report {
 
     if locate(@template, plain_template, loan.combination, wanted) is some(passage) {
       fits.push(Fit { manuscript: @id, title: @title, judge: loan.judge_name, passage })
+    } else if loose_book.has(loan.combination, loosely_wanted) {
+      near.push(Near { manuscript: @id, title: @title, judge: loan.judge_name })
     }
   }
 
@@ -184,7 +202,7 @@ fn Book.search(self, excerpt: Str, wanted: [u8]) -> Report {
     else => :inconclusive
   }
 
-  Report { verdict, copies_checked: @loans.size, fits }
+  Report { verdict, copies_checked: @loans.size, fits, near }
 }
 
 fn locate(

@@ -203,26 +203,58 @@ const styled = """
   It's \"[grey|gray] 바[다|닥][\u{11ab} | ]now, and [Zo\u{eb}’s|she's] gone.
   """
 
+// Neither the ids nor the judges' names are in order.
+fn draw_editions(edit rng: random.Rng) -> List<Book> {
+  List.filled_by(1 + rng.below(3), edition => {
+    loans = List.filled_by(1 + rng.below(3), n => loan("{9 - n}/{edition}", [u8(rng.below(256))]))
+    upload("{9 - edition}", samples.template(restyle(styled, rng.below(style_count))), loans)
+  })
+}
+
+fn Book.text_for(self, loan: Loan) -> Text { text_of(@template, loan.combination.patterns[0]) }
+
 test "words that were only restyled list their copy, and never identify another" (seed: u64) {
   var rng = random.new(seed)
-  books = List.filled_by(1 + rng.below(3), edition => {
-    loans = List.filled_by(1 + rng.below(3), n => loan("{edition}/{n}", [u8(rng.below(256))]))
-    upload("{edition}", samples.template(restyle(styled, rng.below(style_count))), loans)
-  })
-
+  books = draw_editions(edit rng)
   for book in books {
     for leaker in book.loans {
-      words =
-        unicode.words(text_of(book.template, leaker.combination.patterns[0])).map(it => copy it)
+      words = unicode.words(book.text_for(leaker)).map(word => copy word)
       passage = words[rng.below(words.size)..].first_items(1 + rng.below(12)).join(" ")
       leak = restyle(restyle(passage, rng.below(style_count)), rng.below(style_count))
       if not leak.chars.any(char => unicode.is_letter(char)) { continue }
 
       report = investigate(books, Excerpt(leak))
       expect report.verdict is not :identified or report.fits[0].judge == leaker.judge_name
-      expect json.encode(report).contains("\"judge\":\"{leaker.judge_name}\"")
+      expect (report.fits.map(it => it.judge) + report.near.map(it => it.judge)).has(
+        leaker.judge_name
+      )
     }
   }
+}
+
+test "the near copies agree with reading every copy loosely, and go by id and name" (seed: u64) {
+  var rng = random.new(seed)
+  books = draw_editions(edit rng)
+  chars = restyle(books[0].text_for(books[0].loans[0]), rng.below(style_count)).char_list()
+  piece = chars[rng.below(chars.size)..].first_items(1 + rng.below(20)).map(char => "{char}")
+  excerpt = Excerpt.of(["", "\u{ad} "][rng.below(2)] + piece.join("") + "\n") else return
+
+  tidied = pasting.tidy(excerpt)
+  var expected = List<Near>()
+  for book in reverse books {
+    for each in reverse book.loans {
+      text = book.text_for(each)
+      if has_words(text, excerpt) or words_of(tidied).is_empty() { continue }
+      if has_words(pasting.tidy(text), tidied) {
+        expected.push(Near { manuscript: book.id, title: book.title, judge: each.judge_name })
+      }
+    }
+  }
+
+  report = investigate(books, excerpt)
+  expect report.near == expected
+  expect (report.verdict is :no_match) == report.fits.is_empty()
+  if not expected.is_empty() { expect report.verdict is not :identified }
 }
 
 test "a passage is placed by the bytes and lines of the copy as it was downloaded" {

@@ -97,6 +97,10 @@ fn main() {
     panic("the longest excerpt wasn't examined")
   }
 
+  if secretary.post_json<Report>(trace_path, accents).verdict != "no_match" {
+    panic("the longest excerpt wasn't traced")
+  }
+
   trace_began = Clock.monotonic()
   common = secretary.post_json<Report>(trace_path, `{"excerpt":"on day 49999"}`)
   time_to_trace = Clock.monotonic() - trace_began
