@@ -875,6 +875,81 @@ test "a copy whose accents were composed across two spots is never taken for ano
   })
 }
 
+fn own_book(clues: Int, has: Int, runner_up: Int) -> Text {
+  json.object().put("clues", clues).put("has", has).put("runner_up", runner_up).finish()
+}
+
+test "uploads with other line breaks don't make three spots enough for a likely copy"
+    with scenarios {
+  with_server(() => {
+    Tide { book, leak, different, .. } = lend_tide()
+    Book { jury, publisher, .. } = book
+    days = List
+        .filled_by(29, day => [day + 1, day + 2, day + 3])
+        .first_where(run => run.count(day => different.has(day)) == 1)
+      else return
+
+    swapped = swap_variants(leak, different)
+    passage =
+      days.map(day => "we didn’t like the {sea(variant_on(swapped, day), day)}, and ").join("")
+    alone = jury.examine(passage)
+    expect findings(alone) == "inconclusive of 3: bo 3, ann 2"
+
+    editions = ["day", "like"].map(word => {
+      jury.book_from(
+        publisher,
+        jury.upload(publisher, samples.tide.replace(" {word}", "\r\n{word}")),
+      )
+    })
+
+    expect jury.examine(passage).body == alone.body
+    expect alone.json_at("own_book") == own_book(3, 3, 2)
+
+    cy = jury.add("cy", "judge")
+    for edition in editions { expect edition.borrow(cy).status() == 201 }
+    reply = jury.examine(passage)
+    expect findings(reply).starts_with("inconclusive of 9: ")
+      and reply.int_at("own_book.clues") == 3
+  })
+}
+
+const remark = "Somebody sent me this last night, and you should read it: "
+
+test "a rival's unborrowed upload takes nothing from a likely copy" with scenarios {
+  with_server(() => {
+    Tide { book, leak, same, .. } = lend_tide()
+    alone = book.jury.examine(remark + leak)
+    expect findings(alone) == "likely of 32: ann 32, bo {same.size}"
+
+    spots = List.filled_by(8, n => "[{remark[n..n + 20]}|#]").join("")
+    expect book.jury.upload(book.jury.add("quin", "publisher"), spots).status() == 201
+    expect book.jury.examine(remark + leak).body == alone.body
+    expect alone.json_at("own_book") == own_book(32, 32, same.size)
+
+    other = start_prize("eve")
+    expect other.upload(other.add("rex", "publisher"), samples.tide).status() == 201
+    reply = other.examine(remark + leak)
+    expect findings(reply) == "no_match of 0: " and reply.json_at("own_book") == own_book(0, 0, 0)
+  })
+}
+
+test "a copy isn't likely on its book's fixed text, though that has another book's marks"
+    with scenarios {
+  with_server(() => {
+    first = upload_salt(samples.tide)
+    Book { jury, publisher, .. } = first
+    _ = first.add_reader("bo")
+    day_16 = samples.tide.bytes.find_bytes("[grey|gray] sea on day 16") else panic("no such day")
+    opening = samples.tide[..day_16].replace("[grey|gray]", "grey")
+    _ = jury.book_from(publisher, jury.upload(publisher, opening + samples.tide[day_16..]))
+      .add_reader("ann")
+
+    reply = jury.examine(opening)
+    expect findings(reply).starts_with("inconclusive of 16: ann 16")
+    expect reply.json_at("own_book") == own_book(0, 0, 0)
+  })
+}
+
 fn Book.correct_as(self, member: TestClient, find: Str, replace: Str) -> Reply {
   member.post("{@path}/correct", json.object().put("find", find).put("replace", replace).finish())
 }
