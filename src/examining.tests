@@ -82,6 +82,46 @@ test "an excerpt that reads as nothing has no clues" {
   expect summary(books, "\u{ad}") == "no_match of 0: "
 }
 
+// The ways in which another upload of "Tide" can have other marks for the same words.
+const layouts: List<(Text, Text)> = [
+  (" day", " day"),
+  (" day", "\r\nday"),
+  (" like", "\r\nlike"),
+  ("the [grey|gray]", "[the grey|the gray]"),
+  ("[grey|gray] sea", "[grey sea|gray sea]"),
+  ("[grey|gray] sea on day 0", "grey sea on day 0"),
+]
+
+// Returns uploads of "Tide", of which some aren't borrowed, and a few days of a copy of the first.
+fn draw_tides(seed: u64) -> (List<Book>, Excerpt) {
+  var rng = random.new(seed)
+  books = List.filled_by(2 + rng.below(4), id => {
+    (from, to) = layouts[rng.below(layouts.size)]
+    loans = List.filled_by(if id == 0 { 2 } else { rng.below(2) }, judge => {
+      loan("judge {judge}", List.filled_by(4, _ => u8(rng.below(256))))
+    })
+
+    upload("{id}", samples.tide.replace(from, to), loans)
+  })
+
+  days = books[0].text_for(books[0].loans[0]).split(',').map(day => copy day)
+  (books, Excerpt(days[rng.below(16)..][..3 + rng.below(14)].join(",")))
+}
+
+test "a copy is only likely if it would be with its book alone in the prize" (seed: u64) {
+  (books, excerpt) = draw_tides(seed)
+  found = examine(books, excerpt)
+  if found.verdict is not :likely { return }
+
+  alone = examine(books.filter(book => book.id == found.copies[0].manuscript), excerpt)
+  expect alone.verdict is :likely and alone.copies[0].judge == found.copies[0].judge
+}
+
+test "a book that nobody has borrowed changes no trace or examination" (seed: u64) {
+  (books, excerpt) = draw_tides(seed)
+  expect examine(books, excerpt) == examine(books.filter(book => book.loans.size > 0), excerpt)
+}
+
 // The rest is a plain version of the ticket's rules. It shares only the tidying and the trace.
 fn plain_loose(text: Str) -> Text {
   padded = unicode.words("<{pasting.tidy(text)}>").join(" ")
