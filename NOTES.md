@@ -36,6 +36,8 @@
 17. A refused correction changes nothing.
 18. A passage of whole words from a judge's copy, changed only in ways that loose reading ignores,
     always has that copy listed in `fits` or `near`, and never has another `identified`.
+19. A copy is only `likely` if it would be with its book alone in the prize, and a book that nobody has
+    borrowed changes no trace or examination.
 
 ## Other rules
 - Anyone may sign up. A secretary appoints members by name, without asking them.
@@ -62,6 +64,5 @@
 - Corrections that arrive together take effect one after another, each on the text that the last left.
 - A request for several ranges at once gets the whole copy.
 - Neither a trace nor an examination is saved. A trace answers wherever an examination does.
-- A book that nobody has borrowed still gives clues, which count against a copy that lacks them.
 - An excerpt of only spaces and zero-width characters is blank. One of only soft hyphens has no clues.
 - A `near` copy doesn't change an examination's verdict, which only goes by the trace's `fits`.

@@ -170,25 +170,31 @@ against the other's copies.
 
 Texts are read loosely, as for a trace's `near`. Case matters. Each variant of each spot has a *mark*, which is the variant
 with up to 16 characters of fixed text on each side. One that reads as under 16 characters is ignored.
-A *clue* is a mark, from any of the prize's books, that's in the excerpt, and equal marks are one clue.
-A copy has a clue if it contains it anywhere. So a typo only costs the marks that it falls in.
+A *clue* is a mark, from any of the prize's books that a judge has borrowed, that's in the excerpt, and
+equal marks are one clue. A copy has a clue if it contains it anywhere. So a typo only costs the marks
+that it falls in.
 
 | Field | What |
 |-|-|
 | `trace` | The report that a trace gives. Every copy that fits is listed there, even if it has no clue |
 | `clues` | How many there are |
 | `copies` | Each copy that has a clue: its `manuscript`, `title`, `judge`, and how many it `has`. Most comes first, and ties go by id and then name |
+| `own_book` | The counts for just the clues that are marks of the first copy's own book: how many `clues`, how many it `has`, and `runner_up`, the most that any other copy in the prize has. All are 0 if `copies` is empty |
 | `evidence` | The first 100 clues in the excerpt. Each has its `text`, and is `held_by` the copies at those positions in `copies`, from 0 |
 
 | `verdict` | Meaning |
 |-|-|
-| `likely` | The first of `copies` has at least 8 clues, has 3 more than any other copy, and lacks at most a tenth of them. And no other copy fits |
+| `likely` | The first of `copies` has at least 8 clues, has 3 more than any other copy, and lacks at most a tenth of them. It passes the same three tests on `own_book`. And no other copy fits |
 | `inconclusive` | Some copy has a clue or fits, but that isn't enough |
 | `no_match` | No copy has a clue, and none fits |
 
 A leak needs at least 8 spots whose marks are intact. With seven judges, 12 in a row are nearly always
 enough, which is about 600 words if there's a spot every 50. With 128 it takes about 20. Allow more for
 several editions, or for a book that repeats itself.
+
+No other upload can make a copy `likely`, and one that nobody has borrowed changes nothing. But **another
+borrowed book can still make an answer `inconclusive`,** since its clues count against a copy that lacks
+them, and its copies may have as many.
 
 **`likely` isn't proof.** It can be wrong if several variants were changed, if copies were mixed, or if
 the leak came from outside the jury, such as from the publisher or another prize.
@@ -302,6 +308,7 @@ secretary, that only the secretary changes seats, and the quotas.
 - That a passage of whole words, changed only in ways that loose reading ignores, has its copy in `fits`
   or `near`, and no other `identified`. A trace's `near` is also tested against a plain version.
 - An examination's marks, clues, counts and their order, against a plain version of the rules.
+- That a `likely` copy would be with its book alone, and that an unborrowed book changes no answer.
 - That starting a prize needs `PRIZE_KEY` once it's set, and that it isn't saved, logged or sent back.
 - That a fair upload, correction, loan or download is accepted, and that each stored rule refuses a bad change.
 - The HTTP around it all: that the upload is what's saved, that the lists are for their own caller,

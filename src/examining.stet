@@ -17,6 +17,10 @@ pub data Holder { manuscript: Text, title: Text, judge: Text, has: Int }
 // `held_by` has positions in the examination's `copies`.
 pub data Evidence { text: Text, held_by: List<Int> }
 
+// The counts for just the clues that are marks of the first copy's own book. `runner_up` is the
+// most that any other copy has.
+pub data OwnBook { clues: Size, has: Int, runner_up: Int }
+
 // `likely` means the first of the copies.
 pub type Verdict = no_match | likely | inconclusive
 
@@ -25,6 +29,7 @@ pub data Examination {
   trace: Report,
   clues: Size,
   copies: List<Holder>,
+  own_book: OwnBook,
   evidence: List<Evidence>,
 }
 
@@ -33,7 +38,8 @@ pub Examination is Json
 pub fn examine(books: [Book], excerpt: Excerpt) -> Examination {
   claim result.trace == tracing.investigate(books, excerpt)
   claim (result.verdict is :no_match) == (result.copies.is_empty() and result.trace.fits.is_empty())
-  claim (result.verdict is :likely) == singles_out_first(result.trace, result.clues, result.copies)
+  claim (result.verdict is :likely)
+    == (singles_out_first(result.trace, result.clues, result.copies) and result.own_book.agrees())
 
   // If a judge leaks part of their copy, they're listed, and no other copy is likely.
   claim every book in books {
@@ -53,14 +59,17 @@ pub fn examine(books: [Book], excerpt: Excerpt) -> Examination {
   claim every clue in result.evidence { pasting.read_loosely(excerpt).contains(clue.text) }
 
   report = tracing.investigate(books, excerpt)
-  clues = find_clues(books, pasting.read_loosely(excerpt))
+  text = pasting.read_loosely(excerpt)
+  clues = find_clues(books, text)
   tallies = rank(tally(books, clues))
   copies = tallies.map(each => each.holder)
+  own_book = count_own_clues(books, text, clues.size, copies)
   Examination {
-    verdict: weigh(report, clues.size, copies),
+    verdict: weigh(report, clues.size, copies, own_book),
     trace: report,
     clues: clues.size,
     copies,
+    own_book,
     evidence: list_evidence(clues, tallies),
   }
 }
@@ -78,13 +87,19 @@ spec fn singles_out_first(report: Report, clues: Int, copies: [Holder]) -> Bool 
     }
 }
 
-// Returns the books' marks that the text contains, by where each first starts, and then shortest
-// first. They're cut from the text itself, so that a reply can't show any more of a book.
+// The same goes for the clues from its own book, so no other upload can make it likely.
+spec fn OwnBook.agrees(self) -> Bool {
+  @has >= 8 and 10 * @has >= 9 * @clues and @runner_up < @has - 2
+}
+
+// Returns the borrowed books' marks that the text contains, by where each first starts, and then
+// shortest first. They're cut from the text itself, so that a reply can't show any more of a book.
 fn find_clues(books: [Book], text: Str) -> List<Needle> {
   claim every clue in result { text.contains(clue) }
 
   var places = Set<(Size, Size)>()
   for book in books {
+    if book.loans.is_empty() { continue }
     needles = marks.of_book(book.template).map(mark => Needle(mark))
     searching.each_batch(needles, searcher => {
       searcher.each_found([text], (_, index, end) => places.add((end - needles[index].size, end)))
@@ -115,6 +130,7 @@ fn tally(books: [Book], clues: [Needle]) -> List<Tally> {
   searching.each_batch(clues, searcher => {
     var done = 0
     for book in books {
+      if book.loans.is_empty() { continue }
       loose_book = LooseBook(book.template)
       for loans in book.loans.chunks(copies_at_once) {
         texts = loans.map(loan => loose_book.assemble(loan.combination))
@@ -137,6 +153,29 @@ fn rank(tallies: [Tally]) -> List<Tally> {
     .sorted_by(each => (-each.holder.has, each.holder.manuscript[..], each.holder.judge[..]))
 }
 
+// `copies` are ranked by all `clue_count` clues.
+fn count_own_clues(books: [Book], text: Str, clue_count: Size, copies: [Holder]) -> OwnBook {
+  first = copies.first() else return OwnBook { clues: 0, has: 0, runner_up: 0 }
+  at = books.find_where(book => book.id == first.manuscript) else panic("a copy has a book")
+  clues = find_clues(books[at..at + 1], text)
+
+  // Most leaks have no other book's clues, and then the copies needn't be searched again.
+  if clues.size == clue_count {
+    return OwnBook { clues: clue_count, has: first.has, runner_up: copies.get(1)?.has else 0 }
+  }
+
+  var own_book = OwnBook { clues: clues.size, has: 0, runner_up: 0 }
+  for Tally { holder, .. } in tally(books, clues) {
+    if holder.manuscript == first.manuscript and holder.judge == first.judge {
+      own_book.has = holder.has
+    } else {
+      own_book.runner_up = max(own_book.runner_up, holder.has)
+    }
+  }
+
+  own_book
+}
+
 fn list_evidence(clues: [Needle], tallies: [Tally]) -> List<Evidence> {
   List.filled_by(min(clues.size, max_evidence), index => Evidence {
     text: clues[index],
@@ -147,9 +186,9 @@ fn list_evidence(clues: [Needle], tallies: [Tally]) -> List<Evidence> {
 const min_clues = 8
 const min_lead = 3
 
-fn weigh(report: Report, clues: Size, copies: [Holder]) -> Verdict {
+fn weigh(report: Report, clues: Size, copies: [Holder], own_book: OwnBook) -> Verdict {
   claim (result is :no_match) == (copies.is_empty() and report.fits.is_empty())
-  claim (result is :likely) == singles_out_first(report, clues, copies)
+  claim (result is :likely) == (singles_out_first(report, clues, copies) and own_book.agrees())
 
   first = copies.first() else return if report.fits.is_empty() { :no_match } else { :inconclusive }
   is_only_fit = match report.fits {
@@ -158,10 +197,14 @@ fn weigh(report: Report, clues: Size, copies: [Holder]) -> Verdict {
     else => false
   }
 
-  is_likely = first.has >= min_clues
-    and copies[1..].all(other => first.has - other.has >= min_lead)
-    and 10 * (clues - first.has) <= clues
+  runner_up = copies[1..].map(other => other.has).max() else 0
+  is_likely = stands_out(clues, first.has, runner_up)
+    and stands_out(own_book.clues, own_book.has, own_book.runner_up)
     and is_only_fit
 
   if is_likely { :likely } else { :inconclusive }
+}
+
+fn stands_out(clues: Size, has: Int, runner_up: Int) -> Bool {
+  has >= min_clues and has - runner_up >= min_lead and 10 * (clues - has) <= clues
 }

@@ -22,19 +22,28 @@ fn summary(books: [Book], excerpt: Excerpt) -> Text {
   "{verdict.name} of {clues}: {copies.map(it => "{it.manuscript} {it.judge} {it.has}").join(", ")}"
 }
 
-fn verdict_for(clues: Size, counts: [Int]) -> Verdict {
+fn verdict_for(
+  clues: Size,
+  counts: [Int],
+  own_book: OwnBook = OwnBook { clues: 8, has: 8, runner_up: 0 },
+) -> Verdict {
   copies = counts.map(has => Holder { manuscript: "1", title: "Tide", judge: "{has}", has })
-  weigh(
-    Report { verdict: :no_match, copies_checked: counts.size, fits: [], near: [] },
-    clues,
-    copies,
-  )
+  report = Report { verdict: :no_match, copies_checked: counts.size, fits: [], near: [] }
+  weigh(report, clues, copies, own_book)
 }
 
 expect verdict_for(8, [8]) is :likely and verdict_for(7, [7]) is :inconclusive
 expect verdict_for(8, [8, 5, 5]) is :likely and verdict_for(8, [8, 6, 1]) is :inconclusive
 expect verdict_for(30, [27]) is :likely and verdict_for(29, [26]) is :inconclusive
 expect verdict_for(30, []) is :no_match
+
+fn verdict_by_own(clues: Size, has: Int, runner_up: Int) -> Verdict {
+  verdict_for(100, [100, 50], OwnBook { clues, has, runner_up })
+}
+
+expect verdict_by_own(8, 8, 5) is :likely and verdict_by_own(7, 7, 0) is :inconclusive
+expect verdict_by_own(8, 8, 6) is :inconclusive and verdict_by_own(9, 8, 9) is :inconclusive
+expect verdict_by_own(30, 27, 0) is :likely and verdict_by_own(29, 26, 0) is :inconclusive
 
 test "copies that tie go by their book's id and then their judge's name, in byte order" {
   loans = ["ann", "Émile", "Zed"].map(name => loan(name, [0, 0, 0, 0]))
@@ -51,14 +60,16 @@ test "a copy has a clue from another book, even in its fixed text" {
 }
 
 // Bo's copy has the passage, and then an accent that joins its last letter. So it lacks each of the
-// marks that end there, which an edition with no copies supplies.
+// marks that end there, which are variants in Ann's book.
 test "an unedited passage of one copy doesn't make another likely, though that has more clues" {
   passage = "nobody had expected the ferry at the cafe"
   endings = List.filled_by(8, from => "[{passage[from..]}|]").join("")
-  ann = upload("1", "“{passage.replace("fer", "fer\u{ad}")}[.|!]", [loan("ann", [0])])
+  ann = upload("1", "“{passage.replace("fer", "fer\u{ad}")}[.|!]{endings}", [
+    loan("ann", [0xFE, 1]),
+  ])
   bo = upload("2", "{passage}\u{301}[.|!]", [loan("bo", [0])])
-  expect summary([ann, upload("3", endings, [])], passage) == "likely of 8: 1 ann 8"
-  expect summary([ann, bo, upload("3", endings, [])], passage) == "inconclusive of 8: 1 ann 8"
+  expect summary([ann], passage) == "likely of 8: 1 ann 8"
+  expect summary([ann, bo], passage) == "inconclusive of 8: 1 ann 8"
 }
 
 test "each of a large jury's copies has its own count" {
@@ -70,7 +81,9 @@ test "each of a large jury's copies has its own count" {
 
 test "clues go by where they first start, and then shortest first, and 100 are shown" {
   numbers = List.filled_by(120, n => "mark number {n.zero_pad(4)}")
-  book = upload("1", numbers.map(mark => "[{mark}!|{mark}]").join(""), [])
+  book = upload("1", numbers.map(mark => "[{mark}!|{mark}]").join(""), [
+    loan("ann", List.filled(15, u8(0))),
+  ])
   found = examine([book], numbers.reversed().join("!") + "!" + numbers.join(""))
   expect found.clues == 240
   expect found.evidence.map(clue => clue.text)
@@ -146,7 +159,9 @@ fn plain_marks(book: Template) -> List<Text> {
 
 fn plain_examine(books: [Book], excerpt: Excerpt) -> Examination {
   (leak, report) = (plain_loose(excerpt), tracing.investigate(books, excerpt))
-  clues = Set.of(books.flat_map(book => plain_marks(book.template)))
+  clues = Set.of(
+    books.filter(book => book.loans.size > 0).flat_map(book => plain_marks(book.template))
+  )
     .keys()
     .filter(mark => leak.contains(mark))
     .sorted_by(mark => (leak.bytes.find_bytes(mark) else panic("it's there"), mark.size))
@@ -173,15 +188,24 @@ fn plain_examine(books: [Book], excerpt: Excerpt) -> Examination {
     Evidence { text, held_by }
   })
 
-  verdict = plain_verdict(report, clues.size, copies)
-  Examination { verdict, trace: report, clues: clues.size, copies, evidence }
+  own_marks = books
+    .filter(book => copies.first()?.manuscript == book.id)
+    .flat_map(book => plain_marks(book.template))
+  own_clues = clues.filter(clue => own_marks.has(clue))
+  counts = rows.map(row => own_clues.count(clue => row.4.contains(clue))) + [0, 0]
+  own_book = OwnBook { clues: own_clues.size, has: counts[0], runner_up: counts[1..].max() else 0 }
+
+  verdict = plain_verdict(report, clues.size, copies, own_book)
+  Examination { verdict, trace: report, clues: clues.size, copies, own_book, evidence }
 }
 
-fn plain_verdict(report: Report, clues: Size, copies: [Holder]) -> Verdict {
+fn plain_verdict(report: Report, clues: Size, copies: [Holder], own: OwnBook) -> Verdict {
   if copies.is_empty() and report.fits.is_empty() { return :no_match }
   first = copies.first() else return :inconclusive
   if first.has < 8 or clues - first.has > clues / 10 { return :inconclusive }
   if copies.count(each => each.has + 3 > first.has) > 1 { return :inconclusive }
+  if own.has < 8 or own.clues - own.has > own.clues / 10 { return :inconclusive }
+  if own.runner_up + 3 > own.has { return :inconclusive }
   for fit in report.fits {
     if (fit.manuscript, fit.judge) != (first.manuscript, first.judge) { return :inconclusive }
   }
@@ -241,5 +265,10 @@ test "an examination agrees with a plain reading of the rules" (seed: u64) {
   }
 
   excerpt = Excerpt.of(spell(leak)) else return
+  expect examine(books, excerpt) == plain_examine(books, excerpt)
+}
+
+test "an examination of editions whose marks overlap agrees with it too" (seed: u64) {
+  (books, excerpt) = draw_tides(seed)
   expect examine(books, excerpt) == plain_examine(books, excerpt)
 }

@@ -807,8 +807,7 @@ test "an examination shows nothing of another prize, and ignores a short mark" w
     expect other.appoint("pia", "publisher").status() == 201
     expect other.upload(pia, samples.tide, "Tide").status() == 201
     reply = other.examine(leak)
-    expect findings(reply) == "no_match of 32: "
-    for day in 0..32 { expect reply.json_at("evidence.{day}.held_by") == "[]" }
+    expect findings(reply) == "no_match of 0: " and reply.json_at("evidence") == "[]"
 
     shortened = other.book_from(pia, other.upload(pia, salt.replace(" dawn, ", " "), "Salt"))
     expect other.appoint("ann", "judge").status() == 201 and shortened.borrow(ann).status() == 201
