@@ -949,6 +949,29 @@ test "a copy isn't likely on its book's fixed text, though that has another book
   })
 }
 
+test "a book that was uploaded decomposed has the clues of a composed one, and keeps its bytes"
+    with scenarios {
+  with_server(() => {
+    opening = "우리가 끝내 좋아하지 않았던 "
+    seas = List.filled_by(32, day => " 바다는 {day.zero_pad(2)}일에 잔잔했고, ")
+    book =
+      upload_salt(unicode.nfd(opening + seas.map(words => "[회색|잿빛]{words}{opening}").join("")))
+    (ann, _) = (book.add_reader("ann"), book.add_reader("bo"))
+    whole = book.text_for(ann)
+    composed = unicode.nfc(whole)
+    expect whole == unicode.nfd(whole) and whole != composed
+
+    for leak in [whole, composed] {
+      reply = book.jury.examine(leak)
+      expect findings(reply).starts_with("likely of 32: ann 32, ")
+      for day, words in seas {
+        variant = if composed.contains("회색{words}") { "회색" } else { "잿빛" }
+        expect reply.text_at("evidence.{day}.text") == "{opening}{variant}{words}"
+      }
+    }
+  })
+}
+
 fn Book.correct_as(self, member: TestClient, find: Str, replace: Str) -> Reply {
   member.post("{@path}/correct", json.object().put("find", find).put("replace", replace).finish())
 }
