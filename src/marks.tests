@@ -1,3 +1,4 @@
+import unicode
 import ./samples { template }
 
 test "a mark has sixteen characters of fixed text on each side, however many bytes they take" {
@@ -59,4 +60,15 @@ test "a copy reads the same from loose pieces as it does when it's read whole" (
   combination = Combination { patterns: [pattern] }
   whole = book.assemble(combination).into_text() else panic("not UTF-8")
   expect LooseBook(book).assemble(combination) == read_loosely(whole)
+}
+
+test "a book has the same marks however its accents were uploaded" (
+  opening: [Letter; 24],
+  rows: [[Letter; 28]; 3],
+) {
+  marked = spell(opening)
+    + rows.map(row => "[{spell(row[..2])}|{spell(row[2..4])}]{spell(row[4..])}").join("")
+
+  expected = of_book(template(unicode.nfc(marked)))
+  for spelling in [marked, unicode.nfd(marked)] { expect of_book(template(spelling)) == expected }
 }
