@@ -169,7 +169,8 @@ you found it, but examine passages from different books separately, since each b
 against the other's copies.
 
 Texts are read loosely, as for a trace's `near`. Case matters. Each variant of each spot has a *mark*, which is the variant
-with up to 16 characters of fixed text on each side. One that reads as under 16 characters is ignored.
+with up to 16 characters of fixed text on each side, counted once that text is composed (NFC). One that
+reads as under 16 characters is ignored.
 A *clue* is a mark, from any of the prize's books that a judge has borrowed, that's in the excerpt, and
 equal marks are one clue. A copy has a clue if it contains it anywhere. So a typo only costs the marks
 that it falls in.

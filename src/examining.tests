@@ -144,9 +144,9 @@ fn plain_loose(text: Str) -> Text {
 fn spell(chars: [Char]) -> Text { chars.map(char => "{char}").join("") }
 
 fn plain_marks(book: Template) -> List<Text> {
-  var all = List<Text>(), before = book.opening.char_list()
+  var all = List<Text>(), before = unicode.nfc(book.opening).char_list()
   for spot in book.spots {
-    after = spot.then.char_list()
+    after = unicode.nfc(spot.then).char_list()
     for variant in spot.variants {
       all.push(plain_loose(spell(before.last_items(16)) + variant + spell(after.first_items(16))))
     }

@@ -1,4 +1,5 @@
 // A book as it's read loosely: its marks, and the text of its copies.
+import unicode
 import ./combinations { Combination }
 import ./pasting { read_loosely }
 import ./templates { Spot, Template }
@@ -7,16 +8,20 @@ import ./templates { Spot, Template }
 const context_size = 16
 const min_mark_size = 16
 
-// Returns each variant of each spot, with the nearest fixed text on each side.
+// Returns each variant of each spot, with the nearest fixed text on each side. That's composed
+// before it's counted, so that the marks are the same however the book's accents were uploaded.
 pub fn of_book(book: Template) -> List<Text> {
-  var marks = List<Text>()
-  for index, spot in book.spots {
-    before = last_chars(book.fixed_text_up_to(index), context_size)
-    after = spot.then.first_chars(context_size)
+  var marks = List<Text>(), previous = unicode.nfc(book.opening)
+  for spot in book.spots {
+    next = unicode.nfc(spot.then)
+    before = last_chars(previous, context_size)
+    after = next.first_chars(context_size)
     for variant in spot.variants {
       mark = read_loosely("{before}{variant}{after}")
       if mark.char_count() >= min_mark_size { marks.push(mark) }
     }
+
+    previous = next
   }
 
   marks

@@ -15,9 +15,9 @@ test "a mark stops at another spot, or at the book's edge" {
   ]
 }
 
-test "the fixed text is counted as it was uploaded, and the mark once it's read loosely" {
+test "the fixed text is counted once it's composed, and the mark once it's read loosely" {
   expect of_book(template("unseen, a\u{ad}\u{ad}\u{ad}\n\n\n e\u{301}aster [grey|greyer]\r\n"))
-    == ["a \u{e9}aster greyer "]
+    == [" a \u{e9}aster greyer "]
 }
 
 test "a mark is ignored if it has under sixteen characters, however many bytes they take" {
