@@ -21,19 +21,23 @@ pub data Examination is Json { verdict: Text, clues: Int, copies: List<Holder> }
 pub const consent = `{"accept_tracing":true}`
 
 // Starts the server, and waits until it says that it's ready.
-pub fn start() -> exec.Child {
+pub fn start(variables: List<exec.EnvVar> = []) -> exec.Child {
   program = settings.program("PROGRAM") else panic("PROGRAM isn't set")
-  options = exec.Start { output: :pipe, error: :inherit, overrides: exec.any_environment() }
+  options = exec.Start { output: :pipe, error: :inherit, settings: variables, overrides: exec.any_environment() }
   :started(server) = exec.start(program, options) else panic("the server didn't start")
   if Exec.stream(server, :output)?.next() is none { panic("the server didn't start") }
   server
 }
 
-pub fn sign_up(name: Str) -> web.Client {
+pub fn sign_up(name: Str) -> web.Client { enter("/join", name) }
+
+pub fn log_in(name: Str) -> web.Client { enter("/login", name) }
+
+fn enter(path: Url, name: Str) -> web.Client {
   url = settings.url("URL") else panic("URL isn't set")
   var client = web.Client { site: web.site(url), timeout: 5m }
   login = Login { name, password: "a long password" }
-  token = client.post_json<Joined>("/join", json.encode(login)).token
+  token = client.post_json<Joined>(path, json.encode(login)).token
   client.auth = web.bearer_from_secret(copy token, url)
   client
 }
