@@ -38,6 +38,7 @@
     always has that copy listed in `fits` or `near`, and never has another `identified`.
 19. A copy is only `likely` if it would be with its book alone in the prize, and a book that nobody has
     borrowed changes no trace or examination.
+20. No number of uploads stops a secretary from signing in and tracing.
 
 ## Other rules
 - Anyone may sign up. A secretary appoints members by name, without asking them.
@@ -55,12 +56,14 @@
 - A judge who borrows again, even after being dismissed and reappointed, gets the same copy.
 - A download gets 409 before the judge has borrowed the book, and 410 once it's withdrawn.
 - A withdrawal is final. The text is kept for tracing, and still counts toward the quota.
-- Once memory or the disk is full, uploads, corrections and new loans get 507. Withdrawals and
-  dismissals still work, while the store's reserve lasts.
+- The room for books is the whole server's, so one prize can use it up. The 507 for it comes after
+  every other refusal but the publisher's quota.
+- Once the disk is full, or accounts and seats have filled the rest of memory, uploads, corrections
+  and new loans get 507. Withdrawals and dismissals still work, while the store's reserve lasts.
 - Whether a spot is unclear depends only on its variants and the fixed text on each side, and the
   first such spot is named. A saved book is only checked again when it's corrected, and then in full.
-- `already_borrowed` is a correction's last refusal, and only for one that would change the text. A
-  loan counts even if it was never downloaded, or its judge has left.
+- `already_borrowed` is a correction's last refusal before a 507, and only for one that would change
+  the text. A loan counts even if it was never downloaded, or its judge has left.
 - Corrections that arrive together take effect one after another, each on the text that the last left.
 - A request for several ranges at once gets the whole copy.
 - Neither a trace nor an examination is saved. A trace answers wherever an examination does.

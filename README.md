@@ -12,7 +12,7 @@ It listens on `HOST` and `PORT` (127.0.0.1:8080), and keeps its data, unencrypte
 
 **On a public server, set `PRIZE_KEY`** to a long random text, and give it to your secretaries.
 `POST /prizes` then needs it in `key`, and otherwise gets 403 `key_needed`. If it's unset or empty,
-`key` is ignored, and any stranger can start a prize and fill the server, which stops everyone's loans.
+`key` is ignored, and any stranger can start a prize and fill the server, which stops everyone's uploads.
 
 ## A leak, from start to finish
 
@@ -104,6 +104,7 @@ keeps its id, title and upload time. A refusal changes nothing, and is the first
 | 409 `text_repeated` | There are several, even if they overlap. Put more words in `find` |
 | 413 `too_large`, 400 `unclear_spot` | The corrected book doesn't pass an upload's checks (see Limits) |
 | 409 `already_borrowed` | It would change a copy that's been issued. Withdraw the book and upload it again |
+| 507 `memory` | It makes the book larger than the server has room for (see Limits) |
 
 ## Routes
 
@@ -210,6 +211,21 @@ a check, and the book is saved as it was sent.
 
 A member may start 100 prizes and upload 200 books, and a prize has up to 1,000 seats.
 
+**Books may take half of the server's memory,** which is `STET_MEMORY`, or else the container's or the
+machine's. Past that, an upload or a correction that needs more room gets 507 `memory`, and changes
+nothing. Loans, sign-ins, downloads, withdrawals, traces and examinations go on working, since each book's
+share includes room for its 128 copies and for being examined. A withdrawn book keeps its share.
+
+| Book | Its share | How many fit in 1G | In 2G |
+|-|-|-|-|
+| Any | 0.5 MiB, 1.25 times its text and variants, and 224 bytes a spot | | |
+| A novel of 100,000 words (600 KB), with 2,000 spots | 1.7 MiB | 300 | 600 |
+| The largest | 16.2 MiB | 31 | 63 |
+
+Give it at least 1G if books or excerpts may be near their limits, and more if many are examined at once.
+Books that were saved by an earlier version, or under a higher limit, are all kept and counted. If they've
+already filled the memory, raise `STET_MEMORY`.
+
 A correction's body may be as large as an upload's, and it doesn't count as one. It checks and saves
 the whole book again, which took 0.1 to 0.4 seconds for the largest. Send one book's corrections one at
 a time, since each starts again if another overtakes it: 30 at once took 8 to 30 seconds for the
@@ -218,7 +234,7 @@ largest, and any that's unfinished after 30 gets 503.
 A trace's time grows in proportion to the total size of the prize's books and all their copies, at about
 4 seconds for each GB. A prize with 150 books of 100,000 words, and seven copies of each, took 2 to 3
 seconds, and 5 for a contrived text. The largest book with 128 copies took 2 to 4. A trace is stopped
-when its caller hangs up, or after 40 minutes. Books are kept in memory, about 10 MB for the largest.
+when its caller hangs up, or after 40 minutes.
 
 An examination has a trace's limits, and only the server's memory limits theirs. Its time grows in the same way, at
 about 10 seconds for each GB, and the excerpt counts as one more copy of each book. That prize of 150
@@ -288,7 +304,8 @@ already a judge keeps that seat, and can borrow their own book.
 - Apart from the secretary, all that those replies tell a member of them is the text of their own copy.
 - The one exception is that a correction may tell a book's publisher about that book's text, and
   whether anyone has borrowed it.
-- That says nothing of timing or panics. A judge can also work out from their own copy that others
+- That says nothing of timing or panics, or of a 507, from which a publisher can work out the total of
+  all the books' shares of memory, in steps of 64 KiB. A judge can also work out from their own copy that others
   differ from it, and judges who compare copies learn the variants where they differ.
 
 **Where the proofs stop:**
@@ -319,4 +336,6 @@ secretary, that only the secretary changes seats, and the quotas.
   judge's combination is, and sends those with no copy the same whatever the variants are.
 - Crashes, disk faults, a withdrawal on a full disk, judges who borrow at the same moment and how long
   that takes, corrections that race each other or a loan, and the largest book.
-- How long a whole prize takes to trace or examine, by slow/prizes.stet, which the gate doesn't run.
+- That a server whose books have filled their room still works, before and after a restart.
+- How long a whole prize takes to trace or examine, and that a huge one can be traced, by the scripts in
+  slow/, which the gate doesn't run.

@@ -12,7 +12,7 @@ const book_count = 345
 const judge_count = 128
 
 fn main() {
-  server = start()
+  server = start([exec.EnvVar { name: "STET_MEMORY", value: "8G" }])
   var secretary = sign_up("sam")
   secretary.timeout = 40m
   prize = secretary.post_json<Made>("/prizes", `{"name":"The Quill"}`).id

@@ -71,7 +71,7 @@ fn time_leak(name: Str, book_count: Size, judge_count: Size, write: fn(Size) -> 
 }
 
 fn main() {
-  server = start()
+  server = start([exec.EnvVar { name: "STET_MEMORY", value: "2G" }])
   for times in [
     time_leak("large", 150, 7, seed => novel(seed, 100_000)),
     time_leak("editions", 150, 7, seed => edition(seed, 100_000)),

@@ -29,8 +29,7 @@ claim never uses private_rows.read_as except [
 ]
 
 // A text or a loan is only opened for the five replies that secrets.stet covers, or to check a
-// change. The other two functions, and the index, only open a manuscript's row, which holds no
-// secret.
+// change. The other two functions only open a manuscript's row, which holds no secret.
 claim never uses private_rows.Private.read except [
   copies.lend,
   copies.copy_for,
@@ -43,7 +42,11 @@ claim never uses private_rows.Private.read except [
   state.State.rules,
 ]
 
-claim never uses private_rows.Private.read_for_index except [state.ManuscriptIndexes.add_keys]
+// The index of texts only keeps the total of their shares of memory.
+claim never uses private_rows.Private.read_for_index except [
+  state.ManuscriptIndexes.add_keys,
+  state.TemplateIndexes.add_keys,
+]
 
 // No account is renamed or removed, so the name in a loan always means the same person.
 claim never uses members.set_name

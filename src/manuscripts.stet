@@ -6,6 +6,7 @@ import server/private_rows { Private }
 import server/saved_state { Tx }
 import server/verbs { Verbs }
 import ./access
+import ./capacity
 import ./copies { tracing_notice }
 import ./correcting { Correction }
 import ./paging { PageQuery }
@@ -39,9 +40,11 @@ fn view(id: Str, manuscript: Manuscript) -> ManuscriptView {
 
 fn upload(caller: SignedIn<Text>, request: Request, prize: Str, new: Upload) -> Response {
   text = request.compute(() => check_text(Template { opening: new.opening, spots: new.spots }))
+  room = capacity.for_books()
 
   database.write(request, caller, (state, tx) => {
     access.viewer_for(state, tx.user_id, prize).permit(:upload)
+    taken = state.memory_for_books()
     id = tx.new_id()
     manuscript = Manuscript {
       title: new.title,
@@ -52,6 +55,7 @@ fn upload(caller: SignedIn<Text>, request: Request, prize: Str, new: Upload) -> 
 
     state.manuscripts.insert((prize, id), Private(prize, manuscript))
     state.templates.insert((prize, id), Private(prize, text.clear_template()))
+    capacity.check(room, taken, state.memory_for_books())
     Created(view(id, manuscript)).respond()
   })
 }
@@ -112,6 +116,7 @@ fn correct(
     member == caller.id and in_prize == prize and book == id and asked == correction
   }
 
+  room = capacity.for_books()
   loop {
     draft = database.read(
       request,
@@ -122,7 +127,12 @@ fn correct(
     }
 
     response = database.write(request, caller, (state, tx) => {
-      if save_draft(edit state, tx, prize, id, draft) { return http.empty(204) }
+      taken = state.memory_for_books()
+      if save_draft(edit state, tx, prize, id, draft) {
+        capacity.check(room, taken, state.memory_for_books())
+        return http.empty(204)
+      }
+
       tx.rollback()  // so that this request may write again
       http.empty(outdated)
     })

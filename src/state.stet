@@ -2,6 +2,7 @@
 import server/private_rows { Private }
 import server/saved_state { Tx }
 import server/store
+import ./capacity
 import ./combinations { Combination }
 import ./spacing
 import ./templates { Template }
@@ -50,6 +51,15 @@ pub ManuscriptIndexes is store.Indexes<(Text, Text), Private<Manuscript>> {
   }
 }
 
+// Every text has the same key, under which their shares of memory are added up.
+pub data TemplateIndexes { memory: store.Index<Text> }
+
+pub TemplateIndexes is store.Indexes<(Text, Text), Private<Frozen<Template>>> {
+  fn add_keys(edit self, _key: (Text, Text), stored: Private<Frozen<Template>>) {
+    @memory.add_amount("", capacity.share_of(stored.read_for_index(@memory)))
+  }
+}
+
 // The record of a judge's copy. It has their name, so that it's traceable after they've left.
 pub data Loan { judge_name: Text, combination: Combination, issued_at: Moment }
 
@@ -65,7 +75,10 @@ pub type State {
     Text,
     Text,
   ), Private<Manuscript>, store.InMemory, ManuscriptIndexes> = store.Table(),
-  pub templates: store.Table<(Text, Text), Private<Frozen<Template>>> = store.Table(),
+  pub templates: store.Table<(
+    Text,
+    Text,
+  ), Private<Frozen<Template>>, store.InMemory, TemplateIndexes> = store.Table(),
 
   // By prize, manuscript and judge.
   pub loans: store.Table<(Text, Text, Text), Private<Loan>> = store.Table(),
@@ -81,6 +94,9 @@ pub fn State.role(self, prize: Str, member: Str) -> Role? {
 
   @seats.get((prize, member))?.role
 }
+
+// The sum of every book's share, in every prize.
+pub fn State.memory_for_books(self) -> Size { @templates.sum_by(it => it.memory, "") }
 
 // The id of each book that has ever been uploaded to a prize, once, and no other prize's.
 pub fn State.book_ids(self, prize: Str) -> List<Text> {

@@ -218,6 +218,16 @@ test "a text never changes once it's been borrowed" {
   expect not is_allowed("pia", state => set_text(edit state, "m", "Twice"))
 }
 
+test "the books' memory counts each one's latest text, even if it's withdrawn or in another prize" {
+  var state = sample_state()
+  small = capacity.share_of(samples.template("Once" + " [grey|gray]".repeat(8)))
+  expect state.memory_for_books() == 3 * small
+
+  large = Frozen.of(samples.template("-".repeat(100_000) + " [grey|gray]".repeat(8)))
+  for prize in ["p", "q"] { state.templates.put((prize, "u"), Private(prize, large)) }
+  expect state.memory_for_books() == 2 * small + 2 * capacity.share_of(large)
+}
+
 test "a publisher has at most 200 manuscripts" {
   expect is_allowed("pia", state => for i in 3..200 { add_manuscript(edit state, "{i}") })
   expect not is_allowed("pia", state => for i in 3..201 { add_manuscript(edit state, "{i}") })
