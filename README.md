@@ -222,7 +222,10 @@ share includes room for its 128 copies and for being examined. A withdrawn book 
 | A novel of 100,000 words (600 KB), with 2,000 spots | 1.7 MiB | 300 | 600 |
 | The largest | 16.2 MiB | 31 | 63 |
 
-Give it at least 1G if books or excerpts may be near their limits, and more if many are examined at once.
+Uploads and corrections take turns, with one at a time for each 512 MiB. One that's still waiting after 30
+seconds gets 503, and changes nothing.
+
+Give the server at least 1G if books or excerpts may be near their limits, and more if many are examined at once.
 Books that were saved by an earlier version, or under a higher limit, are all kept and counted. If they've
 already filled the memory, raise `STET_MEMORY`.
 

@@ -6,6 +6,7 @@
 import error
 import runtime
 import system
+import server/slots
 import ./combinations { group_size, max_copies }
 import ./templates { Template }
 
@@ -39,4 +40,13 @@ pub fn check(room: Size, before: Size, after: Size) {
   if after > max(room, before) {
     fail error.new(507, "books have taken their half of STET_MEMORY", code: "memory")
   }
+}
+
+// A book takes several times its size to read, check and save, so only a few are handled at once.
+const memory_per_turn = 512 << 20
+
+pub fn in_turn<R, E>(work: fn() -> R fails E) -> R fails E | error.Error {
+  turns = memory_limit().ceil_div(memory_per_turn)
+  slots.run_when_free("books", () => turns, forever, work)
+    else fail error.unavailable("too many books are being sent at once")
 }

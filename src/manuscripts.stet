@@ -1,7 +1,7 @@
 // The routes for the manuscripts that publishers lend to a prize.
 import error
 import json { Json }
-import server/http { Created, Reply, Request, Response, SignedIn }
+import server/http { Created, Later, Reply, Request, Response, SignedIn }
 import server/private_rows { Private }
 import server/saved_state { Tx }
 import server/verbs { Verbs }
@@ -38,7 +38,11 @@ fn view(id: Str, manuscript: Manuscript) -> ManuscriptView {
   ManuscriptView { id, title, uploaded_at, is_withdrawn }
 }
 
-fn upload(caller: SignedIn<Text>, request: Request, prize: Str, new: Upload) -> Response {
+fn upload(caller: SignedIn<Text>, request: Request, prize: Str, body: Later<Upload>) -> Response {
+  capacity.in_turn(() => save_upload(caller, request, prize, body.read()))
+}
+
+fn save_upload(caller: SignedIn<Text>, request: Request, prize: Str, new: Upload) -> Response {
   text = request.compute(() => check_text(Template { opening: new.opening, spots: new.spots }))
   room = capacity.for_books()
 
@@ -104,8 +108,25 @@ fn list(caller: SignedIn<Text>, request: Request, prize: Str, query: PageQuery) 
   })
 }
 
-// If another correction is saved while this one is being checked, it starts again from that text.
 fn correct(
+  caller: SignedIn<Text>,
+  request: Request,
+  prize: Str,
+  id: Str,
+  body: Later<Correction>,
+) -> Response {
+  claim before save_correction(by, _, in_prize, book, asked) {
+    by.id == caller.id
+      and in_prize == prize
+      and book == id
+      and Later<Correction>.read returned asked
+  }
+
+  capacity.in_turn(() => save_correction(caller, request, prize, id, body.read()))
+}
+
+// If another correction is saved while this one is being checked, it starts again from that text.
+fn save_correction(
   caller: SignedIn<Text>,
   request: Request,
   prize: Str,
