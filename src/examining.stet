@@ -3,7 +3,7 @@ import bitset { BitSet }
 import json { Json }
 import ./marks { LooseBook }
 import ./pasting
-import ./searching { Needle }
+import ./searching
 import ./tracing { Book, Excerpt, Report }
 
 const max_evidence = 100
@@ -94,23 +94,25 @@ spec fn OwnBook.agrees(self) -> Bool {
 
 // Returns the borrowed books' marks that the text contains, by where each first starts, and then
 // shortest first. They're cut from the text itself, so that a reply can't show any more of a book.
-fn find_clues(books: [Book], text: Str) -> List<Needle> {
+// They can overlap without limit, so they aren't copied.
+fn find_clues(books: [Book], text: Str) -> List<Str> {
   claim every clue in result { text.contains(clue) }
 
   var places = Set<(Size, Size)>()
   for book in books {
     if book.loans.is_empty() { continue }
-    needles = marks.of_book(book.template).map(mark => Needle(mark))
+    book_marks = marks.of_book(book.template)
+    needles = book_marks.map(mark => mark[..])
     searching.each_batch(needles, searcher => {
       searcher.each_found([text], (_, index, end) => places.add((end - needles[index].size, end)))
     })
   }
 
-  var clues = List<Needle>()
+  var clues = List<Str>()
   for (start, end) in places.keys().sorted() {
     clue = text[start..end]
     prove appears_at(text.bytes, clue.bytes, start)
-    clues.push(Needle(clue))
+    clues.push(clue)
   }
 
   clues
@@ -121,7 +123,7 @@ type Tally { holder: Holder, shown: BitSet }
 
 // A copy may have a clue from another book, or from another place in its own, so each is searched
 // in full.
-fn tally(books: [Book], clues: [Needle]) -> List<Tally> {
+fn tally(books: [Book], clues: [Str]) -> List<Tally> {
   var tallies = books.flat_map(book => book.loans.map(loan => Tally {
     holder: Holder { manuscript: book.id, title: book.title, judge: loan.judge_name, has: 0 },
     shown: BitSet.new(),
@@ -176,7 +178,7 @@ fn count_own_clues(books: [Book], text: Str, clue_count: Size, copies: [Holder])
   own_book
 }
 
-fn list_evidence(clues: [Needle], tallies: [Tally]) -> List<Evidence> {
+fn list_evidence(clues: [Str], tallies: [Tally]) -> List<Evidence> {
   List.filled_by(min(clues.size, max_evidence), index => Evidence {
     text: clues[index],
     held_by: List.filled_by(tallies.size, at => at).filter(at => tallies[at].shown.has(index)),

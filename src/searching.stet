@@ -14,8 +14,6 @@ const max_batch_bytes = 16 << 20
 // Few of a text's windows get through a filter that's this sparse.
 const filter_bits_per_needle = 128
 
-pub type Needle = Text where it.size >= window
-
 type Node = u32
 type Window = (u64, u64)
 
@@ -46,7 +44,9 @@ pub type Searcher {
 }
 
 // Builds one searcher at a time, each for as many of the needles as it has room for.
-pub fn each_batch(needles: [Needle], visit: fn(Searcher), max_bytes: Size = max_batch_bytes) {
+pub fn each_batch(needles: [Str], visit: fn(Searcher), max_bytes: Size = max_batch_bytes) {
+  require needles.all(needle => needle.size >= window)
+
   var from = 0, bytes = 0
   for at, needle in needles {
     bytes += needle.size
@@ -116,7 +116,7 @@ inline fn Searcher.filter_bit(self, bytes: Window) -> Size {
   (Int(hash >> 32) * @filter_size) >> 32
 }
 
-fn Searcher.build(needles: [Needle], first_index: Size) -> Searcher {
+fn Searcher.build(needles: [Str], first_index: Size) -> Searcher {
   var searcher = Searcher { first_index, filter_size: filter_bits_per_needle * needles.size }
   var cursors = List<Cursor>()
   for index, needle in needles {
@@ -162,7 +162,7 @@ fn Searcher.add_run(edit self, rest: [u8]) -> Node {
 type Cursor { index: Size, node: Node }
 
 // A node's links come from shorter nodes, so the needles all advance together, a byte at a time.
-fn Searcher.link(edit self, needles: [Needle], take starts: List<Cursor>) {
+fn Searcher.link(edit self, needles: [Str], take starts: List<Cursor>) {
   @fallback = List.filled(@next_byte.size, root)
   @longest = List.filled(@next_byte.size, u32(0))
   @shorter = List.filled(needles.size + 1, u32(0))

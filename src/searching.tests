@@ -1,7 +1,7 @@
 import random
 
 // The index of each needle that's found, and where it first ends.
-fn search(needles: [Needle], text: Str, max_bytes: Size = max_batch_bytes) -> List<(Size, Size)> {
+fn search(needles: [Str], text: Str, max_bytes: Size = max_batch_bytes) -> List<(Size, Size)> {
   var ends = List<(Size, Size)>()
   each_batch(
     needles,
@@ -12,7 +12,7 @@ fn search(needles: [Needle], text: Str, max_bytes: Size = max_batch_bytes) -> Li
   ends.sorted()
 }
 
-fn search_one_by_one(needles: [Needle], text: Str) -> List<(Size, Size)> {
+fn search_one_by_one(needles: [Str], text: Str) -> List<(Size, Size)> {
   var ends = List<(Size, Size)>()
   for index, needle in needles {
     if text.bytes.find_bytes(needle) is some(at) { ends.push((index, at + needle.size)) }
@@ -22,7 +22,7 @@ fn search_one_by_one(needles: [Needle], text: Str) -> List<(Size, Size)> {
 }
 
 test "needles are found where they overlap, nest, repeat, or touch the text's edges" {
-  needles: List<Needle> = [
+  needles: List<Str> = [
     "the grey sea on day 07",
     "the grey sea on day 08",
     "the grey sea on ",
@@ -51,7 +51,7 @@ test "it agrees with searching for one needle at a time, whatever the batches" (
   needles = List.filled_by(40, index => {
     source = if index % 2 == 0 { text[..] } else { other[..] }
     size = window + rng.below(24)
-    Needle.of(source[rng.below(201 - size)..][..size]) else panic("too short")
+    source[rng.below(201 - size)..][..size]
   })
 
   for max_bytes in [0, 100, max_batch_bytes] {
@@ -60,7 +60,7 @@ test "it agrees with searching for one needle at a time, whatever the batches" (
 }
 
 test "texts that are searched together each keep their own place from turn to turn" {
-  needle: Needle = "the grey sea on day 07"
+  needle = "the grey sea on day 07"
   texts = List.filled_by(50, n => "-".repeat(turn_bytes - 20 + n) + needle) + ["", "sea on day 07"]
   var ends = List<(Size, Size)>()
   each_batch([needle], searcher => {
