@@ -144,7 +144,13 @@ pub fn investigate(books: [Book], excerpt: Excerpt) -> Report {
   proof excerpt_is_trimmed(excerpt)
   loose_excerpt = pasting.read_loosely(excerpt)
   var report = Report { verdict: :no_match, copies_checked: 0, fits: [], near: [] }
-  for book in books {
+  for done, book in books {
+    invariant every earlier in books[..done] {
+      if report.fits.size == 1 and earlier.fitting(excerpt).size > 0 {
+        (report.verdict is :inconclusive) == earlier.is_in_doubt(excerpt)
+      }
+    }
+
     Report { verdict, copies_checked, fits, near } =
       book.search(excerpt, wanted, loose_excerpt.trim())
     if not fits.is_empty() {
