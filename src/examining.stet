@@ -61,7 +61,7 @@ pub fn examine(books: [Book], excerpt: Excerpt) -> Examination {
   report = tracing.investigate(books, excerpt)
   text = pasting.read_loosely(excerpt)
   clues = find_clues(books, text)
-  tallies = rank(tally(books, clues))
+  tallies = rank(tally(books, clues, book => not book.loans.is_empty()))
   copies = tallies.map(each => each.holder)
   own_book = count_own_clues(books, text, clues.size, copies)
   Examination {
@@ -122,8 +122,8 @@ fn find_clues(books: [Book], text: Str) -> List<Str> {
 type Tally { holder: Holder, shown: BitSet }
 
 // A copy may have a clue from another book, or from another place in its own, so each is searched
-// in full.
-fn tally(books: [Book], clues: [Str]) -> List<Tally> {
+// in full. The copies of a book that isn't searched are left with none.
+fn tally(books: [Book], clues: [Str], is_searched: fn(Book) -> Bool) -> List<Tally> {
   var tallies = books.flat_map(book => book.loans.map(loan => Tally {
     holder: Holder { manuscript: book.id, title: book.title, judge: loan.judge_name, has: 0 },
     shown: BitSet.new(),
@@ -132,7 +132,11 @@ fn tally(books: [Book], clues: [Str]) -> List<Tally> {
   searching.each_batch(clues, searcher => {
     var done = 0
     for book in books {
-      if book.loans.is_empty() { continue }
+      if not is_searched(book) {
+        done += book.loans.size
+        continue
+      }
+
       loose_book = LooseBook(book.template)
       for loans in book.loans.chunks(copies_at_once) {
         texts = loans.map(loan => loose_book.assemble(loan.combination))
@@ -162,12 +166,17 @@ fn count_own_clues(books: [Book], text: Str, clue_count: Size, copies: [Holder])
   clues = find_clues(books[at..at + 1], text)
 
   // Most leaks have no other book's clues, and then the copies needn't be searched again.
+  second = copies.get(1)?.has else 0
   if clues.size == clue_count {
-    return OwnBook { clues: clue_count, has: first.has, runner_up: copies.get(1)?.has else 0 }
+    return OwnBook { clues: clue_count, has: first.has, runner_up: second }
   }
 
+  // The second copy has at least this many of them, so one with fewer clues in all can't overtake
+  // it.
+  at_least = second - (clue_count - clues.size)
+  contenders = Set.of(copies.filter(each => each.has >= at_least).map(each => copy each.manuscript))
   var own_book = OwnBook { clues: clues.size, has: 0, runner_up: 0 }
-  for Tally { holder, .. } in tally(books, clues) {
+  for Tally { holder, .. } in tally(books, clues, book => contenders.has(book.id)) {
     if holder.manuscript == first.manuscript and holder.judge == first.judge {
       own_book.has = holder.has
     } else {

@@ -72,6 +72,18 @@ test "an unedited passage of one copy doesn't make another likely, though that h
   expect summary([ann, bo], passage) == "inconclusive of 8: 1 ann 8"
 }
 
+test "the runner-up on a book's own clues may be far down the copies" {
+  (text, extra) = ("nobody had expected the ferry", " and then the fog came down on the island")
+  first = upload("1", "[{text}|][{text[1..]}|][a|b]{extra}", [loan("ann", [0])])
+  spots = List.filled_by(4, from => "[{extra[from + 1..]}|]").join("")
+  second = upload("2", spots, [loan("bo", [0])])
+  third = upload("3", "{text[1..]}[.|!]", [loan("cy", [0])])
+  expect summary([first, second, third], text + extra)
+    == "inconclusive of 6: 1 ann 6, 2 bo 4, 3 cy 1"
+  expect examine([first, second, third], text + extra).own_book
+    == OwnBook { clues: 2, has: 2, runner_up: 1 }
+}
+
 test "each of a large jury's copies has its own count" {
   loans = List.filled_by(20, n => loan("{n}", copy u32((1 << n) - 1).le_bytes()[..]))
   books = ["1", "2"].map(id => upload(id, samples.tide, loans))
