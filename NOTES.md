@@ -1,12 +1,7 @@
 # Notes
 
 ## Open questions about the spec
-- **May a book be corrected once a judge has borrowed it?** The ticket for corrections doesn't rule
-  that out, but it would change that judge's bytes, and a leak of what they'd already read would no
-  longer fit their copy (rules 1 and 5). Correcting only the later copies would make them differ away
-  from the spots (rule 3). So for now it gets 409 `already_borrowed`, and the publisher still has to
-  withdraw the book and upload it again. Allowing it means giving up rule 1 or rule 3, and keeping
-  each version for tracing.
+None.
 
 ## Rules that must always hold
 1. A judge gets the same bytes on every download.

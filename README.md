@@ -169,12 +169,11 @@ may have been retyped, cut, quoted or altered, and any leak before you accuse so
 you found it, but examine passages from different books separately, since each book's clues count
 against the other's copies.
 
-Texts are read loosely, as for a trace's `near`. Case matters. Each variant of each spot has a *mark*, which is the variant
-with up to 16 characters of fixed text on each side, counted once that text is composed (NFC). One that
-reads as under 16 characters is ignored.
-A *clue* is a mark, from any of the prize's books that a judge has borrowed, that's in the excerpt, and
-equal marks are one clue. A copy has a clue if it contains it anywhere. So a typo only costs the marks
-that it falls in.
+Texts are read loosely, as for a trace's `near`. Case matters. Each variant of each spot has a *mark*,
+which is the variant with up to 16 characters of fixed text on each side, counted once that text is
+composed (NFC). One that reads as under 16 characters is ignored. A *clue* is a mark, from any of the
+prize's books that a judge has borrowed, that's in the excerpt, and equal marks are one clue. A copy has
+a clue if it contains it anywhere. So a typo only costs the marks that it falls in.
 
 | Field | What |
 |-|-|
@@ -194,9 +193,9 @@ A leak needs at least 8 spots whose marks are intact. With seven judges, 12 in a
 enough, which is about 600 words if there's a spot every 50. With 128 it takes about 20. Allow more for
 several editions, or for a book that repeats itself.
 
-No other upload can make a copy `likely`, and one that nobody has borrowed changes nothing. But **another
-borrowed book can still make an answer `inconclusive`,** since its clues count against a copy that lacks
-them, and its copies may have as many.
+A copy is only `likely` if it would be with its book alone in the prize, and a book that nobody has
+borrowed changes nothing. But **another borrowed book can still make an answer `inconclusive`,** since
+its clues count against a copy that lacks them, and its copies may have as many.
 
 **`likely` isn't proof.** It can be wrong if several variants were changed, if copies were mixed, or if
 the leak came from outside the jury, such as from the publisher or another prize.
@@ -225,9 +224,9 @@ share includes room for its 128 copies and for being examined. A withdrawn book 
 Uploads and corrections take turns, with one at a time for each 512 MiB. One that's still waiting after 30
 seconds gets 503, and changes nothing.
 
-Give the server at least 1G if books or excerpts may be near their limits, and more if many are examined at once.
-Books that were saved by an earlier version, or under a higher limit, are all kept and counted. If they've
-already filled the memory, raise `STET_MEMORY`.
+Give the server at least 1G if books or excerpts may be near their limits, and more if many are examined
+at once. Books that were saved by an earlier version, or under a higher limit, are all kept and counted.
+If they've already filled the memory, raise `STET_MEMORY`.
 
 A correction's body may be as large as an upload's, and it doesn't count as one. It checks and saves
 the whole book again, which took 0.1 to 0.4 seconds for the largest. Send one book's corrections one at
@@ -235,15 +234,16 @@ a time, since each starts again if another overtakes it: 30 at once took 8 to 30
 largest, and any that's unfinished after 30 gets 503.
 
 A trace's time grows in proportion to the total size of the prize's books and all their copies, at about
-4 seconds for each GB. A prize with 150 books of 100,000 words, and seven copies of each, took 2 to 3
-seconds, and 5 for a contrived text. The largest book with 128 copies took 2 to 4. A trace is stopped
-when its caller hangs up, or after 40 minutes.
+4 seconds for each GB, or more if spots are close together. A prize with 150 books of 100,000 words, and
+seven copies of each, took 2 to 3 seconds, and 5 in Devanagari. The largest book with 128 copies took 1
+to 4, and 345 books of 50,000 one-letter spots, with 128 copies each, took about two minutes. A trace is
+stopped when its caller hangs up, or after 40 minutes.
 
-An examination has a trace's limits, and only the server's memory limits theirs. Its time grows in the same way, at
-about 10 seconds for each GB, and the excerpt counts as one more copy of each book. That prize of 150
-books took 5 to 9 seconds with a whole copy as the excerpt, and 23 when all were editions of one book in
-Devanagari. The largest book with 128 copies took 4 to 8. The copies are searched again for each further
-16 MiB of clues, which is about 400,000 of them.
+An examination has the same limits as a trace, and either may use whatever memory the server has free.
+Its time grows in the same way, at about 10 seconds for each GB, and the excerpt counts as one more copy
+of each book. That prize of 150 books took 9 to 15 seconds with a whole copy as the excerpt, and 26 when
+all were editions of one book in Devanagari. The largest book with 128 copies took 4 to 8. The copies
+are searched again for each further 16 MiB of clues, which is about 400,000 of them.
 
 ## What's proved, and what isn't
 
@@ -285,7 +285,7 @@ already a judge keeps that seat, and can borrow their own book.
 - Only the prize's secretary gets one. It searches every copy that the prize has ever issued, and no
   others.
 - It lists exactly the copies that fit, each with its judge and book, and its verdict follows the table
-  in "Reading a trace".
+  in "Reading a trace", given the reply's `near`. Finding the near copies is only tested.
 - If an excerpt is word for word from one of those copies, that copy is listed, and no other is
   `identified`.
 - Words that any copy of a book would have never make a copy of it `identified`.
@@ -297,7 +297,7 @@ already a judge keeps that seat, and can borrow their own book.
   searches, and its `trace` is that trace's report.
 - Its verdict follows the table in "Reading an examination", given the numbers in the reply. So no copy
   is `likely` while another that's listed is within two clues of it. Finding the clues, counting them
-  for each copy and listing the copies are only tested.
+  for each copy and for `own_book`, and listing the copies are only tested.
 - If an excerpt is word for word from one of the prize's copies, no other is `likely`. If it fits
   several, it's `inconclusive`.
 - It only quotes from the loosely read excerpt. Reading loosely is only tested.
@@ -307,9 +307,10 @@ already a judge keeps that seat, and can borrow their own book.
 - Apart from the secretary, all that those replies tell a member of them is the text of their own copy.
 - The one exception is that a correction may tell a book's publisher about that book's text, and
   whether anyone has borrowed it.
-- That says nothing of timing or panics, or of a 507, from which a publisher can work out the total of
-  all the books' shares of memory, in steps of 64 KiB. A judge can also work out from their own copy that others
-  differ from it, and judges who compare copies learn the variants where they differ.
+- That says nothing of timing or panics, or of an upload's or a correction's 507, from which a publisher
+  can work out the total of all the books' shares of memory, in steps of 64 KiB. A judge can also work
+  out from their own copy that others differ from it, and judges who compare copies learn the variants
+  where they differ.
 
 **Where the proofs stop:**
 - **They don't protect an innocent judge from an excerpt that was changed.** That's only tested for the

@@ -1,5 +1,5 @@
 // Traces in a prize whose combinations alone take more memory than an ordinary request may. That
-// needs 8 GB, and about five minutes.
+// needs 8 GB, and about seven minutes.
 //
 //     stet build
 //     PROGRAM=tmp/main DATA=$(mktemp -d) PORT=8081 URL=http://127.0.0.1:8081 stet run slow/huge_prize.stet
