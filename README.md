@@ -230,7 +230,7 @@ If they've already filled the memory, raise `STET_MEMORY`.
 
 A correction's body may be as large as an upload's, and it doesn't count as one. It checks and saves
 the whole book again, which took 0.1 to 0.4 seconds for the largest. Send one book's corrections one at
-a time, since each starts again if another overtakes it: 30 at once took 8 to 30 seconds for the
+a time, since each starts again if another overtakes it: 30 at once took 6 to 30 seconds for the
 largest, and any that's unfinished after 30 gets 503.
 
 A trace's time grows in proportion to the total size of the prize's books and all their copies, at about

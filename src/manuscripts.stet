@@ -15,8 +15,9 @@ import ./templates { Spot, Template }
 
 const max_text_bytes = 4 << 20
 
-// For a request that may hold a whole book, with room for JSON's names and escapes.
-pub const book_sized = http.Options { max_body: 4 * max_text_bytes, cpu: 1s }
+// For a request that may hold a whole book, with room for JSON's names and escapes. The time
+// limit is the usual one, but setting it stops a correction's tries from adding up to `cpu`.
+pub const book_sized = http.Options { max_body: 4 * max_text_bytes, cpu: 1s, time_limit: 30s }
 
 pub fn add_routes(edit router: http.Router<Text>) {
   router.with(book_sized, group => {
