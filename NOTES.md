@@ -4,36 +4,29 @@
 None.
 
 ## Rules that must always hold
-1. A judge gets the same bytes on every download.
+1. A judge gets the same bytes on every download, and copies differ only at the spots that the
+   publisher approved.
 2. No two judges share a combination, and no two copies read the same. Any two differ widely, which
    is at two or more spots in each group of eight.
-3. Copies differ only at the spots that the publisher approved.
-4. An excerpt that fits several copies anywhere in a prize is reported as inconclusive, with all of
-   them listed. A trace shows nothing of another prize.
-5. A trace in the prize that an excerpt came from always lists its copy, so nobody is blamed in
-   another's place.
-6. A copy is still traced and examined after its judge has left or its book has been withdrawn.
-7. Only a prize's judges read its books, each in their own copy, and only its secretary traces or
-   examines.
-8. A report names the judge who borrowed the copy, and what it says of a passage is true of that copy.
-9. Only a prize's publishers upload to it. Only the member who uploaded a book withdraws or corrects
-   it, and nothing else about it ever changes.
-10. No reply shows a judge a variant that isn't in their copy, or shows a publisher a rival's
-    variants. None shows either of them another member's combination.
-11. Nobody becomes a judge of a prize to which they've uploaded a book, even a withdrawn one.
-12. While `PRIZE_KEY` is set, no prize is started without it. It's never saved, logged or sent back.
-13. No copy is `likely` while another in the prize is within two clues of it.
-14. An unedited passage of a judge's copy never makes another copy `likely`. One that fits several
-    copies is inconclusive, with all of them listed in the examination's `trace`.
-15. An examination shows nothing of another prize, and none of a book's text beyond what's in the
-    excerpt.
-16. A correction changes only the words that it names, and never a variant or another book.
-17. A refused correction changes nothing.
-18. A passage of whole words from a judge's copy, changed only in ways that loose reading ignores,
-    always has that copy listed in `fits` or `near`, and never has another `identified`.
-19. A copy is only `likely` if it would be with its book alone in the prize, and a book that nobody has
-    borrowed changes no trace or examination.
-20. No number of uploads stops a secretary from signing in and tracing.
+3. Nobody is blamed in another's place, in the prize that an excerpt came from. A trace, including an
+   examination's, lists every copy that fits, and if several do, both are `inconclusive`. An unedited
+   passage has its copy in `fits`, and no other is `identified` or `likely`. A passage of whole words,
+   changed only in ways that loose reading ignores, has its copy in `fits` or `near`, and no other is
+   `identified`.
+4. A copy is only `likely` if no other in the prize is within two clues of it, and if it would be with
+   its book alone in the prize. A book that nobody has borrowed changes no trace or examination.
+5. A report names the judge who borrowed the copy, even after they've left or the book has been
+   withdrawn, and what it says of a passage is true of that copy.
+6. Only a prize's publishers upload to it, only its judges read its books, each in their own copy, and
+   only its secretary traces or examines. Nobody becomes a judge of a prize to which they've uploaded a
+   book, even a withdrawn one.
+7. A book only changes when the member who uploaded it withdraws or corrects it. A correction changes
+   only the words that it names, and never a variant or another book. A refused one changes nothing.
+8. No reply shows a judge a variant that isn't in their copy, or shows a publisher a rival's variants.
+   None shows either of them another member's combination. A trace or an examination shows nothing of
+   another prize, and an examination shows none of a book's text beyond what's in the excerpt.
+9. While `PRIZE_KEY` is set, no prize is started without it. It's never saved, logged or sent back.
+10. No number of uploads stops a secretary from signing in and tracing.
 
 ## Other rules
 - Anyone may sign up. A secretary appoints members by name, without asking them.
