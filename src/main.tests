@@ -10,7 +10,7 @@ import server/scenarios {
 }
 import server/two_worlds
 import ./combinations { Combination }
-import ./samples
+import ./samples { salt, story, tide }
 import ./templates { Spot }
 
 fn with_server(scenario: fn()) { scenarios.run(main, scenario) }
@@ -46,7 +46,7 @@ fn start_with_key(member: TestClient, key: Str) -> Reply {
 
 test "once the operator sets a key, only starting a prize needs it" with scenarios {
   with_server(() => {
-    book = lend_book()
+    book = prize_with(story)
     sam = book.jury.secretary
     start(["PRIZE_KEY=quill-2027"])
     wrong = ["quill-2026", "", "quill-202", "quill-2027 ", "Quill-2027"].map(
@@ -111,6 +111,12 @@ fn start_prize(name: Str) -> Jury {
   Jury { path: "/prizes/{id}", secretary }
 }
 
+// Starts a second prize with the same secretary.
+fn Jury.start_another(self) -> Jury {
+  id = @secretary.post("/prizes", `{"name":"The Second"}`).text_at("id")
+  Jury { path: "/prizes/{id}", secretary: @secretary }
+}
+
 fn Jury.appoint(self, name: Str, role: Str) -> Reply {
   @secretary.post("{@path}/seats", json.object().put("name", name).put("role", role).finish())
 }
@@ -137,7 +143,7 @@ test "a member sees a prize from their appointment until their dismissal" with s
     expect ann.get("/prizes").int_at("prizes.size") == 0
     expect jury.appoint("ann", "judge").status() == 201
     expect ann.get("/prizes").text_at("prizes.0.role") == "judge"
-    expect jury.secretary.delete(jury.seat_path("ann")).status() == 204
+    jury.dismiss("ann")
     expect ann.get("/prizes").int_at("prizes.size") == 0
   })
 }
@@ -157,17 +163,18 @@ test "a prize keeps its one secretary, and nobody has two roles in it" with scen
 
 data Upload is json.Json { title: Text, opening: Text, spots: List<Spot> }
 
-fn Jury.upload(
-  self,
-  publisher: TestClient,
-  marked: Str = samples.story,
-  named: Str? = none,
-) -> Reply {
+fn Jury.upload(self, publisher: TestClient, marked: Str = story, title: Str? = none) -> Reply {
   book = samples.template(marked)
-  title = named else "{publisher.name}'s book"
-  upload = Upload { title, opening: book.opening, spots: book.spots }
+  upload = Upload {
+    title: title else "{publisher.name}'s book",
+    opening: book.opening,
+    spots: book.spots,
+  }
+
   publisher.post("{@path}/manuscripts", json.encode(upload))
 }
+
+fn Jury.books_for(self, member: TestClient) -> Reply { member.get("{@path}/manuscripts") }
 
 test "a manuscript is listed for its publisher and the jury, but not for a rival" with scenarios {
   with_server(() => {
@@ -175,10 +182,10 @@ test "a manuscript is listed for its publisher and the jury, but not for a rival
     (pia, rival) = (jury.add("pia", "publisher"), jury.add("rex", "publisher"))
     expect jury.upload(pia).status() == 201
     for member in [pia, jury.secretary, jury.add("ann", "judge")] {
-      expect member.get("{jury.path}/manuscripts").text_at("manuscripts.0.title") == "pia's book"
+      expect jury.books_for(member).text_at("manuscripts.0.title") == "pia's book"
     }
 
-    expect rival.get("{jury.path}/manuscripts").int_at("manuscripts.size") == 0
+    expect jury.books_for(rival).int_at("manuscripts.size") == 0
   })
 }
 
@@ -189,7 +196,7 @@ test "a manuscript whose copies couldn't be told apart is refused" with scenario
     expect jury.upload(pia, seven_spots).text_at("field") == "spots"
     unclear = jury.upload(pia, "{seven_spots}Stop.[ |  ]Go.")
     expect unclear.status() == 400 and unclear.text_at("field") == "spots[7].variants"
-    expect pia.get("{jury.path}/manuscripts").int_at("manuscripts.size") == 0
+    expect jury.books_for(pia).int_at("manuscripts.size") == 0
     expect jury.upload(pia, "{seven_spots}[a|b]").status() == 201
   })
 }
@@ -219,11 +226,19 @@ test "a book isn't lent if pasting could turn one variant into the other" with s
 // `path` is a manuscript's address.
 data Book { jury: Jury, publisher: TestClient, path: Text }
 
-fn lend_book(name: Str = "sam") -> Book {
-  jury = start_prize(name)
-  publisher = jury.add("{name}_publisher", "publisher")
-  id = jury.upload(publisher, "By {name}. {samples.story}").text_at("id")
-  Book { jury, publisher, path: "{jury.path}/manuscripts/{id}" }
+fn Jury.add_book(self, publisher: TestClient, marked: Str, title: Str? = none) -> Book {
+  @book_from(publisher, @upload(publisher, marked, title))
+}
+
+// Sam starts a prize, and Pia uploads this book to it. Nobody has borrowed it yet.
+fn prize_with(marked: Str, title: Str? = none) -> Book {
+  jury = start_prize("sam")
+  jury.add_book(jury.add("pia", "publisher"), marked, title)
+}
+
+// Its publisher uploads another book to the same prize.
+fn Book.add_edition(self, marked: Str, title: Str? = none) -> Book {
+  @jury.add_book(@publisher, marked, title)
 }
 
 fn Book.borrow(self, judge: TestClient) -> Reply {
@@ -246,9 +261,9 @@ fn Book.add_reader(self, name: Str) -> TestClient {
 
 test "a judge is told about tracing, and gets no copy without accepting it" with scenarios {
   with_server(() => {
-    book = lend_book()
+    book = prize_with(story)
     ann = book.jury.add("ann", "judge")
-    expect ann.get("{book.jury.path}/manuscripts").text_at("notice").contains("traced")
+    expect book.jury.books_for(ann).text_at("notice").contains("traced")
     expect ann.post("{book.path}/copy", `{"accept_tracing":false}`).status() == 400
     expect book.download(ann).status() == 409
     expect book.borrow(ann).text_at("notice").contains("traced")
@@ -259,12 +274,12 @@ test "a judge is told about tracing, and gets no copy without accepting it" with
 test "a judge's copy stays the same through new judges, a dismissal and a power loss"
     with scenarios {
   with_server(() => {
-    book = lend_book()
+    book = prize_with(story)
     ann = book.add_reader("ann")
     first = book.text_for(ann)
     expect book.text_for(book.add_reader("bo")) != first
 
-    expect book.jury.secretary.delete(book.jury.seat_path("ann")).status() == 204
+    book.jury.dismiss("ann")
     expect book.download(ann).status() == 404
     power_loss()
     start([])
@@ -277,7 +292,7 @@ test "a judge's copy stays the same through new judges, a dismissal and a power 
 
 test "a copy's ranges add up to the whole of it" with scenarios {
   with_server(() => {
-    book = lend_book()
+    book = prize_with(story)
     ann = book.add_reader("ann")
     whole = book.download(ann)
     size = whole.bytes().size
@@ -301,7 +316,7 @@ test "a copy's ranges add up to the whole of it" with scenarios {
 test "judges who borrow at once, through any fault, each end up with one distinct copy"
     with scenarios {
   with_server(() => {
-    book = lend_book()
+    book = prize_with(story)
     (ann, bo) = (book.jury.add("ann", "judge"), book.jury.add("bo", "judge"))
     judges = [ann, ann, bo]
     downloads = simulate(() => tasks.map_index(3, i => {
@@ -320,7 +335,7 @@ test "judges who borrow at once, through any fault, each end up with one distinc
   })
 }
 
-fn Book.investigate(self, excerpt: Str) -> Reply { @trace_as(@jury.secretary, excerpt) }
+fn Book.trace(self, excerpt: Str) -> Reply { @trace_as(@jury.secretary, excerpt) }
 
 fn Book.trace_as(self, member: TestClient, excerpt: Str) -> Reply {
   member.post("{@path}/trace", json.object().put("excerpt", excerpt).finish())
@@ -328,35 +343,33 @@ fn Book.trace_as(self, member: TestClient, excerpt: Str) -> Reply {
 
 // The verdict, and the judges whose copies fit.
 fn Book.outcome(self, excerpt: Str) -> Text {
-  reply = @investigate(excerpt)
-  judges = List.filled_by(reply.int_at("fits.size"), i => reply.text_at("fits.{i}.judge"))
-  "{reply.text_at("verdict")}: {judges.sorted().join(" ")}"
+  reply = @trace(excerpt)
+  "{reply.text_at("verdict")}: {judges_in(reply, "fits").sorted().join(" ")}"
 }
 
 test "a leak is traced to its judge, or else to all whose copies fit" with scenarios {
   with_server(() => {
-    book = lend_book()
+    book = prize_with(story)
     for judge in ["ann", "bo", "cy"].map(name => book.add_reader(name)) {
       first_group = book.text_for(judge).lines()[1..4].join("  ")
       expect book.outcome(first_group) == "identified: {judge.name}"
-      expect book.investigate(first_group).int_at("fits.0.passage.spots") == 8
+      expect book.trace(first_group).int_at("fits.0.passage.spots") == 8
     }
 
     expect book.outcome("the ferry") == "inconclusive: ann bo cy"
-    expect book.investigate("the ferry").json_at("fits.0.passage")
-      == `{"start":42,"end":51,"line":1,"spots":0,"appears_again":false}`
+    expect book.trace("the ferry").json_at("fits.0.passage")
+      == `{"start":34,"end":43,"line":1,"spots":0,"appears_again":false}`
 
     expect book.outcome("Call me Ishmael.") == "no_match: "
-    expect book.investigate(" \t\r\n\u{c}").status() == 400
+    expect book.trace(" \t\r\n\u{c}").status() == 400
   })
 }
 
 test "quotes, accents and invisible characters are served and matched as they were uploaded"
     with scenarios {
   with_server(() => {
-    jury = start_prize("sam")
-    (pia, opening) = (jury.add("pia", "publisher"), "“Zoe\u{308} didn’t har\u{ad}bour it.” ")
-    book = jury.book_from(pia, jury.upload(pia, opening + salt))
+    opening = "“Zoe\u{308} didn’t har\u{ad}bour it.” "
+    book = prize_with(opening + salt)
     expect book.text_for(book.add_reader("ann")).starts_with(opening)
     expect book.outcome(opening) == "inconclusive: ann"
     expect book.outcome(each("didn't", "Zo\u{eb}", "harbour it")) == "no_match: "
@@ -365,10 +378,10 @@ test "quotes, accents and invisible characters are served and matched as they we
 
 test "a dismissed judge's copy is still traced" with scenarios {
   with_server(() => {
-    book = lend_book()
+    book = prize_with(story)
     leak = book.text_for(book.add_reader("ann"))
     _ = book.add_reader("bo")
-    expect book.jury.secretary.delete(book.jury.seat_path("ann")).status() == 204
+    book.jury.dismiss("ann")
     expect book.outcome(leak) == "identified: ann"
     expect book.outcome("the ferry") == "inconclusive: ann bo"
   })
@@ -376,20 +389,12 @@ test "a dismissed judge's copy is still traced" with scenarios {
 
 test "a trace includes a judge who only borrowed another of the prize's books" with scenarios {
   with_server(() => {
-    book = lend_book()
-    id = book.jury.upload(book.publisher).text_at("id")
-    other = Book { ..book, path: "{book.jury.path}/manuscripts/{id}" }
+    book = prize_with(story)
+    other = book.add_edition(story)
     _ = (book.add_reader("ann"), book.add_reader("bo"), other.add_reader("cy"))
     expect book.outcome("the ferry") == "inconclusive: ann bo cy"
   })
 }
-
-// README's book.
-const salt = """
-  The ferry came out of a [grey|gray] dawn, [toward|towards] the [harbour|harbor] wall,
-  [among|amongst] patched, tarred[,|] and painted boats.
-  [Someone|Somebody] rang a bell, [though|although] [no one|nobody] looked up.
-  """
 
 // Returns a variant that just one of two copies of "Salt" has, with the fixed text on each side.
 fn telling_excerpt(leaked: Str, a: Str, b: Str) -> Text? {
@@ -411,13 +416,13 @@ fn telling_excerpt(leaked: Str, a: Str, b: Str) -> Text? {
 data Editions { first: Book, second: Book, ann: TestClient, bo: TestClient, cy: TestClient }
 
 fn lend_editions() -> Editions {
-  jury = start_prize("sam")
-  pia = jury.add("pia", "publisher")
-  first = jury.book_from(pia, jury.upload(pia, salt, "Salt"))
-  second = jury.book_from(pia, jury.upload(pia, salt, "Salt"))
+  first = prize_with(salt, "Salt")
+  second = first.add_edition(salt, "Salt")
   (ann, bo, cy) = (first.add_reader("ann"), first.add_reader("bo"), second.add_reader("cy"))
   Editions { first, second, ann, bo, cy }
 }
+
+fn Jury.trace(self, excerpt: Str) -> Reply { @trace_as(@secretary, excerpt) }
 
 fn Jury.trace_as(self, member: TestClient, excerpt: Str) -> Reply {
   member.post("{@path}/trace", json.object().put("excerpt", excerpt).finish())
@@ -442,48 +447,49 @@ test "a leak from a second upload isn't blamed on a judge of the first" with sce
     innocent = if first.text_for(ann).contains(leak) { "ann" } else { "bo" }
     expect first.outcome(leak) == "inconclusive: {innocent} cy"
 
-    report = first.jury.trace_as(first.jury.secretary, leak)
+    report = first.jury.trace(leak)
     expect summary(report)
       == "inconclusive of 3: {innocent} Salt {first.id()}, cy Salt {second.id()}"
 
-    for book in [first, second] { expect book.investigate(leak).body == report.body }
-    expect second.publisher.post("{second.path}/withdraw", "").status() == 204
-    for book in [first, second] { expect book.investigate(leak).body == report.body }
-    expect first.jury.trace_as(first.jury.secretary, leak).body == report.body
+    for book in [first, second] { expect book.trace(leak).body == report.body }
+    second.withdraw()
+    for book in [first, second] { expect book.trace(leak).body == report.body }
+    expect first.jury.trace(leak).body == report.body
   })
 }
 
-fn Jury.lend_fog(self) -> Book {
-  quin = @add("quin", "publisher")
-  @book_from(quin, @upload(quin, "Fog hid everything. " + "[Mist|Haze] fell. ".repeat(8), "Fog"))
+fn Jury.add_fog(self) -> Book {
+  @add_book(
+    @add("quin", "publisher"),
+    "Fog hid everything. " + "[Mist|Haze] fell. ".repeat(8),
+    "Fog",
+  )
 }
 
 test "a leak is traced to its own book, whichever book's address is asked" with scenarios {
   with_server(() => {
     Editions { first, cy, .. } = lend_editions()
-    fog = first.jury.lend_fog()
+    fog = first.jury.add_fog()
     expect fog.borrow(cy).status() == 201
-    expect summary(first.investigate(fog.text_for(cy))) == "identified of 4: cy Fog {fog.id()}"
-    expect summary(first.investigate("hid everything")) == "inconclusive of 4: cy Fog {fog.id()}"
-    expect Book { ..first, path: "{first.jury.path}/manuscripts/x" }.investigate("Fog").status()
-      == 404
+    expect summary(first.trace(fog.text_for(cy))) == "identified of 4: cy Fog {fog.id()}"
+    expect summary(first.trace("hid everything")) == "inconclusive of 4: cy Fog {fog.id()}"
+    expect Book { ..first, path: "{first.jury.path}/manuscripts/x" }.trace("Fog").status() == 404
   })
 }
 
 test "a trace shows nothing of another prize, even with the same people and book" with scenarios {
   with_server(() => {
     Editions { first, ann, .. } = lend_editions()
-    (jury, sam, pia) = (first.jury, first.jury.secretary, first.publisher)
-    id = sam.post("/prizes", `{"name":"The Second"}`).text_at("id")
-    other = Jury { path: "/prizes/{id}", secretary: sam }
-    expect summary(other.trace_as(sam, "rang a bell")) == "no_match of 0: "
+    (jury, pia) = (first.jury, first.publisher)
+    other = jury.start_another()
+    expect summary(other.trace("rang a bell")) == "no_match of 0: "
 
     expect other.appoint("pia", "publisher").status() == 201
     expect other.appoint("ann", "judge").status() == 201
-    again = other.book_from(pia, other.upload(pia, salt, "Salt"))
+    again = other.add_book(pia, salt, "Salt")
     expect again.borrow(ann).status() == 201
-    expect jury.trace_as(sam, "rang a bell").int_at("fits.size") == 3
-    expect summary(other.trace_as(sam, "rang a bell")) == "inconclusive of 1: ann Salt {again.id()}"
+    expect jury.trace("rang a bell").int_at("fits.size") == 3
+    expect summary(other.trace("rang a bell")) == "inconclusive of 1: ann Salt {again.id()}"
 
     for member in [ann, pia] { expect jury.trace_as(member, "rang a bell").status() == 403 }
     expect jury.trace_as(sign_up("eve"), "rang a bell").status() == 404
@@ -492,27 +498,24 @@ test "a trace shows nothing of another prize, even with the same people and book
 
 test "only the prize's own secretary can trace" with scenarios {
   with_server(() => {
-    (book, other) = (lend_book(), start_prize("eve"))
-    (path, leak) = ("{book.path}/trace", `{"excerpt":"the ferry"}`)
-    expect book.add_reader("ann").post(path, leak).status() == 403
-    expect book.publisher.post(path, leak).status() == 403
-    expect other.secretary.post(path, leak).status() == 404
-    expect other.secretary.post(path.replace(book.jury.path, other.path), leak).status() == 404
+    (book, other) = (prize_with(story), start_prize("eve"))
+    expect book.trace_as(book.add_reader("ann"), "the ferry").status() == 403
+    expect book.trace_as(book.publisher, "the ferry").status() == 403
+    expect book.trace_as(other.secretary, "the ferry").status() == 404
+    in_other = Book { ..book, path: book.path.replace(book.jury.path, other.path) }
+    expect in_other.trace_as(other.secretary, "the ferry").status() == 404
   })
 }
 
 test "a withdrawn book can't be read, but can still be traced" with scenarios {
   with_server(() => {
-    book = lend_book()
+    book = prize_with(story)
     (ann, _) = (book.add_reader("ann"), book.add_reader("bo"))
-    expect book.jury.add("rex", "publisher").post("{book.path}/withdraw", "").status() == 404
+    expect book.withdraw_as(book.jury.add("rex", "publisher")).status() == 404
     leak = book.text_for(ann)
 
-    for _ in 0..2 {
-      expect book.publisher.post("{book.path}/withdraw", "").status() == 204
-    }
-
-    expect ann.get("{book.jury.path}/manuscripts").json_at("manuscripts.0.is_withdrawn") == "true"
+    for _ in 0..2 { book.withdraw() }
+    expect book.jury.books_for(ann).json_at("manuscripts.0.is_withdrawn") == "true"
     expect book.download(ann).status() == 410
     expect book.borrow(book.jury.add("cy", "judge")).status() == 410
     expect book.outcome(leak) == "identified: ann"
@@ -523,16 +526,18 @@ fn Jury.dismiss(self, name: Str) { expect @secretary.delete(@seat_path(name)).st
 
 fn Book.withdraw_as(self, member: TestClient) -> Reply { member.post("{@path}/withdraw", "") }
 
+fn Book.withdraw(self) { expect @withdraw_as(@publisher).status() == 204 }
+
 test "a dismissed publisher can withdraw their own book, and do nothing else" with scenarios {
   with_server(() => {
     Editions { first, second, ann, cy, .. } = lend_editions()
-    (jury, pia, fog) = (first.jury, first.publisher, first.jury.lend_fog())
+    (jury, pia, fog) = (first.jury, first.publisher, first.jury.add_fog())
     jury.dismiss("pia")
     leak = first.text_for(ann)
 
     unknown = Book { ..first, path: "{jury.path}/manuscripts/x" }.withdraw_as(pia)
     for refusal in [
-      pia.get("{jury.path}/manuscripts"),
+      jury.books_for(pia),
       pia.get("{jury.path}/seats"),
       jury.upload(pia),
       jury.trace_as(pia, leak),
@@ -547,13 +552,13 @@ test "a dismissed publisher can withdraw their own book, and do nothing else" wi
 
     for _ in 0..2 { expect first.withdraw_as(pia).status() == 204 }
     expect first.download(ann).status() == 410 and second.download(cy).status() == 200
-    expect summary(first.investigate(leak)).contains("ann Salt {first.id()}")
+    expect summary(first.trace(leak)).contains("ann Salt {first.id()}")
   })
 }
 
 test "nobody but its uploader can withdraw a book, even once they've left" with scenarios {
   with_server(() => {
-    book = lend_book()
+    book = prize_with(story)
     (ann, rex) = (book.add_reader("ann"), book.jury.add("rex", "publisher"))
     book.jury.dismiss(book.publisher.name)
     for member in [book.jury.secretary, ann] { expect book.withdraw_as(member).status() == 403 }
@@ -565,9 +570,9 @@ test "nobody but its uploader can withdraw a book, even once they've left" with 
 test "whoever has uploaded to a prize can't judge it, but may publish again or judge another"
     with scenarios {
   with_server(() => {
-    book = lend_book()
+    book = prize_with(story)
     (jury, name) = (book.jury, book.publisher.name)
-    if each(false, true) { expect book.withdraw_as(book.publisher).status() == 204 }
+    if each(false, true) { book.withdraw() }
     expect jury.appoint(name, "judge").text_at("error") == "was_publisher"
     jury.dismiss(name)
     refusal = jury.appoint(name, "judge")
@@ -596,23 +601,23 @@ test "an upload that races its publisher's move to the jury never lets them judg
 
     prizes = pia.get("/prizes")
     if prizes.int_at("prizes.size") > 0 and prizes.text_at("prizes.0.role") == "judge" {
-      expect pia.get("{jury.path}/manuscripts").int_at("manuscripts.size") == 0
+      expect jury.books_for(pia).int_at("manuscripts.size") == 0
     }
   })
 }
 
 test "a book can be withdrawn, and a judge dismissed, once the disk is full" with scenarios {
   with_server(() => {
-    book = lend_book()
+    book = prize_with(story)
     (ann, bo) = (book.add_reader("ann"), book.add_reader("bo"))
     main_host().edit_disk(disk => { disk.free_bytes = 0 })
     expect book.jury.upload(book.publisher).status() == 507
 
-    expect book.jury.secretary.delete(book.jury.seat_path("bo")).status() == 204
+    book.jury.dismiss("bo")
     expect book.download(bo).status() == 404
 
     publisher = each(book.publisher, book.publisher.with_header("idempotency-key", "k"))
-    expect publisher.post("{book.path}/withdraw", "").status() == 204
+    expect book.withdraw_as(publisher).status() == 204
     expect book.download(ann).status() == 410
   })
 }
@@ -641,9 +646,7 @@ fn findings(reply: Reply) -> Text {
 data Tide { book: Book, ann: TestClient, leak: Text, same: List<Int>, different: List<Int> }
 
 fn lend_tide() -> Tide {
-  jury = start_prize("sam")
-  pia = jury.add("pia", "publisher")
-  book = jury.book_from(pia, jury.upload(pia, samples.tide, "Tide"))
+  book = prize_with(tide, "Tide")
   ann = book.add_reader("ann")
   (leak, other) = (book.text_for(ann), book.text_for(book.add_reader("bo")))
   same = days_agreed(leak, other)
@@ -687,7 +690,7 @@ test "a whole copy is likely its judge's, and each of its marks is evidence" wit
         .put("has", 32)
         .finish()
 
-    expect reply.json_at("trace") == book.investigate(leak).body
+    expect reply.json_at("trace") == book.trace(leak).body
     expect reply.text_at("trace.verdict") == "identified" and reply.int_at("evidence.size") == 32
     for day in 0..32 {
       expect reply.text_at("evidence.{day}.text") == mark_on(leak, day)
@@ -700,7 +703,7 @@ test "a leak that was retyped, cut and quoted is still likely its judge's" with 
   with_server(() => {
     Tide { book, leak, same, .. } = lend_tide()
     var wrapped = ""
-    for i, word in leak.replace("’", "'").split(' ').list() {
+    for i, word in straighten(leak).split(' ').list() {
       wrapped.add(if i == 0 { word } else if i % 10 == 0 { "\n{word}" } else { " {word}" })
     }
 
@@ -747,7 +750,7 @@ test "an excerpt with no clues is inconclusive if it fits, and otherwise no matc
     jury = lend_tide().book.jury
     reply = jury.examine("sea on day")
     expect findings(reply) == "inconclusive of 0: " and reply.json_at("evidence") == "[]"
-    expect [0, 1].map(i => reply.text_at("trace.fits.{i}.judge")).sorted() == ["ann", "bo"]
+    expect judges_in(reply, "trace.fits").sorted() == ["ann", "bo"]
     expect findings(jury.examine("Nothing of the kind")) == "no_match of 0: "
   })
 }
@@ -774,19 +777,16 @@ test "an examination is refused just as a trace is, and saves nothing" with scen
 
 test "a withdrawn edition and a dismissed judge are weighed against the others" with scenarios {
   with_server(() => {
-    jury = start_prize("sam")
-    pia = jury.add("pia", "publisher")
-    [first, second] = [0, 1].map(_ => jury.book_from(pia, jury.upload(pia, samples.tide, "Tide")))
-      else panic("there are two")
-
+    first = prize_with(tide, "Tide")
+    (jury, second) = (first.jury, first.add_edition(tide, "Tide"))
     others = ["ann", "bo"].map(name => (name, first.text_for(first.add_reader(name))))
     leak = second.text_for(second.add_reader("cy"))
-    expect second.withdraw_as(pia).status() == 204
+    second.withdraw()
     jury.dismiss("cy")
     kill()
     start([])
 
-    reply = jury.examine(leak.replace("’", "'"))
+    reply = jury.examine(straighten(leak))
     rest = others.map(((name, text)) => (name, days_agreed(leak, text).size)).sorted_by(it => -it.1)
     verdict = if rest[0].1 >= 30 { "inconclusive" } else { "likely" }
     expect findings(reply)
@@ -799,17 +799,15 @@ test "a withdrawn edition and a dismissed judge are weighed against the others" 
 test "an examination shows nothing of another prize, and ignores a short mark" with scenarios {
   with_server(() => {
     Tide { book, ann, leak, .. } = lend_tide()
-    (sam, pia) = (book.jury.secretary, book.publisher)
-    id = sam.post("/prizes", `{"name":"The Second"}`).text_at("id")
-    other = Jury { path: "/prizes/{id}", secretary: sam }
+    (other, pia) = (book.jury.start_another(), book.publisher)
     expect findings(other.examine(leak)) == "no_match of 0: "
 
     expect other.appoint("pia", "publisher").status() == 201
-    expect other.upload(pia, samples.tide, "Tide").status() == 201
+    expect other.upload(pia, tide, "Tide").status() == 201
     reply = other.examine(leak)
     expect findings(reply) == "no_match of 0: " and reply.json_at("evidence") == "[]"
 
-    shortened = other.book_from(pia, other.upload(pia, salt.replace(" dawn, ", " "), "Salt"))
+    shortened = other.add_book(pia, salt.replace(" dawn, ", " "), "Salt")
     expect other.appoint("ann", "judge").status() == 201 and shortened.borrow(ann).status() == 201
     whole = other.examine(shortened.text_for(ann))
     expect findings(whole) == "inconclusive of 7: ann 7"
@@ -827,25 +825,24 @@ fn straighten(text: Str) -> Text { text.replace("’", "'") }
 test "a straightened passage lists its copy as near, and names no judge of a straight edition"
     with scenarios {
   with_server(() => {
-    jury = start_prize("sam")
-    (sam, pia) = (jury.secretary, jury.add("pia", "publisher"))
-    straight = jury.book_from(pia, jury.upload(pia, straighten(samples.tide), "Tide"))
+    straight = prize_with(straighten(tide), "Tide")
+    jury = straight.jury
     others = ["ann", "bo"].map(name => (name, straight.text_for(straight.add_reader(name))))
-    expect straight.withdraw_as(pia).status() == 204
-    curly = jury.book_from(pia, jury.upload(pia, samples.tide, "Tide"))
+    straight.withdraw()
+    curly = straight.add_edition(tide, "Tide")
     whole = curly.text_for(curly.add_reader("cy"))
     just_cy =
       json.object().put("manuscript", curly.id()).put("title", "Tide").put("judge", "cy").finish()
 
     for day in 1..32 {
       leak = "we didn't like the {sea(variant_on(whole, day), day)}"
-      report = jury.trace_as(sam, leak)
+      report = jury.trace(leak)
       fitting = others.filter(it => it.1.contains(leak)).map(it => copy it.0)
       expect report.text_at("verdict")
         == if fitting.is_empty() { "no_match" } else { "inconclusive" }
       expect judges_in(report, "fits").sorted() == fitting
         and report.json_at("near") == "[{just_cy}]"
-      expect straight.investigate(leak).body == report.body
+      expect straight.trace(leak).body == report.body
       expect jury.examine(leak).json_at("trace") == report.body
     }
 
@@ -854,7 +851,7 @@ test "a straightened passage lists its copy as near, and names no judge of a str
       (straighten(whole), "no_match", "[{just_cy}]"),
       (copy "\u{ad}", "no_match", copy "[]"),
     ] {
-      report = jury.trace_as(sam, leak)
+      report = jury.trace(leak)
       expect report.text_at("verdict") == verdict and report.json_at("near") == near
     }
   })
@@ -864,9 +861,9 @@ test "a copy whose accents were composed across two spots is never taken for ano
     with scenarios {
   set_time_limit(120s)
   with_server(() => {
-    book = upload_salt("caf" + "[e|\u{e9}][\u{301} x| x] and so on ".repeat(4))
+    book = prize_with("caf" + "[e|\u{e9}][\u{301} x| x] and so on ".repeat(4))
     for judge in List.filled_by(128, n => book.add_reader("judge{n}")) {
-      report = book.investigate(unicode.nfc(book.text_for(judge)))
+      report = book.trace(unicode.nfc(book.text_for(judge)))
       fits = judges_in(report, "fits")
       expect report.text_at("verdict") != "identified" or fits == [judge.name]
       expect (fits + judges_in(report, "near")).has(judge.name)
@@ -882,7 +879,7 @@ test "uploads with other line breaks don't make three spots enough for a likely 
     with scenarios {
   with_server(() => {
     Tide { book, leak, different, .. } = lend_tide()
-    Book { jury, publisher, .. } = book
+    jury = book.jury
     days = List
         .filled_by(29, day => [day + 1, day + 2, day + 3])
         .first_where(run => run.count(day => different.has(day)) == 1)
@@ -894,13 +891,7 @@ test "uploads with other line breaks don't make three spots enough for a likely 
     alone = jury.examine(passage)
     expect findings(alone) == "inconclusive of 3: bo 3, ann 2"
 
-    editions = ["day", "like"].map(word => {
-      jury.book_from(
-        publisher,
-        jury.upload(publisher, samples.tide.replace(" {word}", "\r\n{word}")),
-      )
-    })
-
+    editions = ["day", "like"].map(word => book.add_edition(tide.replace(" {word}", "\r\n{word}")))
     expect jury.examine(passage).body == alone.body
     expect alone.json_at("own_book") == own_book(3, 3, 2)
 
@@ -926,7 +917,7 @@ test "a rival's unborrowed upload takes nothing from a likely copy" with scenari
     expect alone.json_at("own_book") == own_book(32, 32, same.size)
 
     other = start_prize("eve")
-    expect other.upload(other.add("rex", "publisher"), samples.tide).status() == 201
+    expect other.upload(other.add("rex", "publisher"), tide).status() == 201
     reply = other.examine(remark + leak)
     expect findings(reply) == "no_match of 0: " and reply.json_at("own_book") == own_book(0, 0, 0)
   })
@@ -935,15 +926,13 @@ test "a rival's unborrowed upload takes nothing from a likely copy" with scenari
 test "a copy isn't likely on its book's fixed text, though that has another book's marks"
     with scenarios {
   with_server(() => {
-    first = upload_salt(samples.tide)
-    Book { jury, publisher, .. } = first
+    first = prize_with(tide)
     _ = first.add_reader("bo")
-    day_16 = samples.tide.bytes.find_bytes("[grey|gray] sea on day 16") else panic("no such day")
-    opening = samples.tide[..day_16].replace("[grey|gray]", "grey")
-    _ = jury.book_from(publisher, jury.upload(publisher, opening + samples.tide[day_16..]))
-      .add_reader("ann")
+    day_16 = tide.bytes.find_bytes("[grey|gray] sea on day 16") else panic("no such day")
+    opening = tide[..day_16].replace("[grey|gray]", "grey")
+    _ = first.add_edition(opening + tide[day_16..]).add_reader("ann")
 
-    reply = jury.examine(opening)
+    reply = first.jury.examine(opening)
     expect findings(reply).starts_with("inconclusive of 16: ann 16")
     expect reply.json_at("own_book") == own_book(0, 0, 0)
   })
@@ -955,7 +944,7 @@ test "a book that was uploaded decomposed has the clues of a composed one, and k
     opening = "우리가 끝내 좋아하지 않았던 "
     seas = List.filled_by(32, day => " 바다는 {day.zero_pad(2)}일에 잔잔했고, ")
     book =
-      upload_salt(unicode.nfd(opening + seas.map(words => "[회색|잿빛]{words}{opening}").join("")))
+      prize_with(unicode.nfd(opening + seas.map(words => "[회색|잿빛]{words}{opening}").join("")))
     (ann, _) = (book.add_reader("ann"), book.add_reader("bo"))
     whole = book.text_for(ann)
     composed = unicode.nfc(whole)
@@ -982,15 +971,6 @@ fn Book.correct(self, find: Str, replace: Str) -> Text {
   if reply.status() == 204 { "204" } else { "{reply.status()} {reply.text_at("error")}" }
 }
 
-// With its line breaks where README has them.
-const exact_salt = salt.replace("wall,\n", "wall, ")
-
-fn upload_salt(marked: Str = exact_salt) -> Book {
-  jury = start_prize("sam")
-  pia = jury.add("pia", "publisher")
-  jury.book_from(pia, jury.upload(pia, marked, "Salt"))
-}
-
 // Whether the text is exactly one of the book's 256 copies.
 fn is_copy_of(text: Str, marked: Str) -> Bool {
   book = samples.template(marked)
@@ -1003,16 +983,16 @@ test "typos are corrected in place, and judges and traces get the corrected text
   with_server(() => {
     jury = start_prize("sam")
     pia = jury.add("pia", "publisher")
-    upload = jury.upload(pia, exact_salt.replace("ferry", "fery").replace("boats", "baots"), "Salt")
+    upload = jury.upload(pia, salt.replace("ferry", "fery").replace("boats", "baots"), "Salt")
     book = jury.book_from(pia, upload)
     wait(1h)
     expect book.correct("fery", "ferry") == "204" and book.correct("baots", "boats") == "204"
     power_loss()
     start([])
 
-    expect pia.get("{jury.path}/manuscripts").json_at("manuscripts") == "[{upload.body}]"
+    expect jury.books_for(pia).json_at("manuscripts") == "[{upload.body}]"
     for name in ["ann", "bo"] {
-      expect is_copy_of(book.text_for(book.add_reader(name)), exact_salt)
+      expect is_copy_of(book.text_for(book.add_reader(name)), salt)
     }
 
     expect book.outcome("painted boats") == "inconclusive: ann bo"
@@ -1022,7 +1002,7 @@ test "typos are corrected in place, and judges and traces get the corrected text
 
 test "a correction may remove words, and an examination's marks follow it" with scenarios {
   with_server(() => {
-    book = upload_salt()
+    book = prize_with(salt)
     expect book.correct("patched, ", "") == "204"
     text = book.text_for(book.add_reader("ann"))
     expect text.contains("among tarred") or text.contains("amongst tarred")
@@ -1035,7 +1015,7 @@ test "a correction may remove words, and an examination's marks follow it" with 
 
 test "a correction has to name just one place in the fixed text" with scenarios {
   with_server(() => {
-    book = upload_salt()
+    book = prize_with(salt)
     for find in ["grey", "Ferry", "a grey dawn", "a gray dawn", "of a  dawn"] {
       expect book.correct(find, "x") == "409 text_not_found"
     }
@@ -1043,13 +1023,13 @@ test "a correction has to name just one place in the fixed text" with scenarios 
     expect book.correct("ed", "x") == "409 text_repeated"
     expect book.correct_as(book.publisher, "", "x").status() == 400
     expect book.publisher.post("{book.path}/correct", `{"find":"ferry"}`).status() == 400
-    expect is_copy_of(book.text_for(book.add_reader("ann")), exact_salt)
+    expect is_copy_of(book.text_for(book.add_reader("ann")), salt)
   })
 }
 
 test "places that overlap are several, and a correction isn't made twice" with scenarios {
   with_server(() => {
-    book = upload_salt(exact_salt + "..")
+    book = prize_with(salt + "..")
     expect book.correct("..", ".") == "409 text_repeated"
     expect book.correct("...", ".") == "204"
     expect book.correct("...", ".") == "409 text_not_found"
@@ -1058,19 +1038,19 @@ test "places that overlap are several, and a correction isn't made twice" with s
 
 test "a corrected book has to pass an upload's checks" with scenarios {
   with_server(() => {
-    book = upload_salt()
+    book = prize_with(salt)
     unclear = book.correct_as(book.publisher, " the ", "")
     expect unclear.status() == 400 and unclear.text_at("error") == "unclear_spot"
     expect unclear.text_at("field") == "spots[1].variants"
     expect book.correct("ferry", "x".repeat(4 << 20)) == "413 too_large"
-    expect is_copy_of(book.text_for(book.add_reader("ann")), exact_salt)
+    expect is_copy_of(book.text_for(book.add_reader("ann")), salt)
   })
 }
 
 test "only its own publisher corrects a book, while they're seated and it's on offer"
     with scenarios {
   with_server(() => {
-    book = upload_salt()
+    book = prize_with(salt)
     Book { jury, publisher, .. } = book
     for member in [jury.add("ann", "judge"), jury.secretary] {
       expect book.correct_as(member, "ferry", "boat").status() == 403
@@ -1086,7 +1066,7 @@ test "only its own publisher corrects a book, while they're seated and it's on o
     expect jury.appoint("pia", "publisher").status() == 201
     expect book.correct("ferry", "boat") == "204"
 
-    expect book.withdraw_as(publisher).status() == 204
+    book.withdraw()
     expect book.correct("dawn", "dusk") == "410 withdrawn"
     for member in outsiders {
       expect book.correct_as(member, "dawn", "dusk").status() == 404
@@ -1097,11 +1077,11 @@ test "only its own publisher corrects a book, while they're seated and it's on o
 test "a borrowed book isn't corrected, so its copy stays the same and is still traced"
     with scenarios {
   with_server(() => {
-    book = upload_salt()
+    book = prize_with(salt)
     ann = book.add_reader("ann")
     expect book.correct("ferry", "boat") == "409 already_borrowed"
     leak = book.text_for(ann)
-    expect is_copy_of(leak, exact_salt)
+    expect is_copy_of(leak, salt)
 
     // Nothing else would change her copy, so it's answered as for any other book.
     expect book.correct("ferry", "ferry") == "204"
@@ -1117,49 +1097,49 @@ test "a borrowed book isn't corrected, so its copy stays the same and is still t
 
 test "a correction that the disk has no room for changes nothing" with scenarios {
   with_server(() => {
-    book = upload_salt()
+    book = prize_with(salt)
     set_disk_fault(:full)
     expect book.correct_as(book.publisher, "ferry", "boat").status() == 507
     set_disk_fault(:ok)
-    expect is_copy_of(book.text_for(book.add_reader("ann")), exact_salt)
+    expect is_copy_of(book.text_for(book.add_reader("ann")), salt)
   })
 }
 
 test "a correction leaves another edition alone, and isn't stopped by its loans" with scenarios {
   with_server(() => {
-    first = upload_salt()
-    second = first.jury.book_from(first.publisher, first.jury.upload(first.publisher, exact_salt))
+    first = prize_with(salt)
+    second = first.add_edition(salt)
     ann = first.add_reader("ann")
     expect second.correct("ferry", "boat") == "204" and second.borrow(ann).status() == 201
-    expect is_copy_of(first.text_for(ann), exact_salt)
-    expect is_copy_of(second.text_for(ann), exact_salt.replace("ferry", "boat"))
+    expect is_copy_of(first.text_for(ann), salt)
+    expect is_copy_of(second.text_for(ann), salt.replace("ferry", "boat"))
   })
 }
 
 test "a correction that's repeated under its idempotency key is made once" with scenarios {
   with_server(() => {
-    book = upload_salt()
+    book = prize_with(salt)
     pia = book.publisher.with_header("idempotency-key", "k")
     replace = each("boat", "old ferry")
     for _ in 0..2 {
       expect book.correct_as(pia, "ferry", replace).status() == 204
     }
 
-    expect is_copy_of(book.text_for(book.add_reader("ann")), exact_salt.replace("ferry", replace))
+    expect is_copy_of(book.text_for(book.add_reader("ann")), salt.replace("ferry", replace))
     expect book.correct_as(pia, "ferry", replace).status() == 204
   })
 }
 
 test "corrections that arrive together are each made once, through any fault" with scenarios {
   with_server(() => {
-    book = upload_salt()
+    book = prize_with(salt)
     words = ["ferry", "dawn", "bell"]
     keyed = words.map(word => book.publisher.with_header("idempotency-key", word))
     _ = simulate(
       () => tasks.map_index(3, i => book.correct_as(keyed[i], words[i], "big {words[i]}"))
     )
 
-    var expected = copy exact_salt
+    var expected = copy salt
     for i, word in words {
       expect book.correct_as(keyed[i], word, "big {word}").status() == 204
       expected = expected.replace(word, "big {word}")
@@ -1171,7 +1151,7 @@ test "corrections that arrive together are each made once, through any fault" wi
 
 test "of two corrections at once that are only unclear together, one is refused" with scenarios {
   with_server(() => {
-    book = upload_salt(exact_salt.replace("] the [", "]&+["))
+    book = prize_with(salt.replace("] the [", "]&+["))
     outcomes = tasks.map_index(2, i => book.correct(["&", "+"][i], ""))
     expect outcomes.sorted() == ["204", "400 unclear_spot"]
   })
@@ -1179,7 +1159,7 @@ test "of two corrections at once that are only unclear together, one is refused"
 
 test "a correction that races a loan never changes the judge's copy" with scenarios {
   with_server(() => {
-    book = upload_salt()
+    book = prize_with(salt)
     ann = book.jury.add("ann", "judge")
     replies = simulate(() => tasks.map_index(2, i => {
       if i == 0 { return book.correct_as(book.publisher, "ferry", "boat") }
@@ -1212,9 +1192,8 @@ fn Book.try_to_correct(self, outsiders: [TestClient]) {
 test "neither a judge nor the publisher can tell another judge's combination" with scenarios {
   set_time_limit(10m)
   two_worlds.run(with_server, worlds => {
-    jury = start_prize("sam")
-    pia = jury.add("pia", "publisher")
-    book = jury.book_from(pia, jury.upload(pia, "[a|b] ".repeat(8)))
+    book = prize_with("[a|b] ".repeat(8))
+    (jury, pia) = (book.jury, book.publisher)
     (ann, bo) = (book.add_reader("ann"), jury.add("bo", "judge"))
     _ = worlds.secretly_either(
       owner: bo,
@@ -1253,13 +1232,11 @@ test "nobody without a copy can tell a book's variants" with scenarios {
 
 test "a judge is sent one variant of each spot, and never the other" with scenarios {
   with_server(() => {
-    jury = start_prize("sam")
-    pia = jury.add("pia", "publisher")
-    marked = List.filled_by(16, n => "[(grey {n})|(gray {n})] sea. ").join("")
-    book = jury.book_from(pia, jury.upload(pia, marked))
+    book = prize_with(List.filled_by(16, n => "[(grey {n})|(gray {n})] sea. ").join(""))
+    jury = book.jury
     (ann, _) = (book.add_reader("ann"), book.add_reader("bo"))
     replies = [
-      ann.get("{jury.path}/manuscripts"),
+      jury.books_for(ann),
       book.borrow(ann),
       book.download(ann),
       book.download(ann.with_header("range", "bytes=5-")),
@@ -1277,11 +1254,12 @@ test "a judge is sent one variant of each spot, and never the other" with scenar
 
 // The next tests find each route by themselves, starting from the requests that this makes.
 fn set_up_customer(name: Str) -> Customer {
-  book = lend_book(name)
-  Book { jury, publisher, .. } = book
+  jury = start_prize(name)
+  publisher = jury.add("{name}_publisher", "publisher")
+  book = jury.add_book(publisher, "By {name}. {story}")
   expect book.correct("island", "island of {name}") == "204"
   (judge, spare) = (book.add_reader("{name}_judge"), book.add_reader("{name}_spare"))
-  _ = (book.investigate("By {name}."), jury.trace_as(jury.secretary, "By {name}."))
+  _ = (book.trace("By {name}."), jury.trace("By {name}."))
   _ = jury.examine(book.text_for(judge))
 
   books = "/prizes/:prize/manuscripts"

@@ -1,6 +1,12 @@
 // Books for the tests.
 import ./templates { Spot, Template }
 
+// README's book, which has eight spots.
+pub const salt = """
+  The ferry came out of a [grey|gray] dawn, [toward|towards] the [harbour|harbor] wall, [among|amongst] patched, tarred[,|] and painted boats.
+  [Someone|Somebody] rang a bell, [though|although] [no one|nobody] looked up.
+  """
+
 // It has 18 spots, which are two full groups and part of a third.
 pub const story = """
   Nobody on the island had expected the ferry.

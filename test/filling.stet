@@ -1,12 +1,12 @@
-// What the scripts need to fill the built server's memory, and then use it before and after a restart.
+// What the scripts need to fill the built server's memory, and then use it before and after a
+// restart.
 import error
 import exec
 import json { Json }
 import system { Setting }
 import web
 import ./client {
-  appoint, consent, log_in, sign_up, start, Examination, Fit, Leak, Made, Report, Spot,
-  Upload,
+  appoint, consent, log_in, sign_up, start, Examination, Fit, Leak, Made, Report, Spot, Upload,
 }
 
 // Nearly 4 MiB.
