@@ -878,13 +878,11 @@ fn own_book(clues: Int, has: Int, runner_up: Int) -> Text {
 test "uploads with other line breaks don't make three spots enough for a likely copy"
     with scenarios {
   with_server(() => {
-    Tide { book, leak, different, .. } = lend_tide()
+    Tide { book, leak, same, different, .. } = lend_tide()
     jury = book.jury
-    days = List
-        .filled_by(29, day => [day + 1, day + 2, day + 3])
-        .first_where(run => run.count(day => different.has(day)) == 1)
-      else return
 
+    // Three of Ann's days, with the one variant changed in which Bo's copy differs.
+    days = same[..2] + different[..1]
     swapped = swap_variants(leak, different)
     passage =
       days.map(day => "we didn’t like the {sea(variant_on(swapped, day), day)}, and ").join("")
