@@ -5,176 +5,18 @@ import unicode
 import server/access_test { Customer }
 import server/request_search
 import server/scenarios {
-  Reply, TestClient, anonymous, as_user, checkpoint, count_writes_containing, kill, main_host,
-  power_loss, set_disk_fault, start, wait,
+  Reply, TestClient, anonymous, count_writes_containing, kill, main_host, power_loss,
+  set_disk_fault, start, wait,
 }
 import server/two_worlds
 import ./combinations { Combination }
 import ./samples { salt, story, tide }
-import ./templates { Spot }
-
-fn with_server(scenario: fn()) { scenarios.run(main, scenario) }
-
-fn enter(path: Str, name: Str) -> TestClient {
-  as_user(name).with_login(anonymous().post(path, "name={name}&password={name}+password", :form))
+import ./scenes/helpers {
+  Book, Editions, Jury, judges_in, lend_editions, prize_with, sea, sign_up, start_prize, straighten,
+  summary, variant_on,
 }
 
-fn sign_up(name: Str) -> TestClient { enter("/join", name) }
-
-test "a prize is started once for each idempotency key, even across a crash" with scenarios {
-  with_server(() => {
-    sam = sign_up("sam").with_header("idempotency-key", "k")
-    first = sam.post("/prizes", `{"name":"The Quill"}`)
-    expect first.status() == 201
-
-    kill()
-    start([])
-    expect sam.post("/prizes", `{"name":"The Quill"}`).text_at("id") == first.text_at("id")
-  })
-}
-
-test "a prize needs a name, and a member to start it" with scenarios {
-  with_server(() => {
-    expect sign_up("sam").post("/prizes", `{"name":" "}`).status() == 400
-    expect anonymous().post("/prizes", `{"name":"The Quill"}`).status() == 401
-  })
-}
-
-fn start_with_key(member: TestClient, key: Str) -> Reply {
-  member.post("/prizes", json.object().put("name", "The Quill").put("key", key).finish())
-}
-
-test "once the operator sets a key, only starting a prize needs it" with scenarios {
-  with_server(() => {
-    book = prize_with(story)
-    sam = book.jury.secretary
-    start(["PRIZE_KEY=quill-2027"])
-    wrong = ["quill-2026", "", "quill-202", "quill-2027 ", "Quill-2027"].map(
-      key => start_with_key(sam, key)
-    )
-    missing = [`{"name":"Q"}`, `{"name":"Q","key":null}`, `{"name":"Q","key":["quill-2027"]}`]
-    for refusal in wrong + missing.map(body => sam.post("/prizes", body)) {
-      expect refusal.status() == 403 and refusal.text_at("error") == "key_needed"
-    }
-
-    expect sam.get("/prizes").int_at("prizes.size") == 1
-    expect start_with_key(sam, "quill-2027").status() == 201
-    expect start_with_key(anonymous(), "quill-2027").status() == 401
-    expect book.outcome(book.text_for(book.add_reader("ann"))) == "identified: ann"
-  })
-}
-
-test "a key is ignored if the operator's is unset or empty" with scenarios {
-  with_server(() => {
-    if each(false, true) { start(["PRIZE_KEY="]) }
-    sam = sign_up("sam")
-    for rest in ["", `,"key":"quill-2026"`, `,"key":null`, `,"key":7`] {
-      expect sam.post("/prizes", `{"name":"Q"` + rest + "}").status() == 201
-    }
-  })
-}
-
-test "the key is never saved, logged or sent back, even to know a repeat" with scenarios {
-  with_server(() => {
-    since = checkpoint()
-    start(["PRIZE_KEY=quill-2027"])
-    sam = sign_up("sam").with_header("idempotency-key", "k")
-    first = start_with_key(sam, "quill-2027")
-    expect start_with_key(sam, "quill-2027").text_at("id") == first.text_at("id")
-
-    wrong = start_with_key(sam, "quill-2027?")
-    expect wrong.status() == 403
-    invalid = [
-      `{"name":" ","key":"quill-2027"}`,
-      `{"name":"Q","key":"quill-2027`,
-      `{"key":quill-2027}`,
-    ]
-    for reply in [first, wrong, sam.get("/prizes")]
-        + invalid.map(body => sam.post("/prizes", body)) {
-      expect not reply.contains("quill-2027")
-    }
-
-    // It's still a repeat under a new key, so the saved hash of the request left the key out.
-    start(["PRIZE_KEY= plume é "])
-    expect start_with_key(sam, " plume é ").text_at("id") == first.text_at("id")
-    expect count_writes_containing("quill-2027") == 0
-      and since.places_reached("quill-2027").is_empty()
-  })
-}
-
-// `path` is the prize's address.
-data Jury { path: Text, secretary: TestClient }
-
-fn start_prize(name: Str) -> Jury {
-  secretary = sign_up(name)
-  id = secretary.post("/prizes", json.object().put("name", "{name} prize").finish()).text_at("id")
-  Jury { path: "/prizes/{id}", secretary }
-}
-
-// Starts a second prize with the same secretary.
-fn Jury.start_another(self) -> Jury {
-  id = @secretary.post("/prizes", `{"name":"The Second"}`).text_at("id")
-  Jury { path: "/prizes/{id}", secretary: @secretary }
-}
-
-fn Jury.appoint(self, name: Str, role: Str) -> Reply {
-  @secretary.post("{@path}/seats", json.object().put("name", name).put("role", role).finish())
-}
-
-fn Jury.add(self, name: Str, role: Str) -> TestClient {
-  member = sign_up(name)
-  expect @appoint(name, role).status() == 201
-  member
-}
-
-fn Jury.seat_path(self, name: Str) -> Text {
-  page = @secretary.get("{@path}/seats")
-  for i in 0..page.int_at("seats.size") {
-    id = page.text_at("seats.{i}.id")
-    if page.text_at("seats.{i}.name") == name { return "{@path}/seats/{id}" }
-  }
-
-  panic("they have no seat")
-}
-
-test "a member sees a prize from their appointment until their dismissal" with scenarios {
-  with_server(() => {
-    (jury, ann) = (start_prize("sam"), sign_up("ann"))
-    expect ann.get("/prizes").int_at("prizes.size") == 0
-    expect jury.appoint("ann", "judge").status() == 201
-    expect ann.get("/prizes").text_at("prizes.0.role") == "judge"
-    jury.dismiss("ann")
-    expect ann.get("/prizes").int_at("prizes.size") == 0
-  })
-}
-
-test "a prize keeps its one secretary, and nobody has two roles in it" with scenarios {
-  with_server(() => {
-    jury = start_prize("sam")
-    _ = sign_up("ann")
-    expect jury.appoint("ann", "secretary").status() == 400
-    expect jury.appoint("nobody", "judge").status() == 422
-    expect jury.appoint("ann", "publisher").status() == 201
-    expect jury.appoint("Ann", "judge").status() == 409
-    expect jury.appoint("sam", "judge").status() == 409
-    expect jury.secretary.delete(jury.seat_path("sam")).status() == 409
-  })
-}
-
-data Upload is json.Json { title: Text, opening: Text, spots: List<Spot> }
-
-fn Jury.upload(self, publisher: TestClient, marked: Str = story, title: Str? = none) -> Reply {
-  book = samples.template(marked)
-  upload = Upload {
-    title: title else "{publisher.name}'s book",
-    opening: book.opening,
-    spots: book.spots,
-  }
-
-  publisher.post("{@path}/manuscripts", json.encode(upload))
-}
-
-fn Jury.books_for(self, member: TestClient) -> Reply { member.get("{@path}/manuscripts") }
+pub fn with_server(scenario: fn()) { scenarios.run(main, scenario) }
 
 test "a manuscript is listed for its publisher and the jury, but not for a rival" with scenarios {
   with_server(() => {
@@ -221,42 +63,6 @@ test "a book isn't lent if pasting could turn one variant into the other" with s
       expect jury.upload(pia, salt.replace("grey|gray", variants)).status() == 201
     }
   })
-}
-
-// `path` is a manuscript's address.
-data Book { jury: Jury, publisher: TestClient, path: Text }
-
-fn Jury.add_book(self, publisher: TestClient, marked: Str, title: Str? = none) -> Book {
-  @book_from(publisher, @upload(publisher, marked, title))
-}
-
-// Sam starts a prize, and Pia uploads this book to it. Nobody has borrowed it yet.
-fn prize_with(marked: Str, title: Str? = none) -> Book {
-  jury = start_prize("sam")
-  jury.add_book(jury.add("pia", "publisher"), marked, title)
-}
-
-// Its publisher uploads another book to the same prize.
-fn Book.add_edition(self, marked: Str, title: Str? = none) -> Book {
-  @jury.add_book(@publisher, marked, title)
-}
-
-fn Book.borrow(self, judge: TestClient) -> Reply {
-  judge.post("{@path}/copy", `{"accept_tracing":true}`)
-}
-
-fn Book.download(self, judge: TestClient) -> Reply { judge.get("{@path}/copy") }
-
-fn Book.text_for(self, judge: TestClient) -> Text {
-  reply = @download(judge)
-  expect reply.status() == 200
-  reply.body
-}
-
-fn Book.add_reader(self, name: Str) -> TestClient {
-  judge = @jury.add(name, "judge")
-  expect @borrow(judge).status() == 201
-  judge
 }
 
 test "a judge is told about tracing, and gets no copy without accepting it" with scenarios {
@@ -335,18 +141,6 @@ test "judges who borrow at once, through any fault, each end up with one distinc
   })
 }
 
-fn Book.trace(self, excerpt: Str) -> Reply { @trace_as(@jury.secretary, excerpt) }
-
-fn Book.trace_as(self, member: TestClient, excerpt: Str) -> Reply {
-  member.post("{@path}/trace", json.object().put("excerpt", excerpt).finish())
-}
-
-// The verdict, and the judges whose copies fit.
-fn Book.outcome(self, excerpt: Str) -> Text {
-  reply = @trace(excerpt)
-  "{reply.text_at("verdict")}: {judges_in(reply, "fits").sorted().join(" ")}"
-}
-
 test "a leak is traced to its judge, or else to all whose copies fit" with scenarios {
   with_server(() => {
     book = prize_with(story)
@@ -412,32 +206,6 @@ fn telling_excerpt(leaked: Str, a: Str, b: Str) -> Text? {
   none
 }
 
-// Ann and Bo have borrowed the first upload of "Salt", and Cy the second.
-data Editions { first: Book, second: Book, ann: TestClient, bo: TestClient, cy: TestClient }
-
-fn lend_editions() -> Editions {
-  first = prize_with(salt, "Salt")
-  second = first.add_edition(salt, "Salt")
-  (ann, bo, cy) = (first.add_reader("ann"), first.add_reader("bo"), second.add_reader("cy"))
-  Editions { first, second, ann, bo, cy }
-}
-
-fn Jury.trace(self, excerpt: Str) -> Reply { @trace_as(@secretary, excerpt) }
-
-fn Jury.trace_as(self, member: TestClient, excerpt: Str) -> Reply {
-  member.post("{@path}/trace", json.object().put("excerpt", excerpt).finish())
-}
-
-fn Book.id(self) -> Str { @path.cut_last('/').1 else panic("not a path") }
-
-fn summary(report: Reply) -> Text {
-  fits = List.filled_by(report.int_at("fits.size"), i => {
-    ["judge", "title", "manuscript"].map(field => report.text_at("fits.{i}.{field}")).join(" ")
-  })
-
-  "{report.text_at("verdict")} of {report.int_at("copies_checked")}: {fits.join(", ")}"
-}
-
 test "a leak from a second upload isn't blamed on a judge of the first" with scenarios {
   with_server(() => {
     Editions { first, second, ann, bo, cy } = lend_editions()
@@ -456,14 +224,6 @@ test "a leak from a second upload isn't blamed on a judge of the first" with sce
     for book in [first, second] { expect book.trace(leak).body == report.body }
     expect first.jury.trace(leak).body == report.body
   })
-}
-
-fn Jury.add_fog(self) -> Book {
-  @add_book(
-    @add("quin", "publisher"),
-    "Fog hid everything. " + "[Mist|Haze] fell. ".repeat(8),
-    "Fog",
-  )
 }
 
 test "a leak is traced to its own book, whichever book's address is asked" with scenarios {
@@ -522,12 +282,6 @@ test "a withdrawn book can't be read, but can still be traced" with scenarios {
   })
 }
 
-fn Jury.dismiss(self, name: Str) { expect @secretary.delete(@seat_path(name)).status() == 204 }
-
-fn Book.withdraw_as(self, member: TestClient) -> Reply { member.post("{@path}/withdraw", "") }
-
-fn Book.withdraw(self) { expect @withdraw_as(@publisher).status() == 204 }
-
 test "a dismissed publisher can withdraw their own book, and do nothing else" with scenarios {
   with_server(() => {
     Editions { first, second, ann, cy, .. } = lend_editions()
@@ -567,45 +321,6 @@ test "nobody but its uploader can withdraw a book, even once they've left" with 
   })
 }
 
-test "whoever has uploaded to a prize can't judge it, but may publish again or judge another"
-    with scenarios {
-  with_server(() => {
-    book = prize_with(story)
-    (jury, name) = (book.jury, book.publisher.name)
-    if each(false, true) { book.withdraw() }
-    expect jury.appoint(name, "judge").text_at("error") == "was_publisher"
-    jury.dismiss(name)
-    refusal = jury.appoint(name, "judge")
-    expect refusal.status() == 409 and refusal.text_at("error") == "was_publisher"
-    expect start_prize("eve").appoint(name, "judge").status() == 201
-    expect jury.appoint(name, "publisher").status() == 201
-
-    _ = jury.add("rex", "publisher")
-    expect jury.appoint("rex", "judge").text_at("error") == "already_seated"
-    jury.dismiss("rex")
-    expect jury.appoint("rex", "judge").status() == 201
-  })
-}
-
-test "an upload that races its publisher's move to the jury never lets them judge it"
-    with scenarios {
-  with_server(() => {
-    jury = start_prize("sam")
-    pia = jury.add("pia", "publisher")
-    seat = jury.seat_path("pia")
-    _ = simulate(() => tasks.map_index(2, i => {
-      if i == 0 { return jury.upload(pia, salt) }
-      _ = jury.secretary.delete(seat)
-      jury.appoint("pia", "judge")
-    }))
-
-    prizes = pia.get("/prizes")
-    if prizes.int_at("prizes.size") > 0 and prizes.text_at("prizes.0.role") == "judge" {
-      expect jury.books_for(pia).int_at("manuscripts.size") == 0
-    }
-  })
-}
-
 test "a book can be withdrawn, and a judge dismissed, once the disk is full" with scenarios {
   with_server(() => {
     book = prize_with(story)
@@ -621,16 +336,6 @@ test "a book can be withdrawn, and a judge dismissed, once the disk is full" wit
     expect book.download(ann).status() == 410
   })
 }
-
-fn Jury.book_from(self, publisher: TestClient, upload: Reply) -> Book {
-  Book { jury: self, publisher, path: "{@path}/manuscripts/{upload.text_at("id")}" }
-}
-
-fn Jury.examine_as(self, member: TestClient, excerpt: Str) -> Reply {
-  member.post("{@path}/examine", json.object().put("excerpt", excerpt).finish())
-}
-
-fn Jury.examine(self, excerpt: Str) -> Reply { @examine_as(@secretary, excerpt) }
 
 // The verdict, the number of clues, and how many each copy has.
 fn findings(reply: Reply) -> Text {
@@ -652,12 +357,6 @@ fn lend_tide() -> Tide {
   same = days_agreed(leak, other)
   different = List.filled_by(32, day => day).filter(day => not same.has(day))
   Tide { book, ann, leak, same, different }
-}
-
-fn sea(variant: Str, day: Int) -> Text { "{variant} sea on day {day.zero_pad(2)}" }
-
-fn variant_on(text: Str, day: Int) -> Text {
-  if text.contains(sea("grey", day)) { "grey" } else { "gray" }
 }
 
 fn days_agreed(a: Str, b: Str) -> List<Int> {
@@ -815,13 +514,6 @@ test "an examination shows nothing of another prize, and ignores a short mark" w
   })
 }
 
-// The judges in a report's `fits` or `near`, in its order.
-fn judges_in(report: Reply, list: Str) -> List<Text> {
-  List.filled_by(report.int_at("{list}.size"), i => report.text_at("{list}.{i}.judge"))
-}
-
-fn straighten(text: Str) -> Text { text.replace("’", "'") }
-
 test "a straightened passage lists its copy as near, and names no judge of a straight edition"
     with scenarios {
   with_server(() => {
@@ -957,16 +649,6 @@ test "a book that was uploaded decomposed has the clues of a composed one, and k
       }
     }
   })
-}
-
-fn Book.correct_as(self, member: TestClient, find: Str, replace: Str) -> Reply {
-  member.post("{@path}/correct", json.object().put("find", find).put("replace", replace).finish())
-}
-
-// The reply's status, and the code of a refusal.
-fn Book.correct(self, find: Str, replace: Str) -> Text {
-  reply = @correct_as(@publisher, find, replace)
-  if reply.status() == 204 { "204" } else { "{reply.status()} {reply.text_at("error")}" }
 }
 
 // Whether the text is exactly one of the book's 256 copies.
