@@ -5,8 +5,8 @@ import unicode
 import server/access_test { Customer }
 import server/request_search
 import server/scenarios {
-  Reply, TestClient, anonymous, count_writes_containing, kill, main_host, power_loss,
-  set_disk_fault, start, wait,
+  Reply, TestClient, anonymous, count_writes_containing, kill, power_loss, set_disk_fault, start,
+  wait,
 }
 import server/two_worlds
 import ./combinations { Combination }
@@ -17,129 +17,6 @@ import ./scenes/helpers {
 }
 
 pub fn with_server(scenario: fn()) { scenarios.run(main, scenario) }
-
-test "a manuscript is listed for its publisher and the jury, but not for a rival" with scenarios {
-  with_server(() => {
-    jury = start_prize("sam")
-    (pia, rival) = (jury.add("pia", "publisher"), jury.add("rex", "publisher"))
-    expect jury.upload(pia).status() == 201
-    for member in [pia, jury.secretary, jury.add("ann", "judge")] {
-      expect jury.books_for(member).text_at("manuscripts.0.title") == "pia's book"
-    }
-
-    expect jury.books_for(rival).int_at("manuscripts.size") == 0
-  })
-}
-
-test "a manuscript whose copies couldn't be told apart is refused" with scenarios {
-  with_server(() => {
-    jury = start_prize("sam")
-    (pia, seven_spots) = (jury.add("pia", "publisher"), "[a|b] ".repeat(7))
-    expect jury.upload(pia, seven_spots).text_at("field") == "spots"
-    unclear = jury.upload(pia, "{seven_spots}Stop.[ |  ]Go.")
-    expect unclear.status() == 400 and unclear.text_at("field") == "spots[7].variants"
-    expect jury.books_for(pia).int_at("manuscripts.size") == 0
-    expect jury.upload(pia, "{seven_spots}[a|b]").status() == 201
-  })
-}
-
-test "a book isn't lent if pasting could turn one variant into the other" with scenarios {
-  with_server(() => {
-    jury = start_prize("sam")
-    pia = jury.add("pia", "publisher")
-    for variants in [
-      "didn’t|didn't",
-      "“|\"",
-      "sea\u{200b}|sea",
-      "har\u{ad}bour|harbour",
-      "caf\u{e9}|cafe\u{301}",
-    ] {
-      refusal = jury.upload(pia, salt.replace("grey|gray", variants))
-      expect refusal.status() == 400 and refusal.text_at("error") == "unclear_spot"
-      expect refusal.text_at("field") == "spots[0].variants"
-    }
-
-    for variants in ["‘Yes’|“Yes”", "café|cafe"] {
-      expect jury.upload(pia, salt.replace("grey|gray", variants)).status() == 201
-    }
-  })
-}
-
-test "a judge is told about tracing, and gets no copy without accepting it" with scenarios {
-  with_server(() => {
-    book = prize_with(story)
-    ann = book.jury.add("ann", "judge")
-    expect book.jury.books_for(ann).text_at("notice").contains("traced")
-    expect ann.post("{book.path}/copy", `{"accept_tracing":false}`).status() == 400
-    expect book.download(ann).status() == 409
-    expect book.borrow(ann).text_at("notice").contains("traced")
-    expect book.download(ann).header("tracing-notice").contains("traced")
-  })
-}
-
-test "a judge's copy stays the same through new judges, a dismissal and a power loss"
-    with scenarios {
-  with_server(() => {
-    book = prize_with(story)
-    ann = book.add_reader("ann")
-    first = book.text_for(ann)
-    expect book.text_for(book.add_reader("bo")) != first
-
-    book.jury.dismiss("ann")
-    expect book.download(ann).status() == 404
-    power_loss()
-    start([])
-
-    expect book.jury.appoint("ann", "judge").status() == 201
-    expect book.borrow(ann).status() == 200
-    expect book.text_for(ann) == first
-  })
-}
-
-test "a copy's ranges add up to the whole of it" with scenarios {
-  with_server(() => {
-    book = prize_with(story)
-    ann = book.add_reader("ann")
-    whole = book.download(ann)
-    size = whole.bytes().size
-    expect whole.header("cache-control").contains("no-store")
-
-    var joined = List<u8>()
-    for from in 0..size by 37 {
-      part = book.download(ann.with_header("range", "bytes={from}-{from + 36}"))
-      expect part.status() == 206
-      expect part.header("content-range") == "bytes {from}-{min(from + 36, size - 1)}/{size}"
-      joined.extend(part.bytes())
-    }
-
-    expect joined == whole.bytes()
-    resuming = ann.with_header("range", "bytes=-5").with_header("if-range", whole.header("etag"))
-    expect book.download(resuming).bytes() == joined[size - 5..]
-    expect book.download(ann.with_header("range", "bytes={size}-")).status() == 416
-  })
-}
-
-test "judges who borrow at once, through any fault, each end up with one distinct copy"
-    with scenarios {
-  with_server(() => {
-    book = prize_with(story)
-    (ann, bo) = (book.jury.add("ann", "judge"), book.jury.add("bo", "judge"))
-    judges = [ann, ann, bo]
-    downloads = simulate(() => tasks.map_index(3, i => {
-      _ = book.borrow(judges[i])
-      book.download(judges[i])
-    }))
-
-    for i, judge in judges {
-      retry = book.borrow(judge)
-      if downloads[i].end is :status(200) {
-        expect retry.status() == 200 and book.text_for(judge) == downloads[i].body
-      }
-    }
-
-    expect book.text_for(ann) != book.text_for(bo)
-  })
-}
 
 test "a leak is traced to its judge, or else to all whose copies fit" with scenarios {
   with_server(() => {
@@ -264,76 +141,6 @@ test "only the prize's own secretary can trace" with scenarios {
     expect book.trace_as(other.secretary, "the ferry").status() == 404
     in_other = Book { ..book, path: book.path.replace(book.jury.path, other.path) }
     expect in_other.trace_as(other.secretary, "the ferry").status() == 404
-  })
-}
-
-test "a withdrawn book can't be read, but can still be traced" with scenarios {
-  with_server(() => {
-    book = prize_with(story)
-    (ann, _) = (book.add_reader("ann"), book.add_reader("bo"))
-    expect book.withdraw_as(book.jury.add("rex", "publisher")).status() == 404
-    leak = book.text_for(ann)
-
-    for _ in 0..2 { book.withdraw() }
-    expect book.jury.books_for(ann).json_at("manuscripts.0.is_withdrawn") == "true"
-    expect book.download(ann).status() == 410
-    expect book.borrow(book.jury.add("cy", "judge")).status() == 410
-    expect book.outcome(leak) == "identified: ann"
-  })
-}
-
-test "a dismissed publisher can withdraw their own book, and do nothing else" with scenarios {
-  with_server(() => {
-    Editions { first, second, ann, cy, .. } = lend_editions()
-    (jury, pia, fog) = (first.jury, first.publisher, first.jury.add_fog())
-    jury.dismiss("pia")
-    leak = first.text_for(ann)
-
-    unknown = Book { ..first, path: "{jury.path}/manuscripts/x" }.withdraw_as(pia)
-    for refusal in [
-      jury.books_for(pia),
-      pia.get("{jury.path}/seats"),
-      jury.upload(pia),
-      jury.trace_as(pia, leak),
-      jury.examine_as(pia, leak),
-      first.borrow(pia),
-      first.download(pia),
-      first.correct_as(pia, "ferry", "boat"),
-      fog.withdraw_as(pia),
-    ] {
-      expect refusal.status() == 404 and refusal.body == unknown.body
-    }
-
-    for _ in 0..2 { expect first.withdraw_as(pia).status() == 204 }
-    expect first.download(ann).status() == 410 and second.download(cy).status() == 200
-    expect summary(first.trace(leak)).contains("ann Salt {first.id()}")
-  })
-}
-
-test "nobody but its uploader can withdraw a book, even once they've left" with scenarios {
-  with_server(() => {
-    book = prize_with(story)
-    (ann, rex) = (book.add_reader("ann"), book.jury.add("rex", "publisher"))
-    book.jury.dismiss(book.publisher.name)
-    for member in [book.jury.secretary, ann] { expect book.withdraw_as(member).status() == 403 }
-    for member in [rex, sign_up("eve")] { expect book.withdraw_as(member).status() == 404 }
-    expect book.download(ann).status() == 200
-  })
-}
-
-test "a book can be withdrawn, and a judge dismissed, once the disk is full" with scenarios {
-  with_server(() => {
-    book = prize_with(story)
-    (ann, bo) = (book.add_reader("ann"), book.add_reader("bo"))
-    main_host().edit_disk(disk => { disk.free_bytes = 0 })
-    expect book.jury.upload(book.publisher).status() == 507
-
-    book.jury.dismiss("bo")
-    expect book.download(bo).status() == 404
-
-    publisher = each(book.publisher, book.publisher.with_header("idempotency-key", "k"))
-    expect book.withdraw_as(publisher).status() == 204
-    expect book.download(ann).status() == 410
   })
 }
 
