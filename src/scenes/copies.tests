@@ -1,8 +1,8 @@
 // Borrowing a book, and downloading the copy.
 import tasks
 import server/scenarios { power_loss, start }
-import ../samples { story }
 import ../main { with_server }
+import ../samples { salt, story }
 import ./helpers { prize_with }
 
 test "a judge is told about tracing, and gets no copy without accepting it" with scenarios {
@@ -56,6 +56,24 @@ test "a copy's ranges add up to the whole of it" with scenarios {
     resuming = ann.with_header("range", "bytes=-5").with_header("if-range", whole.header("etag"))
     expect book.download(resuming).bytes() == joined[size - 5..]
     expect book.download(ann.with_header("range", "bytes={size}-")).status() == 416
+  })
+}
+
+test "a copy's tag only matches that copy, and several ranges get the whole of it" with scenarios {
+  with_server(() => {
+    book = prize_with(salt)
+    (ann, bo) = (book.add_reader("ann"), book.add_reader("bo"))
+    tag = book.download(ann).header("etag")
+    unchanged = book.download(ann.with_header("if-none-match", tag))
+    expect unchanged.status() == 304 and unchanged.body == ""
+
+    expect book.text_for(bo.with_header("if-none-match", tag)) == book.text_for(bo)
+    expect book.text_for(bo.with_header("if-range", tag).with_header("range", "bytes=0-9"))
+      == book.text_for(bo)
+    expect book.text_for(ann.with_header("range", "bytes=0-1,4-5")) == book.text_for(ann)
+
+    book.withdraw()
+    expect book.download(ann.with_header("if-none-match", tag)).status() == 410
   })
 }
 

@@ -2,8 +2,8 @@
 import tasks
 import server/scenarios { power_loss, set_disk_fault, start, wait }
 import ../combinations { Combination }
-import ../samples { salt }
 import ../main { with_server }
+import ../samples { salt }
 import ./helpers { Book, prize_with, sign_up, start_prize }
 
 // Whether the text is exactly one of the book's 256 copies.

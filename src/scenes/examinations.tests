@@ -2,8 +2,8 @@
 import json
 import unicode
 import server/scenarios { Reply, TestClient, anonymous, count_writes_containing, kill, start }
-import ../samples { salt, tide }
 import ../main { with_server }
+import ../samples { salt, tide }
 import ./helpers { Book, judges_in, prize_with, sea, sign_up, start_prize, straighten, variant_on }
 
 // Ann and Bo have borrowed "Tide". `same` and `different` are the days on which their copies agree

@@ -1,5 +1,5 @@
-// The steps that scenes share. A method that ends in `_as` is given the member who sends the
-// request. Otherwise it's sent by the member whose job that is.
+// The steps that scenes share. Each scene runs the whole server, by main.tests's `with_server`.
+// A book is given as a marked text, such as "a [grey|gray] day".
 import json
 import server/scenarios { Reply, TestClient, anonymous, as_user }
 import ../samples { salt, story }
@@ -10,6 +10,17 @@ fn enter(path: Str, name: Str) -> TestClient {
 }
 
 pub fn sign_up(name: Str) -> TestClient { enter("/join", name) }
+
+pub fn log_in(name: Str) -> TestClient { enter("/login", name) }
+
+// The status of a reply, and its code if it's a refusal.
+pub fn status_and_code(reply: Reply) -> Text {
+  if reply.status() < 400 {
+    "{reply.status()}"
+  } else {
+    "{reply.status()} {reply.text_at("error")}"
+  }
+}
 
 // `path` is the prize's address.
 pub data Jury { path: Text, secretary: TestClient }
@@ -95,10 +106,8 @@ pub fn Book.correct_as(self, member: TestClient, find: Str, replace: Str) -> Rep
   member.post("{@path}/correct", json.object().put("find", find).put("replace", replace).finish())
 }
 
-// The reply's status, and the code of a refusal.
 pub fn Book.correct(self, find: Str, replace: Str) -> Text {
-  reply = @correct_as(@publisher, find, replace)
-  if reply.status() == 204 { "204" } else { "{reply.status()} {reply.text_at("error")}" }
+  status_and_code(@correct_as(@publisher, find, replace))
 }
 
 pub fn Book.borrow(self, judge: TestClient) -> Reply {
@@ -113,6 +122,7 @@ pub fn Book.text_for(self, judge: TestClient) -> Text {
   reply.body
 }
 
+// Appoints a new judge, who borrows the book.
 pub fn Book.add_reader(self, name: Str) -> TestClient {
   judge = @jury.add(name, "judge")
   expect @borrow(judge).status() == 201
@@ -142,6 +152,7 @@ pub fn Book.outcome(self, excerpt: Str) -> Text {
   "{reply.text_at("verdict")}: {judges_in(reply, "fits").sorted().join(" ")}"
 }
 
+// The verdict, the number of copies that were checked, and each fit with its book.
 pub fn summary(report: Reply) -> Text {
   fits = List.filled_by(report.int_at("fits.size"), i => {
     ["judge", "title", "manuscript"].map(field => report.text_at("fits.{i}.{field}")).join(" ")
@@ -166,6 +177,7 @@ pub fn lend_editions() -> Editions {
   Editions { first, second, ann, bo, cy }
 }
 
+// Quin joins as a publisher, and uploads a book that has no words in common with "Salt".
 pub fn Jury.add_fog(self) -> Book {
   @add_book(
     @add("quin", "publisher"),
@@ -176,6 +188,7 @@ pub fn Jury.add_fog(self) -> Book {
 
 pub fn straighten(text: Str) -> Text { text.replace("’", "'") }
 
+// The words around one of the spots in "Tide".
 pub fn sea(variant: Str, day: Int) -> Text { "{variant} sea on day {day.zero_pad(2)}" }
 
 pub fn variant_on(text: Str, day: Int) -> Text {

@@ -4,9 +4,9 @@ import tasks
 import server/scenarios {
   Reply, TestClient, anonymous, checkpoint, count_writes_containing, kill, start,
 }
-import ../samples { salt, story }
 import ../main { with_server }
-import ./helpers { prize_with, sign_up, start_prize }
+import ../samples { salt, story }
+import ./helpers { prize_with, sign_up, start_prize, status_and_code }
 
 fn start_with_key(member: TestClient, key: Str) -> Reply {
   member.post("/prizes", json.object().put("name", "The Quill").put("key", key).finish())
@@ -28,6 +28,19 @@ test "a prize needs a name, and a member to start it" with scenarios {
   with_server(() => {
     expect sign_up("sam").post("/prizes", `{"name":" "}`).status() == 400
     expect anonymous().post("/prizes", `{"name":"The Quill"}`).status() == 401
+  })
+}
+
+test "a member starts at most 100 prizes" with scenarios {
+  with_server(() => {
+    eve = sign_up("eve")
+    for _ in 0..100 {
+      expect eve.post("/prizes", `{"name":"The Quill"}`).status() == 201
+    }
+
+    refusal = eve.post("/prizes", `{"name":"The Quill"}`)
+    expect status_and_code(refusal) == "409 conflict"
+    expect refusal.text_at("message") == "You have too many prizes."
   })
 }
 

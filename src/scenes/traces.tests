@@ -2,8 +2,8 @@
 import json
 import unicode
 import server/scenarios
-import ../samples { salt, story, tide }
 import ../main { with_server }
+import ../samples { salt, story, tide }
 import ./helpers {
   Book, Editions, judges_in, lend_editions, prize_with, sea, sign_up, start_prize, straighten,
   summary, variant_on,

@@ -1,7 +1,7 @@
 // Withdrawing a book.
 import server/scenarios { main_host }
-import ../samples { story }
 import ../main { with_server }
+import ../samples { story }
 import ./helpers { Book, Editions, lend_editions, prize_with, sign_up, summary }
 
 test "a withdrawn book can't be read, but can still be traced" with scenarios {
