@@ -4,32 +4,28 @@
 //     stet build
 //     PROGRAM=tmp/main DATA=$(mktemp -d) PORT=8081 URL=http://127.0.0.1:8081 stet run slow/huge_prize.stet
 import exec
-import json
-import tasks
-import ../test/client { appoint, consent, sign_up, start, Leak, Made, Report, Spot, Upload }
+import ../test/helpers/books
+import ../test/helpers/client { start }
+import ../test/helpers/prize { appoint, start_prize, Report }
 
 const book_count = 345
 const judge_count = 128
 
 fn main() {
   server = start([exec.EnvVar { name: "STET_MEMORY", value: "8G" }])
-  var secretary = sign_up("sam")
-  secretary.timeout = 40m
-  prize = secretary.post_json<Made>("/prizes", `{"name":"The Quill"}`).id
-  publishers = ["pia", "quin"].map(name => appoint(secretary, prize, name, "publisher"))
-  judges = List.filled_by(judge_count, n => appoint(secretary, prize, "judge{n}", "judge"))
+  var jury = start_prize(judge_count)
+  jury.secretary.timeout = 40m
 
-  spots = List.filled(50_000, Spot { variants: ["a", "b"], then: " " })
-  book = json.encode(Upload { title: "Letters", opening: "", spots })
+  // That's more books than one publisher may upload.
+  publishers = [copy jury.publisher, appoint(jury.secretary, jury.id, "quin", "publisher")]
+  book = books.letters()
   for count in 0..book_count {
-    id = publishers[count % 2].post_json<Made>("/prizes/{prize}/manuscripts", book).id
-    copy_path: Url = "/prizes/{prize}/manuscripts/{id}/copy"
-    _ = tasks.map_index(judge_count, n => judges[n].post(copy_path, :json(consent)).status)
+    jury.publisher = copy publishers[count % 2]
+    jury.lend(jury.upload(book), judge_count)
   }
 
   began = Clock.monotonic()
-  leak = json.encode(Leak { excerpt: "nothing like it" })
-  report = secretary.post_json<Report>("/prizes/{prize}/trace", leak)
+  report = jury.trace("nothing like it")
   if report != Report { verdict: "no_match", copies_checked: 44_160, fits: [] } {
     panic("the trace didn't check every copy")
   }

@@ -4,12 +4,10 @@
 //     stet build
 //     PROGRAM=tmp/main DATA=$(mktemp -d) PORT=8081 URL=http://127.0.0.1:8081 stet run slow/prizes.stet
 import exec
-import json
 import random
-import tasks
-import ../test/client {
-  appoint, consent, sign_up, start, Examination, Fit, Holder, Leak, Made, Report, Spot, Upload,
-}
+import ../test/helpers/books { Spot, Upload }
+import ../test/helpers/client { start }
+import ../test/helpers/prize { start_prize, Holder }
 
 const spot_count = 2_000
 const vocabulary = ["a", "of", "the", "rain", "ferry", "island", "harbour", "didn’t", "“nobody”,\n"]
@@ -39,30 +37,24 @@ data Times { to_trace: Duration, to_examine: Duration }
 
 // Lends each book to every judge of a new prize, and times a leak of one whole copy.
 fn time_leak(name: Str, book_count: Size, judge_count: Size, write: fn(Size) -> Upload) -> Times {
-  secretary = sign_up("{name}_secretary")
-  prize = secretary.post_json<Made>("/prizes", `{"name":"The Quill"}`).id
-  publisher = appoint(secretary, prize, "{name}_publisher", "publisher")
-  judges = List.filled_by(judge_count, n => appoint(secretary, prize, "{name}{n}", "judge"))
+  jury = start_prize(judge_count, "{name}_")
   var excerpt = ""
   for seed in 0..book_count {
-    book = json.encode(write(seed))
-    id = publisher.post_json<Made>("/prizes/{prize}/manuscripts", book).id
-    copy_path: Url = "/prizes/{prize}/manuscripts/{id}/copy"
-    _ = tasks.map_index(judge_count, n => judges[n].post(copy_path, :json(consent)).status)
-    excerpt = judges[3].get(copy_path).text()
+    id = jury.upload(write(seed))
+    jury.lend(id, judge_count)
+    excerpt = jury.download(id, 3)
   }
 
-  began = Clock.monotonic()
-  report = secretary.post_json<Report>("/prizes/{prize}/trace", json.encode(Leak { excerpt }))
+  (leaker, began) = ("{name}_judge3", Clock.monotonic())
+  report = jury.trace(excerpt)
   to_trace = Clock.monotonic() - began
-  fits = [Fit { judge: "{name}3" }]
-  if report != Report { verdict: "identified", copies_checked: book_count * judge_count, fits } {
+  if not report.identifies(leaker) or report.copies_checked != book_count * judge_count {
     panic("the leak wasn't traced to its judge")
   }
 
-  found = secretary.post_json<Examination>("/prizes/{prize}/examine", json.encode(Leak { excerpt }))
+  found = jury.examine(excerpt)
   to_examine = Clock.monotonic() - began - to_trace
-  if found.verdict != "likely" or found.copies[0] != Holder { judge: "{name}3", has: found.clues } {
+  if found.verdict != "likely" or found.copies[0] != Holder { judge: leaker, has: found.clues } {
     panic("the examination didn't point to the leak's judge")
   }
 

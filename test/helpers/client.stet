@@ -7,18 +7,6 @@ import web
 
 data Login is Json { name: Text, password: Text }
 data Joined is Json { token: Text }
-pub data Made is Json { id: Text }
-data Appointment is Json { name: Text, role: Text }
-pub data Spot { variants: List<Text>, then: Text }
-pub data Upload is Json { title: Text, opening: Text, spots: List<Spot> }
-pub data Correction is Json { find: Text, replace: Text }
-pub data Leak is Json { excerpt: Text }
-pub data Fit { judge: Text }
-pub data Report is Json { verdict: Text, copies_checked: Int, fits: List<Fit> }
-pub data Holder { judge: Text, has: Int }
-pub data Examination is Json { verdict: Text, clues: Int, copies: List<Holder> }
-
-pub const consent = `{"accept_tracing":true}`
 
 // Starts the server, and waits until it says that it's ready.
 pub fn start(variables: List<exec.EnvVar> = []) -> exec.Child {
@@ -48,8 +36,9 @@ fn enter(path: Url, name: Str) -> web.Client {
   client
 }
 
-pub fn appoint(secretary: web.Client, prize: Str, name: Str, role: Str) -> web.Client {
-  member = sign_up(name)
-  _ = secretary.post_json<Made>("/prizes/{prize}/seats", json.encode(Appointment { name, role }))
-  member
+// Returns the response, even if it's a refusal.
+pub fn post(client: web.Client, path: Url, body: Str) -> web.Response {
+  result = client.send(path, web.Request { method: "POST", body: :bytes("application/json", body) })
+  :response(response) = result else panic("the server didn't answer")
+  response
 }
