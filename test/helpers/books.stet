@@ -23,3 +23,19 @@ pub fn letters(spot_count: Size = max_spots, opening: Str = "") -> Upload {
   spots = List.filled(spot_count, Spot { variants: ["a", "b"], then: " " })
   Upload { title: "Letters", opening, spots }
 }
+
+// README's book.
+pub fn salt() -> Upload {
+  spots: List<Spot> = [
+    Spot { variants: ["grey", "gray"], then: " dawn, " },
+    Spot { variants: ["toward", "towards"], then: " the " },
+    Spot { variants: ["harbour", "harbor"], then: " wall, " },
+    Spot { variants: ["among", "amongst"], then: " patched, tarred" },
+    Spot { variants: [",", ""], then: " and painted boats.\n" },
+    Spot { variants: ["Someone", "Somebody"], then: " rang a bell, " },
+    Spot { variants: ["though", "although"], then: " " },
+    Spot { variants: ["no one", "nobody"], then: " looked up." },
+  ]
+
+  Upload { title: "Salt", opening: "The ferry came out of a ", spots }
+}
