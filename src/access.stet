@@ -9,13 +9,13 @@ import ./state { Loan, Manuscript, Role, State }
 import ./templates { Template }
 import ./tracing { Book, Excerpt, Report }
 
-pub type Action = manage_seats | upload | correct | withdraw | borrow | investigate
+pub type Action = manage_seats | upload | correct | withdraw | borrow | trace | examine
 
 table may(role: Role, action: Action) -> Bool {
-  :secretary | :manage_seats or :investigate    => true
-  :publisher | :upload or :correct or :withdraw => true
-  :judge     | :borrow                          => true
-  _          | _                                => false
+  :secretary | :manage_seats or :trace or :examine => true
+  :publisher | :upload or :correct or :withdraw    => true
+  :judge     | :borrow                             => true
+  _          | _                                   => false
 }
 
 // A member who has a seat in a prize at this moment. `reader` opens that prize's private rows.
@@ -116,14 +116,14 @@ pub fn Viewer.text_to_correct(self, state: State, id: Str) -> Frozen<Template> {
 
 // Covers every copy that the prize has ever issued, including those of withdrawn books and of
 // judges who have left. If the request names a book, that only has to exist.
-pub fn Viewer.investigate(self, state: State, named: Str?, excerpt: Excerpt) -> Report {
+pub fn Viewer.trace_leak(self, state: State, named: Str?, excerpt: Excerpt) -> Report {
   spec prize = @prize()
   claim succeeds
     == (@role is :secretary
       and if named is some(id) { state.manuscripts.row((prize, id))?.owner == prize })
 
   // The trace is given the prize's books and no others.
-  claim if succeeds { result == tracing.investigate(@books(state), excerpt) }
+  claim if succeeds { result == tracing.trace_leak(@books(state), excerpt) }
 
   // Every judge whose saved copy of any of the prize's books fits is listed, and two of them make
   // it inconclusive.
@@ -145,11 +145,11 @@ pub fn Viewer.investigate(self, state: State, named: Str?, excerpt: Excerpt) -> 
 
   claim if succeeds and result.fits.size > 1 { result.verdict is :inconclusive }
 
-  @permit(:investigate)
-  if named is some(id) { _ = @manuscript(state, id, :investigate) }
+  @permit(:trace)
+  if named is some(id) { _ = @manuscript(state, id, :trace) }
   books = @books(state)
   proof fits_add_up(state, prize, books, state.book_ids(prize), excerpt)
-  tracing.investigate(books, excerpt)
+  tracing.trace_leak(books, excerpt)
 }
 
 // Covers the same copies as a trace.
@@ -157,7 +157,7 @@ pub fn Viewer.examine(self, state: State, excerpt: Excerpt) -> Examination {
   claim succeeds == (@role is :secretary)
   claim if succeeds { result == examining.examine(@books(state), excerpt) }
 
-  @permit(:investigate)
+  @permit(:examine)
   examining.examine(@books(state), excerpt)
 }
 

@@ -36,7 +36,7 @@ pub data Examination {
 pub Examination is Json
 
 pub fn examine(books: [Book], excerpt: Excerpt) -> Examination {
-  claim result.trace == tracing.investigate(books, excerpt)
+  claim result.trace == tracing.trace_leak(books, excerpt)
   claim (result.verdict is :no_match) == (result.copies.is_empty() and result.trace.fits.is_empty())
   claim (result.verdict is :likely)
     == (singles_out_first(result.trace, result.clues, result.copies) and result.own_book.agrees())
@@ -58,7 +58,7 @@ pub fn examine(books: [Book], excerpt: Excerpt) -> Examination {
   // It quotes nothing but the excerpt.
   claim every clue in result.evidence { pasting.read_loosely(excerpt).contains(clue.text) }
 
-  report = tracing.investigate(books, excerpt)
+  report = tracing.trace_leak(books, excerpt)
   text = pasting.read_loosely(excerpt)
   clues = find_clues(books, text)
   tallies = rank(tally(books, clues, book => not book.loans.is_empty()))

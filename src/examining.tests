@@ -170,7 +170,7 @@ fn plain_marks(book: Template) -> List<Text> {
 }
 
 fn plain_examine(books: [Book], excerpt: Excerpt) -> Examination {
-  (leak, report) = (plain_loose(excerpt), tracing.investigate(books, excerpt))
+  (leak, report) = (plain_loose(excerpt), tracing.trace_leak(books, excerpt))
   clues = Set.of(
     books.filter(book => book.loans.size > 0).flat_map(book => plain_marks(book.template))
   )

@@ -27,15 +27,15 @@ pub fn add_routes(edit router: http.Router<Text>) {
   claim before http.Router.with(_, options, _) { options == prize_sized }
 
   router.with(prize_sized, group => {
-    group.read("POST /prizes/:prize/trace", investigate)
-    group.read("POST /prizes/:prize/manuscripts/:id/trace", investigate_at_book)
+    group.read("POST /prizes/:prize/trace", trace_leak)
+    group.read("POST /prizes/:prize/manuscripts/:id/trace", trace_leak_at_book)
     group.read("POST /prizes/:prize/examine", examine)
   })
 }
 
 data Leak is Json { excerpt: Excerpt }
 
-fn investigate(caller: SignedIn<Text>, request: Request, prize: Str, leak: Leak) -> Report {
+fn trace_leak(caller: SignedIn<Text>, request: Request, prize: Str, leak: Leak) -> Report {
   claim before report_for(_, member, in_prize, book, excerpt) {
     member == caller.id and in_prize == prize and book is none and excerpt == leak.excerpt
   }
@@ -44,7 +44,7 @@ fn investigate(caller: SignedIn<Text>, request: Request, prize: Str, leak: Leak)
 }
 
 // A book's address gives the same report as its prize's.
-fn investigate_at_book(
+fn trace_leak_at_book(
   caller: SignedIn<Text>,
   request: Request,
   prize: Str,
@@ -59,7 +59,7 @@ fn investigate_at_book(
 }
 
 pub fn report_for(state: State, member: Str, prize: Str, id: Str?, excerpt: Excerpt) -> Report {
-  access.viewer_for(state, member, prize).investigate(state, id, excerpt)
+  access.viewer_for(state, member, prize).trace_leak(state, id, excerpt)
 }
 
 fn examine(caller: SignedIn<Text>, request: Request, prize: Str, leak: Leak) -> Examination {

@@ -90,7 +90,7 @@ pub spec fn Report.lists(self, id: Str, loan: Loan) -> Bool {
 }
 
 // A leak from one book can fit a copy of another, such as an earlier edition, so all are searched.
-pub fn investigate(books: [Book], excerpt: Excerpt) -> Report {
+pub fn trace_leak(books: [Book], excerpt: Excerpt) -> Report {
   claim result.copies_checked == books.sum(book => book.loans.size)
   claim result.fits.size == books.sum(book => book.fitting(excerpt).size)
   claim every book in books {

@@ -13,7 +13,7 @@ fn upload(id: Str, template: Template, loans: [Loan]) -> Book {
 
 // Traces in a prize that has just this book.
 fn search_one(template: Template, loans: [Loan], excerpt: Excerpt) -> Report {
-  investigate([upload("1", template, loans)], excerpt)
+  trace_leak([upload("1", template, loans)], excerpt)
 }
 
 // Ann's copy reads "A grey café\nby the harbour, all grey."
@@ -111,7 +111,7 @@ test "a prize's report agrees with reading every copy of every book" (
     }
   }
 
-  report = investigate(books, excerpt)
+  report = trace_leak(books, excerpt)
   expect report.fits.map(fit => "{fit.manuscript}, {fit.title}, {fit.judge}") == expected
   expect report.copies_checked == copies
   expect report.verdict == match expected.size {
@@ -127,15 +127,15 @@ fn text_of(book: Template, pattern: u8) -> Text {
 
 test "two fits are inconclusive, even if they're one judge's" {
   books = ["1", "2"].map(id => upload(id, samples.template(cafe), jury()))
-  report = investigate(books, "the harbour")
+  report = trace_leak(books, "the harbour")
   expect report.fits.map(fit => fit.judge) == ["ann", "ann"] and report.verdict is :inconclusive
 }
 
 test "a book's only judge isn't blamed for its fixed text, however many copies other books have" {
   other = upload("2", samples.template("[Fog|Mist] again."), each(jury(), jury()[..0]))
   books = [other, upload("1", samples.template(cafe), jury()[..1]), other]
-  expect investigate(books, "café").verdict is :inconclusive
-  expect investigate(books, "harbour").verdict is :identified
+  expect trace_leak(books, "café").verdict is :inconclusive
+  expect trace_leak(books, "harbour").verdict is :identified
 }
 
 // Replaces each white-space character with one that the seeds choose.
@@ -223,7 +223,7 @@ test "words that were only restyled list their copy, and never identify another"
       leak = restyle(restyle(passage, rng.below(style_count)), rng.below(style_count))
       if not leak.chars.any(char => unicode.is_letter(char)) { continue }
 
-      report = investigate(books, Excerpt(leak))
+      report = trace_leak(books, Excerpt(leak))
       expect report.verdict is not :identified or report.fits[0].judge == leaker.judge_name
       expect (report.fits.map(it => it.judge) + report.near.map(it => it.judge)).has(
         leaker.judge_name
@@ -251,7 +251,7 @@ test "the near copies agree with reading every copy loosely, and go by id and na
     }
   }
 
-  report = investigate(books, excerpt)
+  report = trace_leak(books, excerpt)
   expect report.near == expected
   expect (report.verdict is :no_match) == report.fits.is_empty()
   if not expected.is_empty() { expect report.verdict is not :identified }
