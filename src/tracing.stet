@@ -42,29 +42,29 @@ pub spec fn Passage.is_true_of(
   self,
   template: Template,
   combination: Combination,
-  wanted: [u8],
+  words: [u8],
 ) -> Bool {
   text = template.copy_text(combination)
-  @is_first_place(plain(text), wanted)
+  @is_first_place(plain(text), words)
     and @line == 1 + text[..@start].count_of('\n')
     and @spots == template.spots_within(combination, @start, @end)
-    and @appears_again == appears_after(plain(text), wanted, @start)
+    and @appears_again == appears_after(plain(text), words, @start)
 }
 
-spec fn Passage.is_first_place(self, text: [u8], wanted: [u8]) -> Bool {
-  spacing.reads_as(text, @start, @end, wanted) and every start in 0..@start {
-    every end in 0..=text.size { not spacing.reads_as(text, start, end, wanted) }
+spec fn Passage.is_first_place(self, text: [u8], words: [u8]) -> Bool {
+  spacing.reads_as(text, @start, @end, words) and every start in 0..@start {
+    every end in 0..=text.size { not spacing.reads_as(text, start, end, words) }
   }
 }
 
-spec fn appears_after(text: [u8], wanted: [u8], position: Int) -> Bool {
+spec fn appears_after(text: [u8], words: [u8], position: Int) -> Bool {
   any start in position + 1..text.size {
-    any end in 0..=text.size { spacing.reads_as(text, start, end, wanted) }
+    any end in 0..=text.size { spacing.reads_as(text, start, end, words) }
   }
 }
 
-spec fn is_trimmed(wanted: [u8]) -> Bool {
-  wanted.size > 0 and wanted[0] != ' ' and wanted[wanted.size - 1] != ' '
+spec fn is_trimmed(words: [u8]) -> Bool {
+  words.size > 0 and words[0] != ' ' and words[words.size - 1] != ' '
 }
 
 // The book's copies that explain the excerpt.
@@ -139,49 +139,59 @@ pub fn trace_leak(books: [Book], excerpt: Excerpt) -> Report {
     spacing.pieces_survive(book.template.copy_text(loan.combination), excerpt)
   }
 
-  wanted = spacing.collapse(spaces.make_plain(excerpt).trim())
-  if wanted.is_empty() { panic("an excerpt isn't blank") }
-  proof excerpt_is_trimmed(excerpt)
-  loose_excerpt = pasting.read_loosely(excerpt)
-  var report = Report { verdict: :no_match, copies_checked: 0, fits: [], near: [] }
+  sought = Sought(excerpt)
+  var fits = List<Fit>(), near = List<Near>(), copies_checked = 0, is_in_doubt = false
   for done, book in books {
+    invariant if fits.is_empty() { not is_in_doubt }
     invariant every earlier in books[..done] {
-      if report.fits.size == 1 and earlier.fitting(excerpt).size > 0 {
-        (report.verdict is :inconclusive) == earlier.is_in_doubt(excerpt)
+      if fits.size == 1 and earlier.fitting(excerpt).size > 0 {
+        is_in_doubt == earlier.is_in_doubt(excerpt)
       }
     }
 
-    Report { verdict, copies_checked, fits, near } =
-      book.search(excerpt, wanted, loose_excerpt.trim())
-    if not fits.is_empty() {
-      report.verdict = if report.fits.is_empty() { verdict } else { :inconclusive }
-    }
-
-    report.copies_checked += copies_checked
-    report.fits.extend(fits)
-    report.near.extend(near)
+    found = book.search(sought)
+    fits.extend(found.fits)
+    near.extend(found.near)
+    copies_checked += book.loans.size
+    if found.is_in_doubt { is_in_doubt = true }
   }
 
-  report.near.sort_by(each => (each.manuscript[..], each.judge[..]))
-  if report.verdict is :identified and not report.near.is_empty() { report.verdict = :inconclusive }
-  report
+  near.sort_by(each => (each.manuscript[..], each.judge[..]))
+  Report { verdict: verdict_for(fits.size, near.size, is_in_doubt), copies_checked, fits, near }
 }
 
-// This book's part of the report. Its verdict only goes by its own fits.
-fn Book.search(self, excerpt: Str, wanted: [u8], loosely_wanted: Str) -> Report {
-  proved require wanted == spacing.words(excerpt) and is_trimmed(wanted)
+table verdict_for(fit_count: Size, near_count: Size, is_in_doubt: Bool) -> Verdict {
+  0 | _ | _     => :no_match
+  1 | 0 | false => :identified
+  _ | _ | _     => :inconclusive
+}
 
+// An excerpt as it's searched for. A copy that fits has its `words`, and one that's near has its
+// `loose_text`. Only claims read `excerpt`.
+type Sought { excerpt: Str, words: List<u8>, loose_text: Text }
+  claim @words == spacing.words(@excerpt) and is_trimmed(@words)
+
+fn Sought.new(excerpt: Excerpt) -> Sought {
+  claim result.excerpt == excerpt
+
+  words = spacing.collapse(spaces.make_plain(excerpt).trim())
+  if words.is_empty() { panic("an excerpt isn't blank") }
+  proof excerpt_is_trimmed(excerpt)
+  Sought { excerpt, words, loose_text: pasting.read_loosely(excerpt).trim() }
+}
+
+// What was found in one book's copies. If none fits, nothing is in doubt.
+type Findings { fits: List<Fit> = [], near: List<Near> = [], is_in_doubt: Bool = false }
+
+fn Book.search(self, sought: Sought) -> Findings {
+  spec excerpt = sought.excerpt
   spec fitting = @fitting(excerpt)
-  claim result.copies_checked == @loans.size
   claim result.fits.size == fitting.size
     and every i, fit in result.fits { fit.is_true_of(self, fitting[i], excerpt) }
 
-  claim (result.verdict is :no_match) == result.fits.is_empty()
-  claim (result.verdict is :identified) == (result.fits.size == 1 and not @is_in_doubt(excerpt))
+  claim result.is_in_doubt == (fitting.size > 0 and @is_in_doubt(excerpt))
 
-  if @loans.is_empty() {
-    return Report { verdict: :no_match, copies_checked: 0, fits: [], near: [] }
-  }
+  if @loans.is_empty() { return Findings {} }
 
   plain_template = @template.with_plain_spaces()
   loose_book = LooseBook(@template)
@@ -193,46 +203,43 @@ fn Book.search(self, excerpt: Str, wanted: [u8], loosely_wanted: Str) -> Report 
     invariant fits.size == so_far.size
       and every i, fit in fits { fit.is_true_of(self, so_far[i], excerpt) }
 
-    if locate(@template, plain_template, loan.combination, wanted) is some(passage) {
+    if locate(@template, plain_template, loan.combination, sought.words) is some(passage) {
       fits.push(Fit { manuscript: @id, title: @title, judge: loan.judge_name, passage })
-    } else if loose_book.has(loan.combination, loosely_wanted) {
+    } else if loose_book.has(loan.combination, sought.loose_text) {
       near.push(Near { manuscript: @id, title: @title, judge: loan.judge_name })
     }
   }
 
-  verdict: Verdict = match fits.size {
-    0 => :no_match
-    1 if @loans.size > 1 => :identified
-    1 if locate(@template, plain_template, @loans[0].combination.opposite(), wanted) is none =>
-      :identified
-    else => :inconclusive
-  }
+  is_in_doubt = fits.size == 1
+    and @loans.size == 1
+    and locate(@template, plain_template, @loans[0].combination.opposite(), sought.words)
+      is not none
 
-  Report { verdict, copies_checked: @loans.size, fits, near }
+  Findings { fits, near, is_in_doubt }
 }
 
 fn locate(
   template: Template,
   plain_template: Template,
   combination: Combination,
-  wanted: [u8],
+  words: [u8],
 ) -> Passage? {
   proved require plain_template.copy_text(combination) == plain(template.copy_text(combination))
   claim (result is not none)
-    == spacing.reading(plain(template.copy_text(combination))).contains(wanted)
-  claim if result is some(passage) and is_trimmed(wanted) {
-    passage.is_true_of(template, combination, wanted)
+    == spacing.reading(plain(template.copy_text(combination))).contains(words)
+  claim if result is some(passage) and is_trimmed(words) {
+    passage.is_true_of(template, combination, words)
   }
 
   text = plain_template.assemble(combination)
   collapsed = spacing.collapse(text)
-  at = try collapsed.find_bytes(wanted)
+  at = try collapsed.find_bytes(words)
   start = spacing.original_position(text, collapsed, at)
-  end = spacing.original_position(text, collapsed, at + wanted.size - 1) + 1
-  proof if is_trimmed(wanted) {
-    spacing.match_in_original(text, wanted, at, start, end - 1)
-    no_earlier_place(text, wanted, at, start)
-    later_places(text, wanted, at, start)
+  end = spacing.original_position(text, collapsed, at + words.size - 1) + 1
+  proof if is_trimmed(words) {
+    spacing.match_in_original(text, words, at, start, end - 1)
+    no_earlier_place(text, words, at, start)
+    later_places(text, words, at, start)
     spaces.line_feeds_are_kept(template.copy_text(combination), start)
   }
 
@@ -241,6 +248,6 @@ fn locate(
     end,
     line: 1 + text[..start].count(byte => byte == '\n'),
     spots: template.count_spots_within(combination, start, end),
-    appears_again: collapsed[at + 1..].contains(wanted),
+    appears_again: collapsed[at + 1..].contains(words),
   }
 }
