@@ -1,25 +1,12 @@
 // The routes by which a secretary traces or examines a leak.
 import json { Json }
-import system
 import server/http { Request, SignedIn }
 import server/verbs { Verbs }
 import ./access
 import ./examining { Examination }
-import ./manuscripts { book_sized }
+import ./request_limits { prize_sized }
 import ./state { database, State }
 import ./tracing { Excerpt, Report }
-
-// A trace's time grows with its prize, so the usual 30 s would make a large one untraceable. The
-// server lets a read compute for 40 times its `cpu`, which can be no higher than this.
-//
-// Its memory grows with its prize too, so that's only limited by the server's.
-const prize_sized = http.Options {
-  ..book_sized,
-  slow: :finish,
-  cpu: 60s,
-  time_limit: 40m,
-  memory: system.no_limit,
-}
 
 // They save nothing, but are POSTs because an excerpt may be a whole book, and mustn't be in a URL.
 pub fn add_routes(edit router: http.Router<Text>) {

@@ -7,17 +7,13 @@ import server/saved_state { Tx }
 import server/verbs { Verbs }
 import ./access
 import ./capacity
+import ./checked_text { check_text, CheckedText }
 import ./copies { tracing_notice }
 import ./correcting { Correction }
 import ./paging { PageQuery }
-import ./state { database, Manuscript, SpotCount, State, Title }
+import ./request_limits { book_sized }
+import ./state { database, Manuscript, State, Title }
 import ./templates { Spot, Template }
-
-const max_text_bytes = 4 << 20
-
-// For a request that may hold a whole book, with room for JSON's names and escapes. The time
-// limit is the usual one, but setting it stops a correction's tries from adding up to `cpu`.
-pub const book_sized = http.Options { max_body: 4 * max_text_bytes, cpu: 1s, time_limit: 30s }
 
 pub fn add_routes(edit router: http.Router<Text>) {
   router.with(book_sized, group => {
@@ -63,39 +59,6 @@ fn save_upload(caller: SignedIn<Text>, request: Request, prize: Str, new: Upload
     capacity.check(room, taken, state.memory_for_books())
     Created(view(id, manuscript)).respond()
   })
-}
-
-// A text is checked before the change that saves it, so that other writers don't wait. The claims
-// carry what was found into the proof of the stored rules.
-type CheckedText { template: Frozen<Template>, spot_count: SpotCount }
-  claim @spot_count == @template.spots.size
-  claim @template.is_clear()
-
-// That proof doesn't learn that the text is clear from the type alone.
-fn CheckedText.clear_template(self) -> Frozen<Template> {
-  claim result.is_clear()
-
-  @template
-}
-
-fn check_text(take template: Template) -> CheckedText {
-  spot_count =
-    error.check_field("spots", SpotCount.of(template.spots.size), "must have 8 to 50,000 items")
-
-  if template.byte_count() > max_text_bytes {
-    fail error.new(413, "the text and its variants are over 4 MiB", code: "too_large")
-  }
-
-  if template.find_unclear_spot() is some(index) {
-    unclear = error.bad_request(
-      "must read differently before the next spot, by more than spacing or what pasting may change",
-      code: "unclear_spot",
-    )
-
-    fail error.with_field(unclear, "spots[{index}].variants")
-  }
-
-  CheckedText { template: Frozen.of(template), spot_count }
 }
 
 fn list(caller: SignedIn<Text>, request: Request, prize: Str, query: PageQuery) -> ManuscriptPage {
