@@ -13,6 +13,7 @@ import server/saved_state
 import ./access
 import ./accounts
 import ./copies
+import ./correcting
 import ./leaks
 import ./manuscripts
 import ./prize_key
@@ -35,8 +36,8 @@ claim never uses private_rows.Private.read except [
   copies.copy_for,
   leaks.report_for,
   leaks.examination_for,
-  manuscripts.draft_for,
-  manuscripts.save_draft,
+  correcting.draft_for,
+  correcting.save_if_current,
   access.Viewer.read_manuscript,
   access.manuscript_to_withdraw,
   state.State.rules,
@@ -58,6 +59,7 @@ fn add_routes(edit router: http.Router<Text>) {
   accounts.add_routes(edit router)
   prizes.add_routes(edit router)
   manuscripts.add_routes(edit router)
+  correcting.add_routes(edit router)
   copies.add_routes(edit router)
   leaks.add_routes(edit router)
   router.health("/healthz", () => true)

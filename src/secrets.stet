@@ -6,10 +6,9 @@
 import error
 import server/saved_state { Tx }
 import ./copies { Consent, Lent }
-import ./correcting { Correction }
+import ./correcting { Correction, Draft }
 import ./examining { Examination }
 import ./leaks
-import ./manuscripts { Draft }
 import ./state { State }
 import ./tracing { Excerpt, Report }
 
@@ -161,7 +160,7 @@ fn draft_outcome(
   id: Str,
   correction: Correction,
 ) -> Outcome<Draft> {
-  :replied(manuscripts.draft_for(state, member, prize, id, correction) catch e {
+  :replied(correcting.draft_for(state, member, prize, id, correction) catch e {
     return :refused(e)
   })
 }
@@ -188,7 +187,9 @@ pub fn correcting_keeps_secrets(
 }
 
 fn save_outcome(edit state: State, tx: Tx, prize: Str, id: Str, draft: Draft) -> Outcome<Bool> {
-  :replied(manuscripts.save_draft(edit state, tx, prize, id, draft) catch e { return :refused(e) })
+  :replied(correcting.save_if_current(edit state, tx, prize, id, draft) catch e {
+    return :refused(e)
+  })
 }
 
 // Every secret may be different, except for this book's text if the member is its publisher.
