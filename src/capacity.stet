@@ -6,12 +6,15 @@
 import error
 import runtime
 import system
+import server/http { Request, Response, SignedIn }
+import server/saved_state { Edit }
 import server/slots
 import ./combinations { group_size, max_copies }
+import ./state { database, State }
 import ./templates { Template }
 
 // The next quarter is left for accounts, and for the work of requests.
-pub fn for_books() -> Size { memory_limit() / 2 }
+fn room_for_books() -> Size { memory_limit() / 2 }
 
 fn memory_limit() -> Size { Size(runtime.read(:memory_limit) else system.no_limit) }
 
@@ -34,9 +37,25 @@ pub fn share_of(book: Template) -> Size {
   Size(total.round_up(unit))
 }
 
+// Makes a change that saves a text, unless the books then don't fit. The change's own refusals come
+// first.
+pub fn write_if_room(
+  request: Request,
+  caller: SignedIn<Text>,
+  change: Edit<State, Response>,
+) -> Response {
+  room = room_for_books()
+  database.write(request, caller, (state, tx) => {
+    before = state.memory_for_books()
+    response = change(edit state, edit tx)
+    check(room, before, state.memory_for_books())
+    response
+  })
+}
+
 // Refuses a change that took the books' shares from `before` to `after`, if that doesn't fit. They
 // may already be over `room`, if they were saved under a higher limit or by an earlier version.
-pub fn check(room: Size, before: Size, after: Size) {
+fn check(room: Size, before: Size, after: Size) {
   if after > max(room, before) {
     fail error.new(507, "books have taken their half of STET_MEMORY", code: "memory")
   }

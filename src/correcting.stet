@@ -52,7 +52,6 @@ fn retry_until_saved(
     member == caller.id and in_prize == prize and book == id and asked == correction
   }
 
-  room = capacity.for_books()
   loop {
     draft = database.read(
       request,
@@ -62,23 +61,15 @@ fn retry_until_saved(
       return database.write(request, caller, (_, _) => fail e)
     }
 
-    response = database.write(request, caller, (state, tx) => {
-      taken = state.memory_for_books()
-      if save_if_current(edit state, tx, prize, id, draft) {
-        capacity.check(room, taken, state.memory_for_books())
-        return http.empty(204)
-      }
-
+    return capacity.write_if_room(request, caller, (state, tx) => {
+      if save_if_current(edit state, tx, prize, id, draft) { return http.empty(204) }
       tx.rollback()  // so that this request may write again
-      http.empty(outdated)
-    })
-
-    if response.status != outdated { return response }
+      fail error.conflict("another correction was saved first", code: "overtaken")
+    }) catch error.Error { code: "overtaken", .. } {
+      continue
+    }
   }
 }
-
-// The status of a try that another correction overtook. It's never sent.
-const outdated: u16 = 412
 
 // Like an upload, a correction is checked before the change that saves it.
 pub type Draft { original: Frozen<Template>, corrected: CheckedText }

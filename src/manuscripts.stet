@@ -34,11 +34,9 @@ fn upload(caller: SignedIn<Text>, request: Request, prize: Str, body: Later<Uplo
 
 fn save_upload(caller: SignedIn<Text>, request: Request, prize: Str, new: Upload) -> Response {
   text = request.compute(() => check_text(Template { opening: new.opening, spots: new.spots }))
-  room = capacity.for_books()
 
-  database.write(request, caller, (state, tx) => {
+  capacity.write_if_room(request, caller, (state, tx) => {
     access.viewer_for(state, tx.user_id, prize).permit(:upload)
-    taken = state.memory_for_books()
     id = tx.new_id()
     manuscript = Manuscript {
       title: new.title,
@@ -49,7 +47,6 @@ fn save_upload(caller: SignedIn<Text>, request: Request, prize: Str, new: Upload
 
     state.manuscripts.insert((prize, id), Private(prize, manuscript))
     state.templates.insert((prize, id), Private(prize, text.clear_template()))
-    capacity.check(room, taken, state.memory_for_books())
     Created(view(id, manuscript)).respond()
   })
 }
