@@ -10,8 +10,10 @@ import server/http
 import server/members
 import server/private_rows
 import server/saved_state
+import server/store
 import ./access
 import ./accounts
+import ./capacity
 import ./copies
 import ./correcting
 import ./leaks
@@ -47,6 +49,16 @@ claim never uses private_rows.Private.read except [
 claim never uses private_rows.Private.read_for_index except [
   state.ManuscriptIndexes.add_keys,
   state.TemplateIndexes.add_keys,
+]
+
+// That total comes from every prize's texts. It's only read to check for room, and only uploads and
+// corrections do that. The store also adds up tables of its own.
+claim never uses store.Table.sum_by except [state.State.memory_for_books, saved_state.Store]
+claim never uses state.State.memory_for_books except [capacity.write_if_room]
+
+claim never uses capacity.write_if_room except [
+  manuscripts.save_upload,
+  correcting.retry_until_saved,
 ]
 
 // No account is renamed or removed, so the name in a loan always means the same person.

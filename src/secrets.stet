@@ -3,6 +3,11 @@
 //
 // Each proof makes a reply from two states that differ in their secrets. A claim in main.stet shows
 // that no other reply opens a text or a loan. They say nothing of timing or panics.
+//
+// There's one exception. An index opens every text, in every prize, to add up their shares of
+// memory, and whether an upload or a correction gets 507 depends on that total. So a publisher can
+// work it out, in steps of 64 KiB. These proofs leave out that check for room, and other claims in
+// main.stet show that nothing else reads the total.
 import error
 import server/saved_state { Tx }
 import ./copies { Consent, Lent }

@@ -56,6 +56,11 @@ pub data TemplateIndexes { memory: store.Index<Text> }
 
 pub TemplateIndexes is store.Indexes<(Text, Text), Private<Frozen<Template>>> {
   fn add_keys(edit self, _key: (Text, Text), stored: Private<Frozen<Template>>) {
+    // A key could give a text away to code that never reads the total.
+    claim never uses store.Index.add
+    claim never uses store.Index.add_unique
+    claim before store.Index<Text>.add_amount(_, key, _) { key == "" }
+
     @memory.add_amount("", capacity.share_of(stored.read_for_index(@memory)))
   }
 }
