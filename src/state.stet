@@ -3,8 +3,8 @@ import server/private_rows { Private }
 import server/saved_state { Tx }
 import server/store
 import ./capacity
+import ./collapsing
 import ./combinations { Combination }
-import ./spacing
 import ./templates { Template }
 
 const max_prizes_per_secretary = 100
@@ -193,7 +193,7 @@ pub proof fn saved_copies_read_apart(
   claim if state.saved_loan(prize, id, judge) is some(loan)
       and state.saved_loan(prize, id, other_judge) is some(other) {
     state.saved_text(prize, id) is some(book)
-      and spacing.read_apart(book.copy_text(loan.combination), book.copy_text(other.combination))
+      and collapsing.read_apart(book.copy_text(loan.combination), book.copy_text(other.combination))
   }
 
   if state.saved_loan(prize, id, judge) is some(loan)

@@ -1,10 +1,10 @@
 // A book's text as its publisher approved it, from which each copy is assembled.
 part proofs/templates
 
+import ./collapsing
 import ./combinations { Choice, Combination }
 import ./pasting
-import ./spaces
-import ./spacing
+import ./unicode_spaces
 
 // A place where either variant may stand. `then` is the fixed text up to the next spot, or the end.
 pub data Spot { variants: [Text; 2], then: Text }
@@ -42,19 +42,22 @@ pub fn Template.assemble(self, combination: Combination) -> List<u8> {
 
 pub fn Template.with_plain_spaces(self) -> Template {
   claim every combination: Combination {
-    result.copy_text(combination) == spaces.plain(@copy_text(combination))
+    result.copy_text(combination) == unicode_spaces.plain(@copy_text(combination))
   }
 
   plain_book = Template {
-    opening: spaces.make_plain(@opening),
+    opening: unicode_spaces.make_plain(@opening),
     spots: @spots.map(spot => Spot {
-      variants: [spaces.make_plain(spot.variants[0]), spaces.make_plain(spot.variants[1])],
-      then: spaces.make_plain(spot.then),
+      variants: [
+        unicode_spaces.make_plain(spot.variants[0]),
+        unicode_spaces.make_plain(spot.variants[1]),
+      ],
+      then: unicode_spaces.make_plain(spot.then),
     }),
   }
 
   prove every combination: Combination {
-    plain_book.copy_text(combination) == spaces.plain(@copy_text(combination))
+    plain_book.copy_text(combination) == unicode_spaces.plain(@copy_text(combination))
   } by {
     plain_by_pieces(self, plain_book, combination, @spots.size)
   }
@@ -142,8 +145,8 @@ pub fn Template.fixed_text_up_to(self, index: Size) -> Str {
 }
 
 fn can_tell_apart(a: Str, b: Str) -> Bool {
-  first = spacing.collapse(spaces.make_plain(a))
-  second = spacing.collapse(spaces.make_plain(b))
+  first = collapsing.collapse(unicode_spaces.make_plain(a))
+  second = collapsing.collapse(unicode_spaces.make_plain(b))
   not first.starts_with(second) and not second.starts_with(first)
 }
 
@@ -155,7 +158,7 @@ pub spec fn Template.is_clear(self) -> Bool {
 spec fn Template.is_clear_at(self, index: Int) -> Bool {
   Spot { variants, then } = @spots.get(index) else return false
   before = @fixed_text_before(index)
-  spacing.read_apart(
+  collapsing.read_apart(
     before + variants[0].bytes + then.bytes,
     before + variants[1].bytes + then.bytes,
   )
@@ -173,14 +176,14 @@ pub proof fn different_choices_read_apart(
   spot: Int,
 ) {
   require book.is_clear(), 0 <= spot < book.spots.size, a.picks_second(spot) != b.picks_second(spot)
-  claim spacing.read_apart(book.copy_text(a), book.copy_text(b))
+  claim collapsing.read_apart(book.copy_text(a), book.copy_text(b))
 
   same_or_apart(book, a, b, book.spots.size)
 }
 
 pub proof fn far_copies_read_apart(book: Template, a: Combination, b: Combination) {
   require book.is_clear(), book.spots.size >= 8, a.is_for(book.spots.size), a.is_far_from(b)
-  claim spacing.read_apart(book.copy_text(a), book.copy_text(b))
+  claim collapsing.read_apart(book.copy_text(a), book.copy_text(b))
 
   prove any spot in 0..8 { a.picks_second(spot) != b.picks_second(spot) }
 

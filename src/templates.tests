@@ -56,7 +56,7 @@ test "without an unclear spot, different combinations never read the same" (
     if book.spots.size > 5 or book.find_unclear_spot() is not none { _ = book.spots.pop() }
   }
 
-  readings = List.filled_by(1 << book.spots.size, n => spacing.collapse(copy_of(book, u8(n))))
+  readings = List.filled_by(1 << book.spots.size, n => collapsing.collapse(copy_of(book, u8(n))))
   expect Set.of(readings).size == readings.size
 }
 
@@ -101,7 +101,7 @@ test "a pasted copy of a book that's accepted never reads as another copy" (rows
   }
 
   on_website = spell_book(kept, piece => tidied[piece].1)
-  readings = List.filled_by(1 << kept.size, n => spacing.collapse(copy_of(on_website, u8(n))))
+  readings = List.filled_by(1 << kept.size, n => collapsing.collapse(copy_of(on_website, u8(n))))
   expect Set.of(readings).size == readings.size
 }
 

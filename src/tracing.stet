@@ -5,13 +5,13 @@
 part proofs/tracing
 
 import json { Json }
+import ./collapsing
 import ./combinations { Combination }
 import ./marks { LooseBook }
 import ./pasting
-import ./spaces { plain }
-import ./spacing
 import ./state { Loan }
 import ./templates { Template }
+import ./unicode_spaces { plain }
 
 pub type Excerpt = Text where not it.is_blank(), "can't be blank"
 
@@ -34,7 +34,7 @@ pub Report is Json
 
 // A copy explains an excerpt if it has the same words in a row, however they're spaced.
 pub spec fn explains(copy_text: [u8], excerpt: Str) -> Bool {
-  spacing.reading(plain(copy_text)).contains(spacing.words(excerpt))
+  collapsing.reading(plain(copy_text)).contains(collapsing.words(excerpt))
 }
 
 // What a passage tells the secretary, in terms of the bytes that the judge downloaded.
@@ -52,14 +52,14 @@ pub spec fn Passage.is_true_of(
 }
 
 spec fn Passage.is_first_place(self, text: [u8], words: [u8]) -> Bool {
-  spacing.reads_as(text, @start, @end, words) and every start in 0..@start {
-    every end in 0..=text.size { not spacing.reads_as(text, start, end, words) }
+  collapsing.reads_as(text, @start, @end, words) and every start in 0..@start {
+    every end in 0..=text.size { not collapsing.reads_as(text, start, end, words) }
   }
 }
 
 spec fn appears_after(text: [u8], words: [u8], position: Int) -> Bool {
   any start in position + 1..text.size {
-    any end in 0..=text.size { spacing.reads_as(text, start, end, words) }
+    any end in 0..=text.size { collapsing.reads_as(text, start, end, words) }
   }
 }
 
@@ -82,7 +82,7 @@ spec fn Fit.is_true_of(self, book: Book, loan: Loan, excerpt: Str) -> Bool {
   @manuscript == book.id
     and @title == book.title
     and @judge == loan.judge_name
-    and @passage.is_true_of(book.template, loan.combination, spacing.words(excerpt))
+    and @passage.is_true_of(book.template, loan.combination, collapsing.words(excerpt))
 }
 
 pub spec fn Report.lists(self, id: Str, loan: Loan) -> Bool {
@@ -136,7 +136,7 @@ pub fn trace_leak(books: [Book], excerpt: Excerpt) -> Report {
       }
     }
   } by {
-    spacing.pieces_survive(book.template.copy_text(loan.combination), excerpt)
+    collapsing.pieces_survive(book.template.copy_text(loan.combination), excerpt)
   }
 
   sought = Sought(excerpt)
@@ -169,12 +169,12 @@ table verdict_for(fit_count: Size, near_count: Size, is_in_doubt: Bool) -> Verdi
 // An excerpt as it's searched for. A copy that fits has its `words`, and one that's near has its
 // `loose_text`. Only claims read `excerpt`.
 type Sought { excerpt: Str, words: List<u8>, loose_text: Text }
-  claim @words == spacing.words(@excerpt) and is_trimmed(@words)
+  claim @words == collapsing.words(@excerpt) and is_trimmed(@words)
 
 fn Sought.new(excerpt: Excerpt) -> Sought {
   claim result.excerpt == excerpt
 
-  words = spacing.collapse(spaces.make_plain(excerpt).trim())
+  words = collapsing.collapse(unicode_spaces.make_plain(excerpt).trim())
   if words.is_empty() { panic("an excerpt isn't blank") }
   proof excerpt_is_trimmed(excerpt)
   Sought { excerpt, words, loose_text: pasting.read_loosely(excerpt).trim() }
@@ -226,21 +226,21 @@ fn locate(
 ) -> Passage? {
   proved require plain_template.copy_text(combination) == plain(template.copy_text(combination))
   claim (result is not none)
-    == spacing.reading(plain(template.copy_text(combination))).contains(words)
+    == collapsing.reading(plain(template.copy_text(combination))).contains(words)
   claim if result is some(passage) and is_trimmed(words) {
     passage.is_true_of(template, combination, words)
   }
 
   text = plain_template.assemble(combination)
-  collapsed = spacing.collapse(text)
+  collapsed = collapsing.collapse(text)
   at = try collapsed.find_bytes(words)
-  start = spacing.original_position(text, collapsed, at)
-  end = spacing.original_position(text, collapsed, at + words.size - 1) + 1
+  start = collapsing.original_position(text, collapsed, at)
+  end = collapsing.original_position(text, collapsed, at + words.size - 1) + 1
   proof if is_trimmed(words) {
-    spacing.match_in_original(text, words, at, start, end - 1)
+    collapsing.match_in_original(text, words, at, start, end - 1)
     no_earlier_place(text, words, at, start)
     later_places(text, words, at, start)
-    spaces.line_feeds_are_kept(template.copy_text(combination), start)
+    unicode_spaces.line_feeds_are_kept(template.copy_text(combination), start)
   }
 
   Passage {

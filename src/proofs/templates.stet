@@ -10,7 +10,7 @@ proof fn same_or_apart(book: Template, a: Combination, b: Combination, count: In
   claim if every spot in 0..count { a.picks_second(spot) == b.picks_second(spot) } {
     a_text == b_text
   } else {
-    spacing.read_apart(a_text, b_text)
+    collapsing.read_apart(a_text, b_text)
   }
 
   if count > 0 {
@@ -22,13 +22,13 @@ proof fn same_or_apart(book: Template, a: Combination, b: Combination, count: In
     a_rest = (if a.picks_second(last) { variants[1] } else { variants[0] }).bytes + then.bytes
     b_rest = (if b.picks_second(last) { variants[1] } else { variants[0] }).bytes + then.bytes
     prove not is_continuation_byte(a_rest, 0) and not is_continuation_byte(b_rest, 0)
-    if spacing.read_apart(a_start, b_start) {
-      spacing.stay_apart_before(a_start, b_start, a_rest, b_rest)
+    if collapsing.read_apart(a_start, b_start) {
+      collapsing.stay_apart_before(a_start, b_start, a_rest, b_rest)
     } else if a.picks_second(last) != b.picks_second(last) {
       before = book.fixed_text_before(last)
       prove is_utf8(before)
       earlier = a_start[..a_start.size - before.size]
-      spacing.stay_apart_after(earlier, before + a_rest, before + b_rest)
+      collapsing.stay_apart_after(earlier, before + a_rest, before + b_rest)
     }
   }
 }
@@ -41,15 +41,15 @@ proof fn plain_by_pieces(
   count: Int,
 ) {
   require 0 <= count <= book.spots.size, plain_book.spots.size == book.spots.size
-  require plain_book.opening.bytes == spaces.plain(book.opening.bytes)
+  require plain_book.opening.bytes == unicode_spaces.plain(book.opening.bytes)
   require every i, spot in plain_book.spots {
-    spot.variants[0].bytes == spaces.plain(book.spots[i].variants[0].bytes)
-      and spot.variants[1].bytes == spaces.plain(book.spots[i].variants[1].bytes)
-      and spot.then.bytes == spaces.plain(book.spots[i].then.bytes)
+    spot.variants[0].bytes == unicode_spaces.plain(book.spots[i].variants[0].bytes)
+      and spot.variants[1].bytes == unicode_spaces.plain(book.spots[i].variants[1].bytes)
+      and spot.then.bytes == unicode_spaces.plain(book.spots[i].then.bytes)
   }
 
   claim plain_book.text_before_spot(combination, count)
-    == spaces.plain(book.text_before_spot(combination, count))
+    == unicode_spaces.plain(book.text_before_spot(combination, count))
 
   if count > 0 {
     last = count - 1
@@ -57,7 +57,7 @@ proof fn plain_by_pieces(
     Spot { variants, then } = book.spots[last]
     start = book.text_before_spot(combination, last)
     variant = (if combination.picks_second(last) { variants[1] } else { variants[0] }).bytes
-    spaces.plain_of_joined(start, variant)
-    spaces.plain_of_joined(start + variant, then.bytes)
+    unicode_spaces.plain_of_joined(start, variant)
+    unicode_spaces.plain_of_joined(start + variant, then.bytes)
   }
 }

@@ -1,8 +1,8 @@
 // Text that's pasted or retyped seldom keeps its line breaks, so texts are compared without them.
-// Collapsing only knows ASCII's spacing, so a text is first made plain by spaces.stet.
-part proofs/spacing
+// Collapsing only knows ASCII's spacing, so a text is first made plain by unicode_spaces.stet.
+part proofs/collapsing
 
-import ./spaces { plain }
+import ./unicode_spaces { plain }
 
 // Turns each run of spaces, tabs and line breaks into one space, and drops any at the start.
 pub fn collapse(text: [u8]) -> List<u8> {
@@ -45,8 +45,8 @@ pub proof fn pieces_survive(text: [u8], excerpt: Str) {
 
   piece = excerpt.trim().bytes
   if text.find_bytes(piece) is some(from) {
-    spaces.plain_of_piece(text, from, from + piece.size)
-    spaces.trimmed_is_within(excerpt)
+    unicode_spaces.plain_of_piece(text, from, from + piece.size)
+    unicode_spaces.trimmed_is_within(excerpt)
     collapsing_keeps_pieces(plain(text), plain(excerpt.bytes).trim())
   }
 }

@@ -1,6 +1,6 @@
 // Pasting often swaps one kind of space for another, such as a no-break space for a plain one. So
 // before texts are compared, each of Unicode's other spaces and line breaks is made plain.
-part proofs/spaces
+part proofs/unicode_spaces
 
 // Gives each byte of such a character a plain space, so that every other byte keeps its position.
 pub fn make_plain(text: Str) -> Text {

@@ -1,5 +1,5 @@
 // Lemmas that whole characters are made plain in the same way, whatever is around them.
-part of spaces
+part of unicode_spaces
 
 pub proof fn plain_of_joined(left: [u8], right: [u8]) {
   require not is_continuation_byte(right, 0)

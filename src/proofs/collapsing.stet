@@ -1,12 +1,12 @@
 // Lemmas about how texts read once they're joined, and where collapsing moves their bytes.
-part of spacing
+part of collapsing
 
 pub proof fn stay_apart_after(start: [u8], a: [u8], b: [u8]) {
   require read_apart(a, b), not is_continuation_byte(a, 0), not is_continuation_byte(b, 0)
   claim read_apart(start + a, start + b)
 
-  spaces.plain_of_joined(start, a)
-  spaces.plain_of_joined(start, b)  // So each part can be made plain by itself.
+  unicode_spaces.plain_of_joined(start, a)
+  unicode_spaces.plain_of_joined(start, b)  // So each part can be made plain by itself.
   diverge_after(plain(start), plain(a), plain(b))
 }
 
@@ -24,8 +24,8 @@ pub proof fn stay_apart_before(a: [u8], b: [u8], a_rest: [u8], b_rest: [u8]) {
   require read_apart(a, b), not is_continuation_byte(a_rest, 0), not is_continuation_byte(b_rest, 0)
   claim read_apart(a + a_rest, b + b_rest)
 
-  spaces.plain_of_joined(a, a_rest)
-  spaces.plain_of_joined(b, b_rest)  // So each part can be made plain by itself.
+  unicode_spaces.plain_of_joined(a, a_rest)
+  unicode_spaces.plain_of_joined(b, b_rest)  // So each part can be made plain by itself.
 
   // What follows only adds to the end of each reading.
   reading_of_joined(plain(a), plain(a_rest))
