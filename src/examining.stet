@@ -1,8 +1,8 @@
 // Weighs the evidence in a leak that may have been cut, retyped or altered.
 import bitset { BitSet }
 import json { Json }
-import ./marks { LooseBook }
-import ./pasting
+import ./loose_reading { read_loosely, LooseBook }
+import ./marks
 import ./searching
 import ./tracing { Book, Excerpt, Report }
 
@@ -56,10 +56,10 @@ pub fn examine(books: [Book], excerpt: Excerpt) -> Examination {
   claim if books.sum(book => book.fitting(excerpt).size) > 1 { result.verdict is :inconclusive }
 
   // It quotes nothing but the excerpt.
-  claim every clue in result.evidence { pasting.read_loosely(excerpt).contains(clue.text) }
+  claim every clue in result.evidence { read_loosely(excerpt).contains(clue.text) }
 
   report = tracing.trace_leak(books, excerpt)
-  text = pasting.read_loosely(excerpt)
+  text = read_loosely(excerpt)
   clues = find_clues(books, text)
   tallies = rank(tally(books, clues, book => not book.loans.is_empty()))
   copies = tallies.map(each => each.holder)

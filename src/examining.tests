@@ -1,6 +1,7 @@
 import random
 import unicode
 import ./combinations { Combination }
+import ./pasting
 import ./samples
 import ./state { Loan }
 import ./templates { Template }

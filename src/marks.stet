@@ -1,8 +1,7 @@
-// A book as it's read loosely: its marks, and the text of its copies.
+// A book's marks, which an examination looks for in a leak.
 import unicode
-import ./combinations { Combination }
-import ./pasting { read_loosely }
-import ./templates { Spot, Template }
+import ./loose_reading { read_loosely }
+import ./templates { Template }
 
 // Both count characters.
 const context_size = 16
@@ -31,32 +30,4 @@ fn last_chars(text: Str, count: Size) -> Str {
   var rest = text
   for _ in 0..count { _ = rest.next_back() }
   text[rest.size..]
-}
-
-// Reading loosely is slow, so it's done once for all of a book's copies.
-pub type LooseBook { pieces: Template }
-
-pub fn LooseBook.new(book: Template) -> LooseBook {
-  spots = book.spots.map(spot => Spot {
-    variants: [read_loosely(spot.variants[0]), read_loosely(spot.variants[1])],
-    then: read_loosely(spot.then),
-  })
-
-  LooseBook { pieces: Template { opening: read_loosely(book.opening), spots } }
-}
-
-// Returns the copy's text, read loosely.
-pub fn LooseBook.assemble(self, combination: Combination) -> Text {
-  var chosen: List<Str> = [@pieces.opening]
-  for index, spot in @pieces.spots {
-    chosen.push(spot.variants[combination.choice(index)])
-    chosen.push(spot.then)
-  }
-
-  pasting.join_loose(chosen)
-}
-
-// Whether the copy contains this loosely read text. None has an empty one.
-pub fn LooseBook.has(self, combination: Combination, text: Str) -> Bool {
-  not text.is_empty() and @assemble(combination).contains(text)
 }

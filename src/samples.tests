@@ -41,3 +41,29 @@ pub fn template(marked: Str) -> Template {
 
   Template { opening: pieces[0], spots }
 }
+
+// Spaces, invisible characters, accents in any order, and the letters of a Korean syllable.
+const awkward: List<Text> = [
+  "",
+  "e",
+  "\u{e9}",
+  "’",
+  " ",
+  "\n",
+  "\u{2000}",
+  "\u{200b}",
+  "\u{34f}",
+  "\u{301}",
+  "\u{302}",
+  "\u{323}",
+  "\u{344}",
+  "\u{1112}",
+  "\u{1161}",
+  "\u{11ab}",
+]
+
+pub type AwkwardLetter = Int where 0 <= it < 16
+
+pub fn spell_awkward(letters: [AwkwardLetter]) -> Text {
+  letters.map(letter => awkward[letter]).join("")
+}

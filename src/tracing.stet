@@ -7,8 +7,7 @@ part proofs/tracing
 import json { Json }
 import ./collapsing
 import ./combinations { Combination }
-import ./marks { LooseBook }
-import ./pasting
+import ./loose_reading { read_loosely, LooseBook }
 import ./state { Loan }
 import ./templates { Template }
 import ./unicode_spaces { plain }
@@ -177,7 +176,7 @@ fn Sought.new(excerpt: Excerpt) -> Sought {
   words = collapsing.collapse(unicode_spaces.make_plain(excerpt).trim())
   if words.is_empty() { panic("an excerpt isn't blank") }
   proof excerpt_is_trimmed(excerpt)
-  Sought { excerpt, words, loose_text: pasting.read_loosely(excerpt).trim() }
+  Sought { excerpt, words, loose_text: read_loosely(excerpt).trim() }
 }
 
 // What was found in one book's copies. If none fits, nothing is in doubt.

@@ -1,6 +1,7 @@
 import codec
 import random
 import unicode
+import ./pasting
 import ./samples
 
 fn loan(judge: Str, take patterns: List<u8>) -> Loan {
