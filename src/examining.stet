@@ -3,7 +3,7 @@ import bitset { BitSet }
 import json { Json }
 import ./loose_reading { read_loosely, LooseBook }
 import ./marks
-import ./searching
+import ./searching { Searcher }
 import ./tracing { Book, Excerpt, Report }
 
 const max_evidence = 100
@@ -39,7 +39,8 @@ pub fn examine(books: [Book], excerpt: Excerpt) -> Examination {
   claim result.trace == tracing.trace_leak(books, excerpt)
   claim (result.verdict is :no_match) == (result.copies.is_empty() and result.trace.fits.is_empty())
   claim (result.verdict is :likely)
-    == (singles_out_first(result.trace, result.clues, result.copies) and result.own_book.agrees())
+    == (singles_out_first(result.trace, result.clues, result.copies)
+      and result.own_book.singles_out_first())
 
   // If a judge leaks part of their copy, they're listed, and no other copy is likely.
   claim every book in books {
@@ -60,10 +61,11 @@ pub fn examine(books: [Book], excerpt: Excerpt) -> Examination {
 
   report = tracing.trace_leak(books, excerpt)
   text = read_loosely(excerpt)
-  clues = find_clues(books, text)
-  tallies = rank(tally(books, clues, book => not book.loans.is_empty()))
+  borrowed = borrowed_books(books)
+  clues = find_clues(borrowed, text)
+  tallies = rank(tally(borrowed, clues))
   copies = tallies.map(each => each.holder)
-  own_book = count_own_clues(books, text, clues.size, copies)
+  own_book = count_own_clues(borrowed, text, clues.size, copies)
   Examination {
     verdict: weigh(report, clues.size, copies, own_book),
     trace: report,
@@ -87,20 +89,30 @@ spec fn singles_out_first(report: Report, clues: Int, copies: [Holder]) -> Bool 
     }
 }
 
-// The same goes for the clues from its own book, so no other upload can make it likely.
-spec fn OwnBook.agrees(self) -> Bool {
+// The first copy's counts pass those tests on its own book's clues too, so no other upload can make
+// it likely.
+spec fn OwnBook.singles_out_first(self) -> Bool {
   @has >= 8 and 10 * @has >= 9 * @clues and @runner_up < @has - 2
 }
 
-// Returns the borrowed books' marks that the text contains, by where each first starts, and then
+// Only these give clues. They aren't copied, since a large prize's loans take a lot of memory.
+fn borrowed_books(books: [Book]) -> List<read Book> {
+  var borrowed = List<read Book>()
+  for book in books {
+    if not book.loans.is_empty() { borrowed.push(book) }
+  }
+
+  borrowed
+}
+
+// Returns the books' marks that the text contains, by where each first starts, and then
 // shortest first. They're cut from the text itself, so that a reply can't show any more of a book.
 // They can overlap without limit, so they aren't copied.
-fn find_clues(books: [Book], text: Str) -> List<Str> {
+fn find_clues(books: [read Book], text: Str) -> List<Str> {
   claim every clue in result { text.contains(clue) }
 
   var places = Set<(Size, Size)>()
   for book in books {
-    if book.loans.is_empty() { continue }
     book_marks = marks.of_book(book.template)
     needles = book_marks.map(mark => mark[..])
     searching.each_batch(needles, searcher => {
@@ -122,35 +134,31 @@ fn find_clues(books: [Book], text: Str) -> List<Str> {
 type Tally { holder: Holder, shown: BitSet }
 
 // A copy may have a clue from another book, or from another place in its own, so each is searched
-// in full. The copies of a book that isn't searched are left with none.
-fn tally(books: [Book], clues: [Str], is_searched: fn(Book) -> Bool) -> List<Tally> {
-  var tallies = books.flat_map(book => book.loans.map(loan => Tally {
+// in full.
+fn tally(books: [read Book], clues: [Str]) -> List<Tally> {
+  var by_book = books.map(book => book.loans.map(loan => Tally {
     holder: Holder { manuscript: book.id, title: book.title, judge: loan.judge_name, has: 0 },
     shown: BitSet.new(),
   }))
 
   searching.each_batch(clues, searcher => {
-    var done = 0
-    for book in books {
-      if not is_searched(book) {
-        done += book.loans.size
-        continue
-      }
-
-      loose_book = LooseBook(book.template)
-      for loans in book.loans.chunks(copies_at_once) {
-        texts = loans.map(loan => loose_book.assemble(loan.combination))
-        searcher.each_found(texts, (which, index, _) => {
-          tallies[done + which].holder.has += 1
-          if index < max_evidence { tallies[done + which].shown.add(index) }
-        })
-
-        done += loans.size
-      }
-    }
+    for at, book in books { search_copies(book, searcher, edit by_book[at]) }
   })
 
-  tallies
+  by_book.flat_map(tallies => tallies)
+}
+
+// Adds the searcher's clues to the tally of each of the book's copies that has them.
+fn search_copies(book: Book, searcher: Searcher, edit tallies: [Tally]) {
+  loose_book = LooseBook(book.template)
+  for from in 0..book.loans.size by copies_at_once {
+    loans = book.loans[from..].first_items(copies_at_once)
+    texts = loans.map(loan => loose_book.assemble(loan.combination))
+    searcher.each_found(texts, (which, clue, _) => {
+      tallies[from + which].holder.has += 1
+      if clue < max_evidence { tallies[from + which].shown.add(clue) }
+    })
+  }
 }
 
 fn rank(tallies: [Tally]) -> List<Tally> {
@@ -160,23 +168,11 @@ fn rank(tallies: [Tally]) -> List<Tally> {
 }
 
 // `copies` are ranked by all `clue_count` clues.
-fn count_own_clues(books: [Book], text: Str, clue_count: Size, copies: [Holder]) -> OwnBook {
+fn count_own_clues(books: [read Book], text: Str, clue_count: Size, copies: [Holder]) -> OwnBook {
   first = copies.first() else return OwnBook { clues: 0, has: 0, runner_up: 0 }
-  at = books.find_where(book => book.id == first.manuscript) else panic("a copy has a book")
-  clues = find_clues(books[at..at + 1], text)
-
-  // Most leaks have no other book's clues, and then the copies needn't be searched again.
-  second = copies.get(1)?.has else 0
-  if clues.size == clue_count {
-    return OwnBook { clues: clue_count, has: first.has, runner_up: second }
-  }
-
-  // The second copy has at least this many of them, so one with fewer clues in all can't overtake
-  // it.
-  at_least = second - (clue_count - clues.size)
-  contenders = Set.of(copies.filter(each => each.has >= at_least).map(each => copy each.manuscript))
-  var own_book = OwnBook { clues: clues.size, has: 0, runner_up: 0 }
-  for Tally { holder, .. } in tally(books, clues, book => contenders.has(book.id)) {
+  own_clues = find_clues(books.filter(book => book.id == first.manuscript), text)
+  var own_book = OwnBook { clues: own_clues.size, has: 0, runner_up: 0 }
+  for holder in recount_leaders(books, copies, own_clues, clue_count - own_clues.size) {
     if holder.manuscript == first.manuscript and holder.judge == first.judge {
       own_book.has = holder.has
     } else {
@@ -185,6 +181,24 @@ fn count_own_clues(books: [Book], text: Str, clue_count: Size, copies: [Holder])
   }
 
   own_book
+}
+
+// Counts the ranked `copies` again, on the clues that are `kept` once some have been `dropped`. The
+// result has the first copy and the best of the others. To save time, it may leave out the rest.
+fn recount_leaders(
+  books: [read Book],
+  copies: [Holder],
+  kept: [Str],
+  dropped: Int,
+) -> List<Holder> {
+  // Most leaks have no other book's clues, and then no count changes.
+  if dropped == 0 { return copies.first_items(2) }
+
+  // The second copy keeps at least this many, so one that had fewer to begin with can't overtake
+  // it.
+  at_least = (copies.get(1)?.has else 0) - dropped
+  contenders = Set.of(copies.filter(each => each.has >= at_least).map(each => copy each.manuscript))
+  tally(books.filter(book => contenders.has(book.id)), kept).map(each => each.holder)
 }
 
 fn list_evidence(clues: [Str], tallies: [Tally]) -> List<Evidence> {
@@ -199,7 +213,8 @@ const min_lead = 3
 
 fn weigh(report: Report, clues: Size, copies: [Holder], own_book: OwnBook) -> Verdict {
   claim (result is :no_match) == (copies.is_empty() and report.fits.is_empty())
-  claim (result is :likely) == (singles_out_first(report, clues, copies) and own_book.agrees())
+  claim (result is :likely)
+    == (singles_out_first(report, clues, copies) and own_book.singles_out_first())
 
   first = copies.first() else return if report.fits.is_empty() { :no_match } else { :inconclusive }
   is_only_fit = match report.fits {

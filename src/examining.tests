@@ -148,7 +148,8 @@ test "a book that nobody has borrowed changes no trace or examination" (seed: u6
   expect examine(books, excerpt) == examine(books.filter(book => book.loans.size > 0), excerpt)
 }
 
-// The rest is a plain version of the ticket's rules. It shares only the tidying and the trace.
+// The rest is a plain version of README's rules for an examination. It shares only the tidying and
+// the trace.
 fn plain_loose(text: Str) -> Text {
   padded = unicode.words("<{pasting.tidy(text)}>").join(" ")
   padded[1..padded.size - 1]

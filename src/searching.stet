@@ -8,7 +8,7 @@ import bitset { BitSet }
 const window = 16
 const turn_bytes = 2048
 
-// A node takes 9 bytes, so this keeps a searcher well within an examination's memory.
+// A node takes 9 bytes, so this keeps a searcher to about 150 MB, however many needles there are.
 const max_batch_bytes = 16 << 20
 
 // Few of a text's windows get through a filter that's this sparse.
