@@ -1,22 +1,8 @@
 import random
 import unicode
-import ./combinations { Combination }
 import ./pasting
-import ./samples
-import ./state { Loan }
+import ./samples { edition, loan, text_of }
 import ./templates { Template }
-
-fn loan(judge: Str, take patterns: List<u8>) -> Loan {
-  Loan { judge_name: judge, combination: Combination { patterns }, issued_at: Moment.epoch() }
-}
-
-fn upload(id: Str, marked: Str, loans: [Loan]) -> Book {
-  Book { id, title: "Edition {id}", template: Frozen.of(samples.template(marked)), loans }
-}
-
-fn Book.text_for(self, loan: Loan) -> Text {
-  @template.assemble(loan.combination).into_text() else panic("not UTF-8")
-}
 
 fn summary(books: [Book], excerpt: Excerpt) -> Text {
   Examination { verdict, clues, copies, .. } = examine(books, excerpt)
@@ -48,15 +34,15 @@ expect verdict_by_own(30, 27, 0) is :likely and verdict_by_own(29, 26, 0) is :in
 
 test "copies that tie go by their book's id and then their judge's name, in byte order" {
   loans = ["ann", "Émile", "Zed"].map(name => loan(name, [0, 0, 0, 0]))
-  books = ["b", "B"].map(id => upload(id, samples.tide, loans))
+  books = ["b", "B"].map(id => edition(id, samples.tide, loans))
   expect summary(books, "didn't like the grey sea on day 07, ")
     == "inconclusive of 1: B Zed 1, B ann 1, B Émile 1, b Zed 1, b ann 1, b Émile 1"
 }
 
 test "a copy has a clue from another book, even in its fixed text" {
-  first = upload("1", samples.tide, [loan("ann", [0, 0, 0, 0])])
-  leak = first.text_for(first.loans[0])
-  second = upload("2", "{leak}[a|b]", [loan("ann", [0])])
+  first = edition("1", samples.tide, [loan("ann", [0, 0, 0, 0])])
+  leak = text_of(first, first.loans[0])
+  second = edition("2", "{leak}[a|b]", [loan("ann", [0])])
   expect summary([first, second], leak + "!") == "inconclusive of 32: 1 ann 32, 2 ann 32"
 }
 
@@ -65,20 +51,20 @@ test "a copy has a clue from another book, even in its fixed text" {
 test "an unedited passage of one copy doesn't make another likely, though that has more clues" {
   passage = "nobody had expected the ferry at the cafe"
   endings = List.filled_by(8, from => "[{passage[from..]}|]").join("")
-  ann = upload("1", "“{passage.replace("fer", "fer\u{ad}")}[.|!]{endings}", [
+  ann = edition("1", "“{passage.replace("fer", "fer\u{ad}")}[.|!]{endings}", [
     loan("ann", [0xFE, 1]),
   ])
-  bo = upload("2", "{passage}\u{301}[.|!]", [loan("bo", [0])])
+  bo = edition("2", "{passage}\u{301}[.|!]", [loan("bo", [0])])
   expect summary([ann], passage) == "likely of 8: 1 ann 8"
   expect summary([ann, bo], passage) == "inconclusive of 8: 1 ann 8"
 }
 
 test "the runner-up on a book's own clues may be far down the copies" {
   (text, extra) = ("nobody had expected the ferry", " and then the fog came down on the island")
-  first = upload("1", "[{text}|][{text[1..]}|][a|b]{extra}", [loan("ann", [0])])
+  first = edition("1", "[{text}|][{text[1..]}|][a|b]{extra}", [loan("ann", [0])])
   spots = List.filled_by(4, from => "[{extra[from + 1..]}|]").join("")
-  second = upload("2", spots, [loan("bo", [0])])
-  third = upload("3", "{text[1..]}[.|!]", [loan("cy", [0])])
+  second = edition("2", spots, [loan("bo", [0])])
+  third = edition("3", "{text[1..]}[.|!]", [loan("cy", [0])])
   expect summary([first, second, third], text + extra)
     == "inconclusive of 6: 1 ann 6, 2 bo 4, 3 cy 1"
   expect examine([first, second, third], text + extra).own_book
@@ -87,14 +73,14 @@ test "the runner-up on a book's own clues may be far down the copies" {
 
 test "each of a large jury's copies has its own count" {
   loans = List.filled_by(20, n => loan("{n}", copy u32((1 << n) - 1).le_bytes()[..]))
-  books = ["1", "2"].map(id => upload(id, samples.tide, loans))
-  expect examine(books, books[0].text_for(loans[0])).copies.map(it => "{it.judge} {it.has}")
+  books = ["1", "2"].map(id => edition(id, samples.tide, loans))
+  expect examine(books, text_of(books[0], loans[0])).copies.map(it => "{it.judge} {it.has}")
     == List.filled_by(40, at => "{at / 2} {32 - at / 2}")
 }
 
 test "clues go by where they first start, and then shortest first, and 100 are shown" {
   numbers = List.filled_by(120, n => "mark number {n.zero_pad(4)}")
-  book = upload("1", numbers.map(mark => "[{mark}!|{mark}]").join(""), [
+  book = edition("1", numbers.map(mark => "[{mark}!|{mark}]").join(""), [
     loan("ann", List.filled(15, u8(0))),
   ])
   found = examine([book], numbers.reversed().join("!") + "!" + numbers.join(""))
@@ -104,7 +90,7 @@ test "clues go by where they first start, and then shortest first, and 100 are s
 }
 
 test "an excerpt that reads as nothing has no clues" {
-  books = [upload("1", samples.tide, [loan("ann", [0, 0, 0, 0])])]
+  books = [edition("1", samples.tide, [loan("ann", [0, 0, 0, 0])])]
   expect summary(books, "\u{ad}") == "no_match of 0: "
 }
 
@@ -127,10 +113,10 @@ fn draw_tides(seed: u64) -> (List<Book>, Excerpt) {
       loan("judge {judge}", List.filled_by(4, _ => u8(rng.below(256))))
     })
 
-    upload("{id}", samples.tide.replace(from, to), loans)
+    edition("{id}", samples.tide.replace(from, to), loans)
   })
 
-  days = books[0].text_for(books[0].loans[0]).split(',').map(day => copy day)
+  days = text_of(books[0], books[0].loans[0]).split(',').map(day => copy day)
   (books, Excerpt(days[rng.below(16)..][..3 + rng.below(14)].join(",")))
 }
 
@@ -183,7 +169,7 @@ fn plain_examine(books: [Book], excerpt: Excerpt) -> Examination {
   var rows = List<(Int, Text, Text, Text, Text)>()
   for book in books {
     for each in book.loans {
-      text = plain_loose(book.text_for(each))
+      text = plain_loose(text_of(book, each))
       has = clues.count(clue => text.contains(clue))
       if has > 0 {
         rows.push((-has, book.id, each.judge_name, book.title, text))
@@ -254,13 +240,13 @@ fn draw_spot(edit rng: random.Rng) -> Text {
 // Editions of one book, which differ at a spot or so, and have up to three copies each.
 fn draw_prize(edit rng: random.Rng) -> List<Book> {
   var spots = List.filled_by(8 + rng.below(120), _ => draw_spot(edit rng))
-  List.filled_by(1 + rng.below(3), edition => {
+  List.filled_by(1 + rng.below(3), number => {
     spots[rng.below(spots.size)] = draw_spot(edit rng)
-    loans = List.filled_by(if edition == 0 { 2 } else { rng.below(4) }, judge => {
+    loans = List.filled_by(if number == 0 { 2 } else { rng.below(4) }, judge => {
       loan("judge {9 - judge}", List.filled_by(16, _ => u8(rng.below(256))))
     })
 
-    upload("{9 - edition}", spots.join(""), loans)
+    edition("{9 - number}", spots.join(""), loans)
   })
 }
 
@@ -272,10 +258,10 @@ fn draw_passage(edit rng: random.Rng, text: Str) -> List<Char> {
 test "an examination agrees with a plain reading of the rules" (seed: u64) {
   var rng = random.new(seed)
   books = draw_prize(edit rng)
-  var leak = draw_passage(edit rng, books[0].text_for(books[0].loans[0]))
+  var leak = draw_passage(edit rng, text_of(books[0], books[0].loans[0]))
   for _ in 0..rng.below(4) { leak.insert(rng.below(leak.size + 1), '#') }
   if rng.below(3) == 0 {
-    leak.extend(draw_passage(edit rng, books[0].text_for(books[0].loans[1])).first_items(150))
+    leak.extend(draw_passage(edit rng, text_of(books[0], books[0].loans[1])).first_items(150))
   }
 
   excerpt = Excerpt.of(spell(leak)) else return

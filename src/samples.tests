@@ -1,5 +1,8 @@
-// Books for the tests.
+// Books and loans for the tests.
+import ./combinations { Combination }
+import ./state { Loan }
 import ./templates { Spot, Template }
+import ./tracing { Book }
 
 // README's book, which has eight spots.
 pub const salt = """
@@ -40,6 +43,19 @@ pub fn template(marked: Str) -> Template {
   })
 
   Template { opening: pieces[0], spots }
+}
+
+pub fn loan(judge: Str, take patterns: List<u8>) -> Loan {
+  Loan { judge_name: judge, combination: Combination { patterns }, issued_at: Moment.epoch() }
+}
+
+// An uploaded book, as a trace or an examination is given it.
+pub fn edition(id: Str, marked: Str, loans: [Loan]) -> Book {
+  Book { id, title: "Edition {id}", template: Frozen.of(template(marked)), loans }
+}
+
+pub fn text_of(book: Book, lent: Loan) -> Text {
+  book.template.assemble(lent.combination).into_text() else panic("not UTF-8")
 }
 
 // Spaces, invisible characters, accents in any order, and the letters of a Korean syllable.

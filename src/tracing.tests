@@ -2,19 +2,11 @@ import codec
 import random
 import unicode
 import ./pasting
-import ./samples
-
-fn loan(judge: Str, take patterns: List<u8>) -> Loan {
-  Loan { judge_name: judge, combination: Combination { patterns }, issued_at: Moment.epoch() }
-}
-
-fn upload(id: Str, template: Template, loans: [Loan]) -> Book {
-  Book { id, title: "Edition {id}", template: Frozen.of(template), loans }
-}
+import ./samples { edition, loan, text_of }
 
 // Traces in a prize that has just this book.
-fn search_one(template: Template, loans: [Loan], excerpt: Excerpt) -> Report {
-  trace_leak([upload("1", template, loans)], excerpt)
+fn search_one(marked: Str, loans: [Loan], excerpt: Excerpt) -> Report {
+  trace_leak([edition("1", marked, loans)], excerpt)
 }
 
 // Ann's copy reads "A grey café\nby the harbour, all grey."
@@ -25,7 +17,7 @@ fn jury() -> List<Loan> {
 }
 
 fn outcome(loans: [Loan], excerpt: Excerpt) -> Text {
-  report = search_one(samples.template(cafe), loans, excerpt)
+  report = search_one(cafe, loans, excerpt)
   "{report.verdict.name}: {report.fits.map(fit => fit.judge).join(" ")}"
 }
 
@@ -41,7 +33,7 @@ test "an excerpt fits however it's spaced" {
 }
 
 test "a judge isn't blamed because a leak's no-break space became a plain one" {
-  book = samples.template("[Mr\u{a0}|Mister ]Grey met [Dr\u{a0}Lee|Mr Grey].")
+  book = "[Mr\u{a0}|Mister ]Grey met [Dr\u{a0}Lee|Mr Grey]."
   report = search_one(book, [loan("ann", [0b00]), loan("bo", [0b11])], "Mr Grey")
   expect report.fits.map(fit => fit.judge) == ["ann", "bo"] and report.verdict is :inconclusive
 }
@@ -56,7 +48,7 @@ test "an excerpt that's spliced from two copies fits neither" {
 
 test "a copy that has the same words somewhere else fits too" {
   expect outcome(jury(), "grey") == "inconclusive: ann bo"
-  expect search_one(samples.template(cafe), jury(), "grey").fits.map(fit => fit.passage) == [
+  expect search_one(cafe, jury(), "grey").fits.map(fit => fit.passage) == [
     Passage { start: 2, end: 6, line: 1, spots: 1, appears_again: true },
     Passage { start: 32, end: 36, line: 2, spots: 1, appears_again: false },
   ]
@@ -70,14 +62,13 @@ test "the only judge isn't blamed for words that any copy would have" {
 test "the only judge is identified by no piece of the fixed text, but by the whole copy" (
   patterns: [u8; 3],
 ) {
-  (book, ann) = (samples.template(samples.story), loan("ann", copy patterns[..]))
-  for fixed in [book.opening] + book.spots.map(spot => spot.then) {
+  book = edition("1", samples.story, [loan("ann", copy patterns[..])])
+  for fixed in [book.template.opening] + book.template.spots.map(spot => spot.then) {
     excerpt = Excerpt.of(fixed) else continue
-    expect search_one(book, [ann], excerpt).verdict is :inconclusive
+    expect trace_leak([book], excerpt).verdict is :inconclusive
   }
 
-  whole = book.assemble(ann.combination).into_text() else panic("not UTF-8")
-  expect search_one(book, [ann], whole).verdict is :identified
+  expect trace_leak([book], text_of(book, book.loans[0])).verdict is :identified
 }
 
 // A plain version of what it means to fit, which shares nothing with the code.
@@ -92,8 +83,7 @@ test "a prize's report agrees with reading every copy of every book" (
   length: u8,
   leaker: u8,
 ) {
-  editions = [samples.template(cafe), samples.template(cafe.replace("by the", "near the"))]
-  leaked = text_of(editions[0], leaker).char_list()
+  leaked = text_of(edition("0", cafe, []), loan("leaker", [leaker])).char_list()
   var piece = ""
   for char in leaked[Int(from) % leaked.size..].first_items(Int(length) % 24 + 1) {
     piece.push_char(char)
@@ -102,14 +92,17 @@ test "a prize's report agrees with reading every copy of every book" (
   excerpt = Excerpt.of(piece) else return
   var books = List<Book>(), expected = List<Text>(), copies = 0, is_in_doubt = false
   for id, (is_revised, patterns) in uploads {
-    edition = editions[Int(is_revised)]
-    books.push(upload("{id}", edition, patterns.map(pattern => loan("{pattern}", [pattern]))))
-    for pattern in patterns {
+    marked = if is_revised { cafe.replace("by the", "near the") } else { cafe }
+    book = edition("{id}", marked, patterns.map(pattern => loan("{pattern}", [pattern])))
+    for i, pattern in patterns {
       copies += 1
-      if not has_words(text_of(edition, pattern), excerpt) { continue }
+      if not has_words(text_of(book, book.loans[i]), excerpt) { continue }
       expected.push("{id}, Edition {id}, {pattern}")
-      is_in_doubt = patterns.size == 1 and has_words(text_of(edition, ~pattern), excerpt)
+      opposite = text_of(book, loan("nobody", [~pattern]))
+      is_in_doubt = patterns.size == 1 and has_words(opposite, excerpt)
     }
+
+    books.push(book)
   }
 
   report = trace_leak(books, excerpt)
@@ -122,19 +115,15 @@ test "a prize's report agrees with reading every copy of every book" (
   }
 }
 
-fn text_of(book: Template, pattern: u8) -> Text {
-  book.assemble(Combination { patterns: [pattern] }).into_text() else panic("not UTF-8")
-}
-
 test "two fits are inconclusive, even if they're one judge's" {
-  books = ["1", "2"].map(id => upload(id, samples.template(cafe), jury()))
+  books = ["1", "2"].map(id => edition(id, cafe, jury()))
   report = trace_leak(books, "the harbour")
   expect report.fits.map(fit => fit.judge) == ["ann", "ann"] and report.verdict is :inconclusive
 }
 
 test "a book's only judge isn't blamed for its fixed text, however many copies other books have" {
-  other = upload("2", samples.template("[Fog|Mist] again."), each(jury(), jury()[..0]))
-  books = [other, upload("1", samples.template(cafe), jury()[..1]), other]
+  other = edition("2", "[Fog|Mist] again.", each(jury(), jury()[..0]))
+  books = [other, edition("1", cafe, jury()[..1]), other]
   expect trace_leak(books, "café").verdict is :inconclusive
   expect trace_leak(books, "harbour").verdict is :identified
 }
@@ -158,16 +147,16 @@ test "a piece of a copy is traced to just the copies that have its words, howeve
   book_spaces: [u8; 7],
   leak_spaces: [u8; 7],
 ) {
-  book = samples.template(respace(samples.story.replace("\n", " \r\n\t"), book_spaces))
   loans = ([leaker] + others).map(patterns => loan(codec.hex(patterns), copy patterns[..]))
-  texts = loans.map(each => book.assemble(each.combination).into_text() else panic("not UTF-8"))
+  book = edition("1", respace(samples.story.replace("\n", " \r\n\t"), book_spaces), loans)
+  texts = loans.map(each => text_of(book, each))
 
   chars = texts[0].char_list()
   var piece = ""
   for char in chars[Int(from) % chars.size..].first_items(Int(length) + 1) { piece.push_char(char) }
   excerpt = Excerpt.of(respace(piece, leak_spaces)) else return
 
-  report = search_one(book, loans, excerpt)
+  report = trace_leak([book], excerpt)
   var expected = List<Text>()
   for i, text in texts {
     if has_words(text, excerpt) { expected.push(loans[i].judge_name) }
@@ -206,20 +195,18 @@ const styled = """
 
 // Neither the ids nor the judges' names are in order.
 fn draw_editions(edit rng: random.Rng) -> List<Book> {
-  List.filled_by(1 + rng.below(3), edition => {
-    loans = List.filled_by(1 + rng.below(3), n => loan("{9 - n}/{edition}", [u8(rng.below(256))]))
-    upload("{9 - edition}", samples.template(restyle(styled, rng.below(style_count))), loans)
+  List.filled_by(1 + rng.below(3), number => {
+    loans = List.filled_by(1 + rng.below(3), n => loan("{9 - n}/{number}", [u8(rng.below(256))]))
+    edition("{9 - number}", restyle(styled, rng.below(style_count)), loans)
   })
 }
-
-fn Book.text_for(self, loan: Loan) -> Text { text_of(@template, loan.combination.patterns[0]) }
 
 test "words that were only restyled list their copy, and never identify another" (seed: u64) {
   var rng = random.new(seed)
   books = draw_editions(edit rng)
   for book in books {
     for leaker in book.loans {
-      words = unicode.words(book.text_for(leaker)).map(word => copy word)
+      words = unicode.words(text_of(book, leaker)).map(word => copy word)
       passage = words[rng.below(words.size)..].first_items(1 + rng.below(12)).join(" ")
       leak = restyle(restyle(passage, rng.below(style_count)), rng.below(style_count))
       if not leak.chars.any(char => unicode.is_letter(char)) { continue }
@@ -236,7 +223,7 @@ test "words that were only restyled list their copy, and never identify another"
 test "the near copies agree with reading every copy loosely, and go by id and name" (seed: u64) {
   var rng = random.new(seed)
   books = draw_editions(edit rng)
-  chars = restyle(books[0].text_for(books[0].loans[0]), rng.below(style_count)).char_list()
+  chars = restyle(text_of(books[0], books[0].loans[0]), rng.below(style_count)).char_list()
   piece = chars[rng.below(chars.size)..].first_items(1 + rng.below(20)).map(char => "{char}")
   excerpt = Excerpt.of(["", "\u{ad} "][rng.below(2)] + piece.join("") + "\n") else return
 
@@ -244,7 +231,7 @@ test "the near copies agree with reading every copy loosely, and go by id and na
   var expected = List<Near>()
   for book in reverse books {
     for each in reverse book.loans {
-      text = book.text_for(each)
+      text = text_of(book, each)
       if has_words(text, excerpt) or words_of(tidied).is_empty() { continue }
       if has_words(pasting.tidy(text), tidied) {
         expected.push(Near { manuscript: book.id, title: book.title, judge: each.judge_name })
@@ -259,7 +246,7 @@ test "the near copies agree with reading every copy loosely, and go by id and na
 }
 
 test "a passage is placed by the bytes and lines of the copy as it was downloaded" {
-  book = samples.template("\r\n é [a|b]\r\n\r\n\t[a|b] [a|b]  [a|b]\n")
+  book = "\r\n é [a|b]\r\n\r\n\t[a|b] [a|b]  [a|b]\n"
   fits = search_one(book, [loan("ann", [0b0001]), loan("bo", [0b0010])], "a a").fits
   expect fits.map(fit => fit.passage) == [
     Passage { start: 12, end: 15, line: 4, spots: 2, appears_again: true },  // They overlap.
@@ -309,6 +296,6 @@ test "a passage agrees with a search of every range" (
     text.add(chosen + then)
   }
 
-  fits = search_one(samples.template(marked), [loan("ann", [pattern])], excerpt).fits
+  fits = search_one(marked, [loan("ann", [pattern])], excerpt).fits
   expect fits.first()?.passage == plain_passage(text, spots, excerpt)
 }
