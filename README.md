@@ -1,20 +1,30 @@
 # Traceable Copies for Judges
 
-An HTTP manuscript store that gives each prize judge a distinct copy of a book, assembled from
-variants that its publisher approved, and works out which copies could explain a leaked excerpt.
+Publishers lend unreleased books to a literary prize, and want to know whose copy it was if one leaks.
+This HTTP server gives each judge a slightly different copy of a book, and works out which copies could
+explain a leaked excerpt. A prize has three kinds of member:
 
-## Running it
+- The **secretary** starts the prize, appoints the others, and looks into leaks. Everyone has to trust them.
+- A **publisher** uploads books. Each book has many *spots*, where either of two harmless *variants* will
+  do, such as "grey" and "gray".
+- A **judge** accepts that their copy can be traced, and borrows the book. They get their own combination
+  of variants, and the same bytes on every download.
+
+The secretary can *trace* an excerpt, which finds the copies that have it word for word, or *examine* it,
+which weighs the evidence even if it was retyped or cut.
+
+**Examine a leak before you accuse anyone.** A short or altered passage can fit an innocent judge's copy
+by chance, and a trace will then say that it's `identified` as theirs. Even an examination's `likely` is
+evidence about a copy, and not proof of who leaked it.
+
+## From an upload to an examined leak
+
+Build the server, and start it:
 
     stet build
     tmp/main
 
-It listens on `HOST` and `PORT` (127.0.0.1:8080), and keeps its data, unencrypted, in `DATA` (data/).
-
-**On a public server, set `PRIZE_KEY`** to a long random text, and give it to your secretaries.
-`POST /prizes` then needs it in `key`, and otherwise gets 403 `key_needed`. If it's unset or empty,
-`key` is ignored, and any stranger can start a prize and fill the server, which stops everyone's uploads.
-
-## A leak, from start to finish
+Then run this in another shell, which needs curl 7.82 or later, and Python 3.
 
 ```sh
 # post TOKEN PATH BODY
@@ -71,275 +81,242 @@ post $sam $prize/trace "$found"    # no_match
 post $sam $prize/examine "$found"  # likely: ann has all 30 clues, and bo about half
 ```
 
-## Correcting a typo
+## Reference
 
-A publisher can correct a book **until a judge borrows it.** After that its text is fixed, since a
-judge's copy never changes, and a leak of it has to stay traceable. Still in the same shell:
+### Running a server
 
-```sh
-book=$prize/manuscripts/$(post $pia $prize/manuscripts "$(python3 -c '
-import json
-spots = [{"variants": ["Mist", "Haze"], "then": " fell. "}] * 8
-print(json.dumps({"title": "Fog", "opening": "Fog hid the fery. ", "spots": spots}))')" | field id)
+The server listens on `HOST` and `PORT` (127.0.0.1:8080), and keeps its data, unencrypted, in the folder
+`DATA` (data/). Its memory is limited to `STET_MEMORY`, or else to the container's or the machine's.
 
-post $pia $book/correct '{"find": "fery", "replace": "ferry"}'  # 204, with no body
-post $pia $book/correct '{"find": "fell", "replace": "rose"}'   # text_repeated
+**On a public server, set `PRIZE_KEY`** to a long random text, and give it to your secretaries.
+`POST /prizes` then needs it in `key`, and otherwise gets 403 `key_needed`. If it's unset or empty, `key`
+is ignored, and any stranger can start a prize and fill the server with books.
 
-post $ann $book/copy '{"accept_tracing": true}'
-curl -s 127.0.0.1:8080$book/copy --oauth2-bearer $ann --range 0-17; echo  # Fog hid the ferry.
-post $pia $book/correct '{"find": "hid", "replace": "took"}'    # already_borrowed
-```
+Plan for these three limits:
 
-`find` is sought byte for byte within the opening and within each spot's `then`, and not in a variant
-or across a spot. If there's just one such place, `replace`, which may be empty, goes there. The book
-keeps its id, title and upload time. A refusal changes nothing, and is the first of these that applies:
+- **Lost data forgets loans.** If the data loses its end, or is restored from an older backup, the latest
+  loans are forgotten. A judge who borrows again may then get different bytes, and their first copy can be
+  taken for another's.
+- **Corrections have no quota,** and each takes a whole book's disk space until the store compacts.
+- **A password can't be changed or reset, and a secretary can't be replaced.** If a secretary loses
+  theirs, nobody can trace that prize's leaks once their session ends.
 
-| Refusal | Why |
-|-|-|
-| 400 | `find` is empty, or either text is missing |
-| 403 `not_allowed` | The caller is a judge or the secretary |
-| 404 | The caller has no seat, or didn't upload such a book |
-| 410 `withdrawn` | The book has been withdrawn |
-| 409 `text_not_found` | There's no such place |
-| 409 `text_repeated` | There are several, even if they overlap. Put more words in `find` |
-| 413 `too_large`, 400 `unclear_spot` | The corrected book doesn't pass an upload's checks (see Limits) |
-| 409 `already_borrowed` | It would change a copy that's been issued. Withdraw the book and upload it again |
-| 507 `memory` | It makes the book larger than the server has room for (see Limits) |
+### Routes
 
-## Routes
-
-| Route | Who | What |
+| Route | Who | What it does |
 |-|-|-|
 | `POST /join`, `/login`, `/logout` | anyone | The first two take `name` and `password`, and return a bearer `token` |
-| `POST`, `GET /prizes` | any member | Starts a prize, given its `name` and any `key` that the server needs, or lists the caller's |
-| `POST`, `GET /prizes/:prize/seats` | secretary | Appoints a `judge` or a `publisher`, or lists them. Anyone who has uploaded to the prize gets 409 `was_publisher` as a judge |
-| `DELETE /prizes/:prize/seats/:id` | secretary | Dismisses one. Their copies stay traceable, and their books stay on offer |
+| `POST`, `GET /prizes` | anyone signed in | Starts a prize with a `name`, or lists the caller's prizes |
+| `POST`, `GET /prizes/:prize/seats` | secretary | Appoints someone by `name`, with the `role` of `judge` or `publisher`, or lists the seats. Anyone who has uploaded to the prize gets 409 `was_publisher` as a judge |
+| `DELETE /prizes/:prize/seats/:id` | secretary | Dismisses a member. Their books stay on offer |
 | `POST /prizes/:prize/manuscripts` | publisher | Uploads a book |
 | `GET /prizes/:prize/manuscripts` | all three | Lists the books. A publisher sees only their own |
-| `POST …/manuscripts/:id/correct` | its uploader, while a seated publisher | Puts `replace` in place of `find`, until a judge has borrowed the book |
-| `POST …/manuscripts/:id/withdraw` | its uploader, even if dismissed | Ends the judges' access. The book stays traceable |
-| `POST …/manuscripts/:id/copy` | judge | Accepts tracing, and has a copy issued |
+| `POST …/manuscripts/:id/correct` | its uploader, while a seated publisher | Corrects a typo |
+| `POST …/manuscripts/:id/withdraw` | its uploader, even if dismissed | Ends the judges' access |
+| `POST …/manuscripts/:id/copy` | judge | Takes `accept_tracing`, and issues a copy |
 | `GET …/manuscripts/:id/copy` | judge | Downloads that copy, or a byte `Range` of it |
-| `POST /prizes/:prize/trace` | secretary | Says which copies, of any of the prize's books, fit an `excerpt` |
+| `POST /prizes/:prize/trace` | secretary | Traces an `excerpt` |
 | `POST …/manuscripts/:id/trace` | secretary | Gives the same report, or 404 for an unknown book |
-| `POST /prizes/:prize/examine` | secretary | Weighs the evidence in an `excerpt` that may have been edited, against the same copies |
+| `POST /prizes/:prize/examine` | secretary | Examines an `excerpt` |
 | `GET /healthz` | anyone | Says whether the server is ready |
 
-Lists take `?limit=`, and `?from=` with the previous page's `next`.
+Someone with no seat in a prize gets 404 for it, and someone with the wrong role gets 403 `not_allowed`.
+Lists take `?limit=`, from 1 to 200, and `?from=` with the previous page's `next`.
 
-## Reading a trace
+### Loose reading
 
-A trace searches every copy of every book in the prize, including withdrawn ones. Other prizes aren't
-searched, so a leak from another prize's copy of the same book may fit one of this prize's.
+Pasting often changes a text in small ways, so some comparisons read both texts *loosely*. That
+straightens ‘ ’ “ ”, drops Unicode's default ignorable characters, composes accents (NFC), and counts
+each run of white space as one space. Case, spelling, dashes and missing accents still matter.
 
-A copy fits if it contains the excerpt, where any run of white space counts as one space. That's all
-of Unicode's, including no-break spaces, but not zero-width characters.
+### Reading a trace
 
-Each of `fits` has its book's `manuscript` id and `title`, and a book's fits are listed together. It
-also has the `judge`, and the first such `passage` in that copy: its bytes from `start` up to `end`,
-the `line` that it starts on (counting line feeds), how many `spots` are wholly inside it, and
-whether it `appears_again`, even overlapping itself. A spot at either edge counts even if the
-excerpt wouldn't tell its variants apart, as when it ends at "toward" and the other is "towards".
+A trace searches every copy that the prize has issued, including those of withdrawn books and dismissed
+judges. It doesn't search other prizes, so a leak from their copy of the same book may fit one of this
+prize's. Space at the excerpt's ends is ignored.
 
-`near` has each copy that doesn't fit, but contains the excerpt when both are read *loosely*: tidied as
-in the upload's check for pasting (see Limits), and with each run of white space as one space. So it has
-the copy that a leak came from, if a website straightened its quotes. Each has its `manuscript`, `title`
-and `judge`, and they go by id and then name. Space at the excerpt's ends is ignored, and an excerpt
-that reads as nothing has no near copies.
+A copy *fits* if it contains the excerpt exactly, except that any run of white space counts as one space.
+That includes no-break spaces and the rest of Unicode's, but not zero-width characters. A copy is *near*
+if it doesn't fit, but contains the excerpt when both are read loosely. An excerpt that reads as nothing
+has no near copies.
 
 | `verdict` | Meaning |
 |-|-|
 | `identified` | Just one of the `copies_checked` fits, and none is near |
-| `inconclusive` | Several fit, even if they're one judge's, and all are listed. Or one fits and another is near. Or the one fit is its book's only copy, and the excerpt would also fit that book with the other variant at every spot |
-| `no_match` | None fits, though some may be near. If the leak was retyped or cut, examine it |
+| `inconclusive` | Several fit, even if they're one judge's. Or one fits and another is near. Or the one fit is its book's only copy, and the excerpt would also fit that book with the other variant at every spot |
+| `no_match` | None fits, though some may be near |
 
-An unedited excerpt that covers 15 spots normally tells one book's copies apart, unless the book
-repeats the passage. Each upload draws its own combinations, so telling editions apart may take more.
-A fit is evidence about a copy, and not proof of who leaked it: an excerpt whose variants were changed,
-or mixed from several copies, may fit another copy by chance. That's less likely the more `spots` it
-covers. The secretary is trusted, since they choose the judges.
+`fits` and `near` list all such copies, each with its `judge`, and its book's `manuscript` id and `title`.
+A book's fits are together, and `near` goes by id and then name.
 
-Apart from spacing, a fit is exact, and `near` only allows for the commonest changes that pasting makes.
-Other edits can still mislead a trace, such as correcting spelling, changing dashes or removing accents.
+A fit also has the first such `passage` in that copy. That gives its bytes from `start` up to `end`, the
+`line` that it starts on (counting line feeds), how many `spots` are wholly inside it, and whether it
+`appears_again`, even overlapping itself. A spot at either edge counts even if the excerpt wouldn't tell
+its variants apart, as when it ends at "toward" and the other is "towards".
 
-## Reading an examination
+The more spots a passage covers, the less likely it is to fit by chance. An unedited one with 15 normally
+tells one book's copies apart, unless the book repeats it. Each upload draws its own combinations, so
+telling editions apart may take more.
 
-Trace a passage that you know is word for word, or to find where it is in a copy. Examine a leak that
-may have been retyped, cut, quoted or altered, and any leak before you accuse someone. Paste it in as
-you found it, but examine passages from different books separately, since each book's clues count
-against the other's copies.
+### Reading an examination
 
-Texts are read loosely, as for a trace's `near`. Case matters. Each variant of each spot has a *mark*,
-which is the variant with up to 16 characters of fixed text on each side, counted once that text is
-composed (NFC). One that reads as under 16 characters is ignored. A *clue* is a mark, from any of the
-prize's books that a judge has borrowed, that's in the excerpt, and equal marks are one clue. A copy has
-a clue if it contains it anywhere. So a typo only costs the marks that it falls in.
+Paste a leak in as you found it, but examine passages from different books separately. An examination
+weighs the same copies as a trace, and reads them and the excerpt loosely.
 
-| Field | What |
-|-|-|
-| `trace` | The report that a trace gives. Every copy that fits is listed there, even if it has no clue |
-| `clues` | How many there are |
-| `copies` | Each copy that has a clue: its `manuscript`, `title`, `judge`, and how many it `has`. Most comes first, and ties go by id and then name |
-| `own_book` | The counts for just the clues that are marks of the first copy's own book: how many `clues`, how many it `has`, and `runner_up`, the most that any other copy in the prize has. All are 0 if `copies` is empty |
-| `evidence` | The first 100 clues in the excerpt. Each has its `text`, and is `held_by` the copies at those positions in `copies`, from 0 |
+Each variant has a *mark*, which is the variant with up to 16 characters of fixed text on each side,
+counted once that text is composed. A mark that reads as under 16 characters is ignored. A *clue* is a
+borrowed book's mark that's in the excerpt, and equal marks are one clue. A copy has a clue if it contains
+it anywhere. So a typo only costs the marks that it falls in.
 
 | `verdict` | Meaning |
 |-|-|
-| `likely` | The first of `copies` has at least 8 clues, has 3 more than any other copy, and lacks at most a tenth of them. It passes the same three tests on `own_book`. And no other copy fits |
+| `likely` | The first of `copies` has at least 8 clues, has 3 more than any other copy, and lacks at most a tenth of them. It passes the same three tests on `own_book`, and no other copy fits. A near copy makes no difference |
 | `inconclusive` | Some copy has a clue or fits, but that isn't enough |
 | `no_match` | No copy has a clue, and none fits |
 
-A leak needs at least 8 spots whose marks are intact. With seven judges, 12 in a row are nearly always
-enough, which is about 600 words if there's a spot every 50. With 128 it takes about 20. Allow more for
-several editions, or for a book that repeats itself.
+| Field | What it holds |
+|-|-|
+| `trace` | The report that a trace gives |
+| `clues` | How many clues there are |
+| `copies` | Each copy that has a clue, with its `manuscript`, `title`, `judge`, and how many it `has`. The most come first, and ties go by id and then name |
+| `own_book` | The counts for just the clues that are marks of the first copy's own book: how many `clues`, how many it `has`, and `runner_up`, the most that any other copy in the prize has. All are 0 if `copies` is empty |
+| `evidence` | The first 100 clues in the excerpt. Each has its `text`, and is `held_by` the copies at those positions in `copies`, from 0 |
 
-A copy is only `likely` if it would be with its book alone in the prize, and a book that nobody has
-borrowed changes nothing. But **another borrowed book can still make an answer `inconclusive`,** since
-its clues count against a copy that lacks them, and its copies may have as many.
+With seven judges, 12 intact marks in a row are nearly always enough, which is about 600 words if there's
+a spot every 50. With 128 judges it takes about 20. Allow more for several editions, or for a book that
+repeats itself. Another borrowed book can make an answer `inconclusive`, since its clues count against a
+copy that lacks them, and its copies may have as many.
 
-**`likely` isn't proof.** It can be wrong if several variants were changed, if copies were mixed, or if
-the leak came from outside the jury, such as from the publisher or another prize.
+`likely` can be wrong if several variants were changed, if copies were mixed, or if the leak came from
+outside the jury, such as from the publisher or another prize.
 
-## Limits
+### What a book has to pass
 
-A book has 8 to 50,000 spots, up to 4 MiB of text and variants, and up to 128 copies. A spot is
-refused as `unclear_spot` unless its two readings differ, by more than spacing, before the next spot
-or the book's end. They also have to differ once they're tidied as pasting often does: with ‘ ’ “ ”
-straightened, Unicode's default ignorable characters dropped, and accents composed (NFC). That's only
-a check, and the book is saved as it was sent.
+A book has a title of up to 500 bytes, and 8 to 50,000 spots. If its text and variants are over 4 MiB, it
+gets 413 `too_large`. A spot gets 400 `unclear_spot` unless its two readings differ before the next spot
+or the book's end, by more than spacing, and still do when they're read loosely. The book is saved as it
+was sent.
 
-A member may start 100 prizes and upload 200 books, and a prize has up to 1,000 seats.
+### Correcting a typo
 
-**Books may take half of the server's memory,** which is `STET_MEMORY`, or else the container's or the
-machine's. Past that, an upload or a correction that needs more room gets 507 `memory`, and changes
-nothing. Loans, sign-ins, downloads, withdrawals, traces and examinations go on working, since each book's
-share includes room for its 128 copies and for being examined. A withdrawn book keeps its share.
+A publisher can correct a book until a judge borrows it, by sending a body such as
+`{"find": "fery", "replace": "ferry"}`. `find` is sought byte for byte within the opening and within each
+spot's `then`, and not in a variant or across a spot. If there's just one such place, `replace`, which may
+be empty, goes there, and the reply is 204. The book keeps its id, title and upload time.
 
-| Book | Its share | How many fit in 1G | In 2G |
-|-|-|-|-|
-| Any | 0.5 MiB, 1.25 times its text and variants, and 224 bytes a spot | | |
-| A novel of 100,000 words (600 KB), with 2,000 spots | 1.7 MiB | 300 | 600 |
-| The largest | 16.2 MiB | 31 | 63 |
+A refusal is the first of these that applies:
 
-Uploads and corrections take turns, with one at a time for each 512 MiB. One that's still waiting after 30
-seconds gets 503, and changes nothing.
+| Refusal | Why |
+|-|-|
+| 400 | `find` is empty, or either text is missing |
+| 403, 404 | The caller isn't a seated publisher, or didn't upload such a book |
+| 410 `withdrawn` | The book has been withdrawn |
+| 409 `text_not_found` | There's no such place |
+| 409 `text_repeated` | There are several, even if they overlap. Put more words in `find` |
+| 413, 400 | The corrected book wouldn't pass as an upload |
+| 409 `already_borrowed` | It would change a copy that's been issued. Withdraw the book and upload it again |
+| 507 `memory` | There's no room for the book to grow |
+
+### Quotas, memory and time
+
+An account may start 100 prizes and upload 200 books. A prize has up to 1,000 seats, and a book has up to
+128 copies.
+
+**Books may take half of the server's memory,** across all its prizes. Past that, an upload or a correction
+that needs more room gets 507 `memory`, and everything else goes on working. A book's share is 0.5 MiB,
+plus 1.25 times its text and variants, plus 224 bytes a spot, and it keeps that when it's withdrawn. So
+each 1G holds about 300 novels of 100,000 words and 2,000 spots, or 31 of the largest book.
 
 Give the server at least 1G if books or excerpts may be near their limits, and more if many are examined
 at once. Books that were saved by an earlier version, or under a higher limit, are all kept and counted.
 If they've already filled the memory, raise `STET_MEMORY`.
 
-A correction's body may be as large as an upload's, and it doesn't count as one. It checks and saves
-the whole book again, which took 0.1 to 0.4 seconds for the largest. Send one book's corrections one at
-a time, since each starts again if another overtakes it: 30 at once took 6 to 30 seconds for the
-largest, and any that's unfinished after 30 gets 503.
+Uploads and corrections take turns, with one at a time for each 512 MiB. A correction starts again if
+another to the same book overtakes it, so send those one at a time. Either request gets 503, and changes
+nothing, if it's still waiting or starting again after 30 seconds.
 
-A trace's time grows in proportion to the total size of the prize's books and all their copies, at about
-4 seconds for each GB, or more if spots are close together. A prize with 150 books of 100,000 words, and
-seven copies of each, took 2 to 3 seconds, and 5 in Devanagari. The largest book with 128 copies took 1
-to 4, and 345 books of 50,000 one-letter spots, with 128 copies each, took about two minutes. A trace is
-stopped when its caller hangs up, or after 40 minutes.
+A trace takes about 4 seconds for each GB of the prize's copies, and an examination about 10, or longer if
+spots are close together. For 150 novels and seven judges, that's about 3 and 15 seconds. Either may use
+whatever memory is free, and is stopped when its caller hangs up, or after 40 minutes.
 
-An examination has the same limits as a trace, and either may use whatever memory the server has free.
-Its time grows in the same way, at about 10 seconds for each GB, and the excerpt counts as one more copy
-of each book. That prize of 150 books took 9 to 15 seconds with a whole copy as the excerpt, and 26 when
-all were editions of one book in Devanagari. The largest book with 128 copies took 4 to 8. The copies
-are searched again for each further 16 MiB of clues, which is about 400,000 of them.
+## What's proved, and what's only tested
 
-## What's proved, and what isn't
+### Proved
 
-**Proved,** trusting the server library's store, accounts and sign-in. The proofs say that an answer
-is right, but not that one arrives: a request can still run out of time or memory.
+The proofs trust the server library's store, accounts and sign-in. They say that an answer is right, but
+not that one arrives, since a request can still run out of time or memory.
 
-*What's saved,* by every route, including any that's added later:
+**Every route keeps these rules about what's saved,** including any route that's added later.
 - An issued copy is never changed or removed, and nor is the text that it's assembled from.
 - Only a prize's publishers upload to it, each in their own name.
 - A book is never removed, and its title and variants never change. Only its uploader withdraws it.
-- Only its uploader corrects it, while they're a seated publisher and it's neither withdrawn nor
-  borrowed.
-- No book is uploaded or corrected with a spot whose two readings differ only in spacing. The further
-  check for pasting is only tested.
-- Nobody is made a judge of a prize to which they've uploaded a book, so nobody has a copy of their
-  own book. That goes by their account, and a person could sign up for another.
+- Only its uploader corrects it, while they're a seated publisher and it's neither withdrawn nor borrowed.
+- No book is uploaded or corrected with a spot whose two readings differ only in spacing.
+- Nobody is made a judge of a prize to which they've uploaded a book, so nobody has a copy of their own
+  book. That goes by their account, and a person could sign up for another.
 - A copy is only issued to a judge of the prize, at their own request, and not of a withdrawn book.
-  That they have to accept tracing first is only tested.
 - A copy is saved with its judge's name, and no account is ever renamed or removed.
-- Any two copies of a book differ at two or more spots of every full group of eight, and read
-  differently however they're spaced. There's always room for 128 such copies.
+- Any two copies of a book differ at two or more spots of every full group of eight, and read differently
+  however they're spaced. There's always room for 128 such copies.
 
 Data that an earlier version saved isn't checked again. So an older book may have a spot whose variants
-differ only in their kind of space, which a trace can't tell apart. And a former publisher who was
-already a judge keeps that seat, and can borrow their own book.
+a trace can't tell apart, and a former publisher who was already a judge keeps that seat, and can borrow
+their own book.
 
-*A correction:*
-- It's only made if `find` is in just one place in the fixed text, and the result is within 4 MiB. The
-  result has `replace` there, and no other change.
-- It's only saved over the very text that it was made from, so none undoes another.
-- Saving it changes nothing but that book's text, and a refusal changes nothing.
+**A download** only goes to one of the prize's judges, and only while the book isn't withdrawn. It's the
+book's fixed text, with that judge's own variant at each spot.
 
-*A download:*
-- Only one of the prize's judges gets one, and only while the book isn't withdrawn.
-- It's the book's fixed text, with that judge's own variant at each spot. So it's the same each time,
-  and copies differ only at those spots.
-
-*A trace:*
-- Only the prize's secretary gets one. It searches every copy that the prize has ever issued, and no
-  others.
-- It lists exactly the copies that fit, each with its judge and book, and its verdict follows the table
-  in "Reading a trace", given the reply's `near`. Finding the near copies is only tested.
+**A trace** only goes to the prize's secretary, and searches all of that prize's copies and no others.
+- It lists exactly the copies that fit, each with its judge and book, and each `passage` is right.
+- Its verdict follows its table, given the reply's `near`.
 - If an excerpt is word for word from one of those copies, that copy is listed, and no other is
-  `identified`.
+  `identified`. **No proof protects an innocent judge from an excerpt that was changed.**
 - Words that any copy of a book would have never make a copy of it `identified`.
-- Each passage is the first place in that copy with the excerpt's words, and its `line`, `spots` and
-  `appears_again` are right.
 
-*An examination:*
-- Only the prize's secretary gets one. It uses just the excerpt and the books and copies that a trace
-  searches, and its `trace` is that trace's report.
-- Its verdict follows the table in "Reading an examination", given the numbers in the reply. So no copy
-  is `likely` while another that's listed is within two clues of it. Finding the clues, counting them
-  for each copy and for `own_book`, and listing the copies are only tested.
-- If an excerpt is word for word from one of the prize's copies, no other is `likely`. If it fits
-  several, it's `inconclusive`.
-- It only quotes from the loosely read excerpt. Reading loosely is only tested.
+**An examination** only goes to the secretary too. It uses just the excerpt and what a trace searches.
+- Its `trace` is that trace's report, and its verdict follows its table, given the numbers in the reply.
+- If an excerpt is word for word from one of the prize's copies, no other is `likely`. If it fits several,
+  it's `inconclusive`.
+- It only quotes from the loosely read excerpt.
 
-*The secrets* (src/secrets.stet), which are the variants and which of them each other judge has:
-- The only replies that draw on them are to borrowing, downloading, correcting, tracing and examining.
-- Apart from the secretary, all that those replies tell a member of them is the text of their own copy.
-- The one exception is that a correction may tell a book's publisher about that book's text, and
-  whether anyone has borrowed it.
-- That says nothing of timing or panics, or of an upload's or a correction's 507, from which a publisher
-  can work out the total of all the books' shares of memory, in steps of 64 KiB. A judge can also work
-  out from their own copy that others differ from it, and judges who compare copies learn the variants
-  where they differ.
+**A correction** is only made if `find` is in just one place in the fixed text, and the result is within
+4 MiB. The result has `replace` there, and no other change. It's only saved over the very text that it was
+made from, so none undoes another. Saving it changes nothing else, and a refusal changes nothing.
 
-**Where the proofs stop:**
-- **They don't protect an innocent judge from an excerpt that was changed.** That's only tested for the
-  changes that loose reading ignores, and other edits can get the wrong judge `identified`.
-- They cover the functions that work out an answer, and that the download, trace, examine and correct
-  routes ask about their own caller and request. That the answer reaches the caller unaltered is only
-  tested. So is that a correction's route saves the text that it made, and starts again if it's overtaken.
+**The secrets** are the variants, and which of them each judge has (src/secrets.stet).
+- Apart from the secretary, all that a member is told of them is the text of their own copy. But a
+  correction may tell a book's publisher about that book's text, and whether anyone has borrowed it.
+- The one other exception is the total of all the books' shares of memory, which a publisher can work out
+  from 507s, in steps of 64 KiB. Only the check for room in uploads and corrections reads that total.
+- That says nothing of timing or panics. A judge can also work out that other copies differ from theirs,
+  and judges who compare copies learn the variants where they differ.
 
-**Checked on every change,** which is otherwise not saved: that whoever started a prize stays its one
-secretary, that only the secretary changes seats, and the quotas.
+These proofs cover the functions that work out an answer, and that the download, trace, examine and
+correct routes ask about their own caller and request.
 
-**Only tested:**
-- That copies typically differ far more than the minimum: at half of the spots for five judges, and
-  over a third for 128. That one copy doesn't settle the next.
-- That what the proofs call a space is just Unicode's white space, which is tried on every character.
-- That a spot is refused if pasting would make it unclear. Each spot is checked by itself.
-- That a passage of whole words, changed only in ways that loose reading ignores, has its copy in `fits`
-  or `near`, and no other `identified`. A trace's `near` is also tested against a plain version.
-- An examination's marks, clues, counts and their order, against a plain version of the rules.
-- That a `likely` copy would be with its book alone, and that an unborrowed book changes no answer.
-- That starting a prize needs `PRIZE_KEY` once it's set, and that it isn't saved, logged or sent back.
-- That a fair upload, correction, loan or download is accepted, and that each stored rule refuses a bad change.
-- The HTTP around it all: that the upload is what's saved, that the lists are for their own caller,
-  that each route sends what it's given, ranges, the notice, and keeping prizes and rival publishers
-  apart.
-- That the whole server, headers included, sends a judge and the publisher the same whatever another
-  judge's combination is, and sends those with no copy the same whatever the variants are.
-- Crashes, disk faults, a withdrawal on a full disk, judges who borrow at the same moment and how long
-  that takes, corrections that race each other or a loan, and the largest book.
-- That a server whose books have filled their room still works, before and after a restart.
-- How long a whole prize takes to trace or examine, and that a huge one can be traced, by the scripts in
-  slow/, which the gate doesn't run.
+### Checked on every change
+
+A change isn't saved unless it keeps to the quotas of prizes, books and seats, whoever started a prize
+stays its one secretary, and any change to its seats is that secretary's.
+
+### Only tested
+
+- Loose reading does what's said above, and what the proofs call a space is just Unicode's white space.
+- A trace's near copies, and an examination's marks, clues, counts and order, agree with plain versions.
+- A passage of whole words, changed only in ways that loose reading ignores, has its copy in `fits` or
+  `near`, and no other is `identified`.
+- A copy is only `likely` if it would be with its book alone in the prize, and a book that nobody has
+  borrowed changes no answer.
+- A spot is refused if it's unclear when it's read loosely. Each spot is checked by itself.
+- Copies typically differ at half of the spots for five judges, and at over a third for 128. One copy
+  doesn't settle the next.
+- A judge has to accept tracing first. Starting a prize needs `PRIZE_KEY` once that's set, and the key
+  isn't saved, logged or sent back.
+- A fair upload, correction, loan or download is accepted, and each stored rule refuses a bad change.
+- An upload is what's saved, and so is the text that a correction made. Each answer reaches its caller
+  unaltered, ranges are right, and lists keep prizes and rival publishers apart.
+- The whole server, headers included, sends a judge and the publisher the same whatever another judge's
+  combination is, and sends those with no copy the same whatever the variants are.
+- The server copes with crashes, disk faults, loans and corrections that race, and the largest book. It
+  still works once books have filled their room, before and after a restart.
+- Large prizes are traced and examined in time. Those scripts are in slow/, and are run by hand.
