@@ -29,31 +29,23 @@ None.
 10. No number of uploads stops a secretary from signing in and tracing.
 
 ## Other rules
-- Anyone may sign up. A secretary appoints members by name, without asking them.
+- Names that differ only in case are the same name. Logging out ends only that session.
 - A repeated request to start a prize needs the current `key` too.
-- A judge has to accept the notice about tracing for each copy.
-- A member has one role in a prize, and its secretary can't be replaced or dismissed.
-- An account can't be renamed or deleted, so a name in a report always means the same person.
-- Someone with no seat in a prize gets 404 for it, and someone with the wrong role gets 403.
-  A body that isn't valid is refused before that, and before a prize's `key` is checked.
-- Whoever uploaded a book may still withdraw it, with any seat or none, but that opens nothing else
-  to them. Dismissing them withdraws nothing.
-- A publisher who has uploaded gets `was_publisher` when appointed as a judge, even while seated.
-- A former publisher may be a publisher again, or judge another prize. One whose judge's seat is
-  already saved keeps it.
-- A judge who borrows again, even after being dismissed and reappointed, gets the same copy.
-- A download gets 409 before the judge has borrowed the book, and 410 once it's withdrawn.
-- A withdrawal is final. The text is kept for tracing, and still counts toward the quota.
-- The room for books is the whole server's, so one prize can use it up. The 507 for it comes after
-  every other refusal but the publisher's quota.
+- A secretary appoints members without asking them, and can't be dismissed. A member has one role in a
+  prize. A former publisher may be a publisher again, or judge another prize.
+- A body that isn't valid is refused before the caller's seat, or a prize's `key`, is checked.
+- A judge who borrows again, even after being dismissed and reappointed, gets the same copy. Asking
+  without accepting tracing gets 400, and leaves any loan as it is.
+- A download gets 409 before the judge has borrowed the book. Once the book is withdrawn, a download or
+  a request to borrow it gets 410.
+- A download's `ETag` only matches that judge's copy. A request for several ranges gets the whole copy.
+- A withdrawal is final, and the book still counts toward its publisher's quota.
+- The 507 for a lack of room comes after every other refusal but the publisher's quota.
 - Once the disk is full, or accounts and seats have filled the rest of memory, uploads, corrections
   and new loans get 507. Withdrawals and dismissals still work, while the store's reserve lasts.
 - Whether a spot is unclear depends only on its variants and the fixed text on each side, and the
   first such spot is named. A saved book is only checked again when it's corrected, and then in full.
-- `already_borrowed` is a correction's last refusal before a 507, and only for one that would change
-  the text. A loan counts even if it was never downloaded, or its judge has left.
-- Corrections that arrive together take effect one after another, each on the text that the last left.
-- A request for several ranges at once gets the whole copy.
+- A loan stops corrections even if it was never downloaded, or its judge has left.
 - Neither a trace nor an examination is saved. A trace answers wherever an examination does.
-- An excerpt of only spaces and zero-width characters is blank. One of only soft hyphens has no clues.
-- A `near` copy doesn't change an examination's verdict, which only goes by the trace's `fits`.
+- An excerpt of only spaces and zero-width characters is blank, and gets 400. One of only soft hyphens
+  is accepted, and has no clues.
