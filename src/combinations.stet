@@ -105,7 +105,8 @@ fn draw_pattern(taken: [u8]) -> u8? {
   free[Random.below(free.size)]
 }
 
-// Every prize's writes wait while this runs for each group of a book, so test/run.stet times it.
+// Every prize's writes wait while this runs for each group of a book, so test/largest_book.stet
+// times it.
 fn free_patterns(taken: [u8]) -> List<u8> {
   if taken.size < max_preferred {
     preferred =

@@ -138,7 +138,7 @@ pub fn trace_leak(books: [Book], excerpt: Excerpt) -> Report {
     collapsing.pieces_survive(book.template.copy_text(loan.combination), excerpt)
   }
 
-  sought = Sought(excerpt)
+  query = Query(excerpt)
   var fits = List<Fit>(), near = List<Near>(), copies_checked = 0, is_in_doubt = false
   for done, book in books {
     invariant if fits.is_empty() { not is_in_doubt }
@@ -148,7 +148,7 @@ pub fn trace_leak(books: [Book], excerpt: Excerpt) -> Report {
       }
     }
 
-    found = book.search(sought)
+    found = book.search(query)
     fits.extend(found.fits)
     near.extend(found.near)
     copies_checked += book.loans.size
@@ -167,23 +167,23 @@ table verdict_for(fit_count: Size, near_count: Size, is_in_doubt: Bool) -> Verdi
 
 // An excerpt as it's searched for. A copy that fits has its `words`, and one that's near has its
 // `loose_text`. Only claims read `excerpt`.
-type Sought { excerpt: Str, words: List<u8>, loose_text: Text }
+type Query { excerpt: Str, words: List<u8>, loose_text: Text }
   claim @words == collapsing.words(@excerpt) and is_trimmed(@words)
 
-fn Sought.new(excerpt: Excerpt) -> Sought {
+fn Query.new(excerpt: Excerpt) -> Query {
   claim result.excerpt == excerpt
 
   words = collapsing.collapse(unicode_spaces.make_plain(excerpt).trim())
   if words.is_empty() { panic("an excerpt isn't blank") }
   proof excerpt_is_trimmed(excerpt)
-  Sought { excerpt, words, loose_text: read_loosely(excerpt).trim() }
+  Query { excerpt, words, loose_text: read_loosely(excerpt).trim() }
 }
 
 // What was found in one book's copies. If none fits, nothing is in doubt.
 type Findings { fits: List<Fit> = [], near: List<Near> = [], is_in_doubt: Bool = false }
 
-fn Book.search(self, sought: Sought) -> Findings {
-  spec excerpt = sought.excerpt
+fn Book.search(self, query: Query) -> Findings {
+  spec excerpt = query.excerpt
   spec fitting = @fitting(excerpt)
   claim result.fits.size == fitting.size
     and every i, fit in result.fits { fit.is_true_of(self, fitting[i], excerpt) }
@@ -202,17 +202,16 @@ fn Book.search(self, sought: Sought) -> Findings {
     invariant fits.size == so_far.size
       and every i, fit in fits { fit.is_true_of(self, so_far[i], excerpt) }
 
-    if locate(@template, plain_template, loan.combination, sought.words) is some(passage) {
+    if locate(@template, plain_template, loan.combination, query.words) is some(passage) {
       fits.push(Fit { manuscript: @id, title: @title, judge: loan.judge_name, passage })
-    } else if loose_book.has(loan.combination, sought.loose_text) {
+    } else if loose_book.has(loan.combination, query.loose_text) {
       near.push(Near { manuscript: @id, title: @title, judge: loan.judge_name })
     }
   }
 
   is_in_doubt = fits.size == 1
     and @loans.size == 1
-    and locate(@template, plain_template, @loans[0].combination.opposite(), sought.words)
-      is not none
+    and locate(@template, plain_template, @loans[0].combination.opposite(), query.words) is not none
 
   Findings { fits, near, is_in_doubt }
 }
