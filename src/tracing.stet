@@ -142,6 +142,8 @@ pub fn trace_leak(books: [Book], excerpt: Excerpt) -> Report {
   var fits = List<Fit>(), near = List<Near>(), copies_checked = 0, is_in_doubt = false
   for done, book in books {
     invariant if fits.is_empty() { not is_in_doubt }
+
+    // While there's just one fit, any doubt is its own book's.
     invariant every earlier in books[..done] {
       if fits.size == 1 and earlier.fitting(excerpt).size > 0 {
         is_in_doubt == earlier.is_in_doubt(excerpt)
